@@ -1,0 +1,110 @@
+// One milking robot: what it's doing, what it has done, and which washes it still has to do.
+import ./cow { Flag }
+import ./job { Job, Session, Spell, Wash }
+import ./units { Time, minute }
+
+spec fn is_flagged_milking(spell: Spell) -> Bool {
+  spell.job is :milking(session) and session.flag is not none
+}
+
+spec fn is_full_wash(spell: Spell) -> Bool {
+  spell.job is :washing(_) and spell.to - spell.from >= 5 * minute
+}
+
+pub type Robot {
+  pub readonly job: Job = :idle,
+  pub readonly since: Time,
+  pub readonly history: List<Spell> = [],
+  // A wash stays in these two until it has run to its end, so one that's cut short starts over.
+  pub readonly needs_rinse: Bool = false,
+  pub readonly planned_cleanings: List<Time> = [],
+}
+  // Between a flagged cow and any later cow, the robot has washed for five unbroken minutes.
+  claim every later in 0..@history.size {
+    every flagged in 0..later {
+      if is_flagged_milking(@history[flagged]) and @history[later].job is :milking(_) {
+        any wash in flagged + 1..later { is_full_wash(@history[wash]) }
+      }
+    }
+  }
+  // The same goes for the cow that's in it now, or is about to step in.
+  claim if @job is :idle | :milking(_) { not @needs_rinse }
+  claim every flagged in 0..@history.size {
+    if is_flagged_milking(@history[flagged]) and not @needs_rinse {
+      any wash in flagged + 1..@history.size { is_full_wash(@history[wash]) }
+    }
+  }
+
+pub fn Robot.new(now: Time) -> Robot { Robot { since: now } }
+
+pub fn Robot.ends_at(self) -> Time? { @since + (try @job.length()) }
+
+pub fn Robot.is_done(self, now: Time) -> Bool { @ends_at() is some(end) and now >= end }
+
+// The history, and then the job that's under way.
+pub fn Robot.spells(self, now: Time) -> List<Spell> {
+  @history + [Spell { job: @job, from: @since, to: now }]
+}
+
+pub fn Robot.start_milking(edit self, session: Session, now: Time) {
+  require @job is :idle
+
+  @switch_to(:milking(session), now)
+}
+
+// The robot holds a cow's milk until she's done, so a late flag still covers all of it.
+pub fn Robot.flag_milking(edit self, flag: Flag) {
+  if @job is :milking(session) { @job = :milking(Session { ..session, flag }) }
+}
+
+pub fn Robot.finish_job(edit self, now: Time) { @switch_to(:idle, now) }
+
+pub fn Robot.break_down(edit self, now: Time) {
+  if @job is not :broken { @switch_to(:broken, now) }
+}
+
+pub fn Robot.start_repair(edit self, now: Time) {
+  if @job is :broken { @switch_to(:repairing, now) }
+}
+
+pub fn Robot.toggle_cleaning(edit self, time: Time) {
+  if @planned_cleanings.has(time) {
+    @planned_cleanings.retain(planned => planned != time)
+  } else {
+    @planned_cleanings.push(time)
+  }
+}
+
+pub fn Robot.is_cleaning_due(self, now: Time) -> Bool {
+  @planned_cleanings.any(planned => planned <= now)
+}
+
+// A cleaning that falls due waits for the robot's current job, so it never cuts a milking short.
+pub fn Robot.follow_schedule(edit self, now: Time) {
+  claim @job.session() == old @job.session()
+
+  if @job is :idle and @is_cleaning_due(now) { @switch_to(:washing(:cleaning), now) }
+}
+
+// Every change of job comes through here. A robot that owes a wash does that before it goes idle.
+fn Robot.switch_to(edit self, next: Job, now: Time) {
+  proved require if next is :milking(_) { @job is :idle }
+
+  match @job {
+    :milking(session) if session.flag is not none => @needs_rinse = true
+    :washing(wash) if now - @since >= wash.seconds => {
+      @needs_rinse = false
+      if wash == :cleaning { @planned_cleanings.retain(planned => planned > @since) }
+    }
+    else => {}
+  }
+
+  @history.push(Spell { job: @job, from: @since, to: now })
+  @since = now
+  @job = if next is :idle { job_when_free(@needs_rinse, @planned_cleanings, now) } else { next }
+}
+
+fn job_when_free(needs_rinse: Bool, planned_cleanings: [Time], now: Time) -> Job {
+  if planned_cleanings.any(planned => planned <= now) { return :washing(:cleaning) }
+  if needs_rinse { :washing(:rinse) } else { :idle }
+}

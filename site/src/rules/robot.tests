@@ -1,0 +1,90 @@
+import ./job { repair_time }
+
+// This milking takes 450 seconds in all.
+fn milking_robot(flag: Flag? = none) -> Robot {
+  var robot = Robot(0)
+  robot.start_milking(Session { cow: 7, full_amount: 120, flow_time: 300, flag }, 0)
+  robot
+}
+
+test "milk flows evenly once the cups are on" {
+  session = Session { cow: 7, full_amount: 120, flow_time: 300 }
+  expect [0, 150, 300, 450, 900].map(time => session.amount_after(time)) == [0, 0, 60, 120, 120]
+}
+
+test "a robot is free straight after an unflagged cow" {
+  var robot = milking_robot()
+  expect not robot.is_done(449) and robot.is_done(450)
+  robot.finish_job(450)
+  expect robot.job == :idle
+}
+
+test "a flagged cow costs a rinse of five minutes" {
+  var robot = milking_robot(flag: :mastitis)
+  robot.finish_job(450)
+  expect robot.job == :washing(:rinse) and robot.ends_at() == 750
+  robot.finish_job(750)
+  expect robot.job == :idle
+}
+
+test "a rinse that a breakdown cuts short starts over after the repair" {
+  var robot = milking_robot(flag: :mastitis)
+  robot.finish_job(450)
+  robot.break_down(749)
+  robot.start_repair(800)
+  robot.finish_job(800 + repair_time)
+  expect robot.job == :washing(:rinse) and robot.ends_at() == 2300
+}
+
+test "asking for a repair twice doesn't make it longer" {
+  var robot = Robot(0)
+  robot.start_repair(0)
+  expect robot.job == :idle
+  robot.break_down(0)
+  robot.start_repair(100)
+  robot.start_repair(200)
+  expect robot.ends_at() == 1300
+}
+
+test "a cleaning waits for the cow that's being milked, and stands in for her rinse" {
+  var robot = milking_robot(flag: :colostrum)
+  robot.toggle_cleaning(100)
+  robot.follow_schedule(100)
+  expect robot.job is :milking(_)
+  robot.finish_job(450)
+  expect robot.job == :washing(:cleaning) and robot.ends_at() == 1950
+  robot.finish_job(1950)
+  expect robot.job == :idle
+}
+
+test "a rinse doesn't stand in for a cleaning" {
+  var robot = milking_robot(flag: :colostrum)
+  robot.finish_job(450)
+  robot.toggle_cleaning(500)
+  robot.follow_schedule(500)
+  robot.finish_job(750)
+  expect robot.job == :washing(:cleaning)
+}
+
+test "a canceled cleaning doesn't run, and the others start on time" {
+  var robot = Robot(0)
+  for time in [900, 100, 100] { robot.toggle_cleaning(time) }
+  robot.follow_schedule(899)
+  expect robot.job == :idle
+  robot.follow_schedule(900)
+  expect robot.job == :washing(:cleaning)
+  robot.finish_job(2400)
+  expect robot.planned_cleanings.is_empty()
+}
+
+test "cleanings that fall due during a breakdown are done once, after the repair" {
+  var robot = Robot(0)
+  for time in [0, 1800] { robot.toggle_cleaning(time) }
+  robot.follow_schedule(0)
+  robot.break_down(600)
+  robot.start_repair(1000)
+  robot.finish_job(2200)
+  expect robot.job == :washing(:cleaning)
+  robot.finish_job(3700)
+  expect robot.job == :idle
+}
