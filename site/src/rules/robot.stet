@@ -1,5 +1,5 @@
 // One milking robot: what it's doing, what it has done, and which washes it still has to do.
-import ./cow { Flag }
+import ./cow { CowId, Flag }
 import ./job { Job, Session, Spell, Wash }
 import ./units { Time, minute }
 
@@ -53,8 +53,10 @@ pub fn Robot.start_milking(edit self, session: Session, now: Time) {
 }
 
 // The robot holds a cow's milk until she's done, so a late flag still covers all of it.
-pub fn Robot.flag_milking(edit self, flag: Flag) {
-  if @job is :milking(session) { @job = :milking(Session { ..session, flag }) }
+pub fn Robot.flag_milking(edit self, cow: CowId, flag: Flag) {
+  if @job is :milking(session) and session.cow == cow {
+    @job = :milking(Session { ..session, flag })
+  }
 }
 
 pub fn Robot.finish_job(edit self, now: Time) { @switch_to(:idle, now) }

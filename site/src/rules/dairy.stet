@@ -1,0 +1,120 @@
+// The cows' records, the gate, the robots and the tank, as one value that keeps the dairy's rules.
+// The simulation and the page can change it only through the methods here.
+import ./cow { Cow, CowId, Flag, herd_size }
+import ./gate { Gate }
+import ./job { FlowTime, Job, Session, Spell }
+import ./robot { Robot }
+import ./tank { Milking, Tank }
+import ./units { Deciliters, Seconds, Time }
+
+pub const robot_count = 2
+
+pub type RobotId = Int where 0 <= it < robot_count
+
+pub type Dairy {
+  pub gate: Gate = Gate {},
+  pub readonly cows: List<Cow>,
+  pub readonly robots: List<Robot>,
+  pub readonly tank: Tank = Tank(),
+}
+  claim @cows.size == herd_size and @robots.size == robot_count
+  // If the cow in a robot is flagged, so is her milking.
+  claim every robot in @robots {
+    if robot.job is :milking(session) and @cows[session.cow].flag is not none {
+      session.flag is not none
+    }
+  }
+  // A cow whose milking failed is marked as unfinished until a later one succeeds.
+  claim every failed in 0..@tank.log.size {
+    if not @tank.log[failed].is_complete and not @cows[@tank.log[failed].cow].is_unfinished() {
+      any later in failed + 1..@tank.log.size {
+        @tank.log[later].cow == @tank.log[failed].cow and @tank.log[later].is_complete
+      }
+    }
+  }
+
+pub fn Dairy.new(take cows: List<Cow>, now: Time) -> Dairy {
+  require cows.size == herd_size
+
+  Dairy { cows, robots: [Robot(now), Robot(now)] }
+}
+
+pub fn Dairy.is_in_robot(self, cow: CowId) -> Bool {
+  @robots.any(robot => robot.job is :milking(session) and session.cow == cow)
+}
+
+// The session's flag comes from the cow's record, whatever the caller put there.
+pub fn Dairy.start_milking(edit self, robot: RobotId, session: Session, now: Time) {
+  require @robots[robot].job is :idle and not @is_in_robot(session.cow)
+
+  @robots[robot].start_milking(Session { ..session, flag: @cows[session.cow].flag }, now)
+}
+
+// Clearing a flag doesn't rescue a milking that's under way.
+pub fn Dairy.set_flag(edit self, cow: CowId, flag: Flag?) {
+  claim @cows[cow].flag == flag
+
+  if flag is some(reason) {
+    for edit robot in @robots { robot.flag_milking(cow, reason) }
+  }
+
+  @cows[cow].flag = flag
+}
+
+// Ends the robot's job if its time is up, and starts any cleaning that's due.
+pub fn Dairy.run_robot(edit self, robot: RobotId, now: Time) {
+  spec is_done = old @robots[robot].is_done(now)
+  claim if is_done { @has_settled(old self, robot, now) } else { identical(@tank, old @tank) }
+
+  if @robots[robot].is_done(now) {
+    @settle_milking(robot, now)
+    @robots[robot].finish_job(now)
+  }
+
+  @robots[robot].follow_schedule(now)
+}
+
+pub fn Dairy.break_robot(edit self, robot: RobotId, now: Time) {
+  claim @has_settled(old self, robot, now)
+
+  @settle_milking(robot, now)
+  @robots[robot].break_down(now)
+}
+
+pub fn Dairy.repair_robot(edit self, robot: RobotId, now: Time) { @robots[robot].start_repair(now) }
+
+pub fn Dairy.toggle_cleaning(edit self, robot: RobotId, time: Time) {
+  @robots[robot].toggle_cleaning(time)
+}
+
+// What has to follow when a robot's job ends, whether it ran its course or was cut short.
+spec fn Dairy.has_settled(self, before: Dairy, robot: RobotId, now: Time) -> Bool {
+  :milking(session) = before.robots[robot].job else return identical(@tank, before.tank)
+  elapsed = now - before.robots[robot].since
+  is_flagged = before.cows[session.cow].flag is not none or session.flag is not none
+
+  @tank.total == before.tank.total + (if is_flagged { 0 } else { session.amount_after(elapsed) })
+    and (not is_flagged or @robots[robot].needs_rinse)
+    and @cows[session.cow].is_unfinished() == (elapsed < session.full_time())
+    and @robots[robot].job is not :milking(_)
+}
+
+// This is the only place where milk leaves a robot.
+fn Dairy.settle_milking(edit self, robot: RobotId, now: Time) {
+  session = @robots[robot].job.session() else return
+  elapsed = now - @robots[robot].since
+  amount = session.amount_after(elapsed)
+  is_complete = elapsed >= session.full_time()
+  @tank.receive(Milking {
+    cow: session.cow,
+    robot,
+    ended: now,
+    amount,
+    flag: session.flag,
+    is_complete,
+  })
+
+  edit cow = @cows[session.cow]
+  cow.last_milked = now
+  cow.left_behind = if is_complete { none } else { session.full_amount - amount }
+}

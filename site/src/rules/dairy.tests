@@ -1,0 +1,107 @@
+import ./units { hour }
+
+fn new_dairy() -> Dairy {
+  Dairy(List.filled(herd_size, Cow { name: "Antje", daily_yield: 300, last_milked: -10 * hour }), 0)
+}
+
+// This milking takes 450 seconds, and milk flows for the last 300 of them.
+fn session_of(cow: CowId, kicks_after: Seconds? = none) -> Session {
+  Session { cow, full_amount: 120, flow_time: 300, kicks_after }
+}
+
+test "a full milking goes to the tank once, and the cow then has to wait" {
+  var dairy = new_dairy()
+  dairy.start_milking(0, session_of(7), 0)
+  dairy.run_robot(0, 449)
+  expect dairy.tank.total == 0
+  dairy.run_robot(0, 450)
+  dairy.run_robot(0, 451)
+  expect dairy.tank.total == 120
+  expect dairy.gate.judge(dairy.cows[7], 451) == :too_soon
+}
+
+test "a flag at any moment of a milking discards all of it" {
+  var dairy = new_dairy()
+  dairy.set_flag(7, :antibiotics)
+  dairy.start_milking(0, session_of(7), 0)
+  dairy.start_milking(1, session_of(8), 0)
+  dairy.set_flag(7, none)
+  dairy.set_flag(8, :mastitis)
+  for robot in 0..2 { dairy.run_robot(robot, 450) }
+  expect dairy.tank.total == 0 and dairy.tank.discarded == 240
+  expect dairy.robots.all(robot => robot.job == :washing(:rinse))
+}
+
+test "a cow that kicks the cups off is readmitted at once, until she's milked out" {
+  var dairy = new_dairy()
+  dairy.start_milking(0, session_of(7, kicks_after: 250), 0)
+  dairy.run_robot(0, 250)
+  expect dairy.tank.total == 40 and dairy.cows[7].expected_yield(250) == 80
+  expect dairy.gate.judge(dairy.cows[7], 250) == :unfinished
+
+  dairy.start_milking(1, session_of(7), 300)
+  dairy.run_robot(1, 750)
+  expect dairy.gate.judge(dairy.cows[7], 750) == :too_soon
+}
+
+test "a breakdown fails the milking in that robot alone" {
+  var dairy = new_dairy()
+  dairy.start_milking(0, session_of(7), 0)
+  dairy.start_milking(1, session_of(8), 0)
+  dairy.break_robot(1, 300)
+  dairy.break_robot(1, 310)
+  expect dairy.tank.total == 60 and dairy.is_in_robot(7)
+  expect dairy.gate.judge(dairy.cows[8], 310) == :unfinished
+}
+
+// With only three cows, random steps often meet on the same one.
+type Few = Int where 0 <= it < 3
+
+type Step =
+  | milk(RobotId, Few)
+  | flag(Few, Flag?)
+  | smash(RobotId)
+  | mend(RobotId)
+  | clean(RobotId)
+  | pass(u8)
+
+// Follows the milk through the pipes from outside, without looking at a session's flag.
+test "no flagged milk reaches the tank, even by way of a dirty pipe" (steps: List<Step>) {
+  var dairy = new_dairy(), now = 0, expected = 0
+  var is_dirty = [false, false], washed_for = [0, 0], in_jar = [0, 0], milked_for = [0, 0]
+  for step in steps {
+    match step {
+      :milk(robot, cow) if dairy.robots[robot].job is :idle and not dairy.is_in_robot(cow) => {
+        expect not is_dirty[robot]
+        dairy.start_milking(robot, session_of(cow), now)
+      }
+      :flag(cow, flag) => dairy.set_flag(cow, flag)
+      :smash(robot) => dairy.break_robot(robot, now)
+      :mend(robot) => dairy.repair_robot(robot, now)
+      :clean(robot) => dairy.toggle_cleaning(robot, now)
+      :milk(_, _) | :pass(_) => {}
+    }
+
+    ticks = if step is :pass(count) { Int(count) } else { 1 }
+    for _ in 0..ticks {
+      now += 10
+      for robot in 0..2 {
+        job = copy dairy.robots[robot].job
+        washed_for[robot] = if job is :washing(_) { washed_for[robot] + 10 } else { 0 }
+        if washed_for[robot] >= 300 { is_dirty[robot] = false }
+        if job is :milking(session) {
+          milked_for[robot] += 10
+          if milked_for[robot] > 150 { in_jar[robot] += 4 }
+          if dairy.cows[session.cow].flag is not none { is_dirty[robot] = true }
+        }
+
+        dairy.run_robot(robot, now)
+        if dairy.robots[robot].job is :milking(_) { continue }
+        if not is_dirty[robot] { expected += in_jar[robot] }
+        (in_jar[robot], milked_for[robot]) = (0, 0)
+      }
+
+      expect dairy.tank.total == expected
+    }
+  }
+}
