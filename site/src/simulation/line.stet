@@ -1,0 +1,47 @@
+// The line between the gate and the robots, where bold cows push timid ones out.
+import ../rules/cow { CowId, Temper }
+
+// The last four places are kept for cows that the farmer brings.
+pub const open_places = 8
+pub const all_places = 12
+
+pub data Waiter { cow: CowId, temper: Temper, is_fetched: Bool = false }
+
+pub type Joining = joined | no_room | pushed_out(CowId)
+
+pub type Line { pub readonly waiters: List<Waiter> }
+  claim @waiters.size <= all_places
+
+pub fn Line.new() -> Line { Line { waiters: [] } }
+
+pub fn Line.is_full(self) -> Bool { @waiters.size == all_places }
+
+// A fetched cow goes ahead of all who came by themselves. A bold cow takes the place of the first
+// timid one that the farmer didn't bring.
+pub fn Line.join(edit self, newcomer: Waiter) -> Joining {
+  // Nobody loses her place but a timid cow who came by herself.
+  claim every waiter in old @waiters {
+    if waiter.is_fetched or waiter.temper != :timid { @waiters.has(waiter) }
+  }
+
+  claim if result is :no_room { identical(self, old self) } else { @waiters.has(newcomer) }
+
+  if newcomer.is_fetched {
+    if @is_full() { return :no_room }
+    @waiters.insert(@waiters.count(waiter => waiter.is_fetched), newcomer)
+    return :joined
+  }
+
+  weakest = @waiters.find_where(waiter => waiter.temper == :timid and not waiter.is_fetched)
+  if newcomer.temper == :bold and weakest is some(place) {
+    return :pushed_out(replace(edit @waiters[place], newcomer).cow)
+  }
+
+  if @waiters.size >= open_places { return :no_room }
+  @waiters.push(newcomer)
+  :joined
+}
+
+pub fn Line.take_first(edit self) -> CowId? {
+  if @waiters.is_empty() { none } else { @waiters.remove(0).cow }
+}

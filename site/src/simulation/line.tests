@@ -1,0 +1,34 @@
+fn line_of(tempers: [Temper]) -> Line {
+  var line = Line()
+  for cow, temper in tempers { _ = line.join(Waiter { cow, temper }) }
+  line
+}
+
+fn order(line: Line) -> List<CowId> { line.waiters.map(waiter => waiter.cow) }
+
+test "a bold cow takes the place of the first timid one" {
+  var line = line_of([:calm, :timid, :timid, :calm])
+  expect line.join(Waiter { cow: 9, temper: :bold }) == :pushed_out(1)
+  expect order(line) == [0, 9, 2, 3]
+}
+
+test "fetched cows go first, in the order they came, and can't be pushed out" {
+  var line = line_of([:calm])
+  for cow in [7, 8] {
+    _ = line.join(Waiter { cow, temper: :timid, is_fetched: true })
+  }
+
+  expect line.join(Waiter { cow: 9, temper: :bold }) == :joined
+  expect line.take_first() == 7
+  expect order(line) == [8, 0, 9]
+}
+
+test "a line of eight has room only for four fetched cows" {
+  var line = line_of(List.filled(8, Temper.calm))
+  expect line.join(Waiter { cow: 9, temper: :calm }) == :no_room
+  for cow in 10..14 {
+    expect line.join(Waiter { cow, temper: :calm, is_fetched: true }) == :joined
+  }
+
+  expect line.join(Waiter { cow: 14, temper: :calm, is_fetched: true }) == :no_room
+}
