@@ -1,0 +1,57 @@
+// Someone's latest walk across the barn, which gives their position at any moment.
+import ../rules/units { Time }
+import ./floor { Point, Spot }
+
+// In floor units a second. Cows dawdle, and the farmer goes at their pace.
+const pace = 3.0
+
+pub data Pose { point: Point, degrees: F64 }
+
+pub type Walk {
+  pub readonly to: Spot,
+  pub readonly arrives: Time,
+  started: Time,
+  corners: List<Point>,
+}
+
+pub fn Walk.standing(spot: Spot, now: Time) -> Walk {
+  Walk { to: spot, arrives: now, started: now, corners: [spot.point()] }
+}
+
+pub fn Walk.has_arrived(self, now: Time) -> Bool { now >= @arrives }
+
+// Someone who's still under way finishes that walk first, so that nobody jumps.
+pub fn Walk.go_to(edit self, spot: Spot, now: Time) {
+  if spot == @to { return }
+  if @has_arrived(now) { (@started, @corners) = (now, []) }
+  @corners += floor.route(@to, spot)
+  @to = spot
+  @arrives = @started + ((@length() / pace).ceil().to_int() else panic("a walk has no length"))
+}
+
+fn Walk.length(self) -> F64 {
+  var total = 0.0
+  for i in 1..@corners.size { total += (@corners[i] - @corners[i - 1]).length() }
+  total
+}
+
+// The time can have a fraction, since the drawing moves between the simulation's ticks.
+pub fn Walk.pose_at(self, time: F64) -> Pose {
+  distance = (time - F64(@started)) * pace
+
+  // Looking a little ahead and behind turns the walker smoothly round a corner.
+  heading = @point_after(distance + 14.0) - @point_after(distance - 14.0)
+  degrees = if time >= F64(@arrives) { @to.facing() } else { heading.degrees() }
+  Pose { point: @point_after(distance), degrees }
+}
+
+fn Walk.point_after(self, distance: F64) -> Point {
+  var left = max(distance, 0.0)
+  for i in 1..@corners.size {
+    leg = @corners[i] - @corners[i - 1]
+    if left < leg.length() { return @corners[i - 1] + leg * (left / leg.length()) }
+    left -= leg.length()
+  }
+
+  @to.point()
+}

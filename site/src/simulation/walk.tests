@@ -1,0 +1,24 @@
+// From (42, 162), it's 50 up to the lane, 800 along it, 310 down the cross alley and 58 to the
+// gate.
+test "a walk to the gate follows the lanes" {
+  var walk = Walk.standing(:cubicle(0), 0)
+  walk.go_to(:gate, 100)
+  expect walk.arrives == 100 + 406
+  expect walk.pose_at(100.0).point == Point { x: 42.0, y: 162.0 }
+  expect walk.pose_at(250.0) == Pose { point: Point { x: 442.0, y: 112.0 }, degrees: 0.0 }
+  expect walk.pose_at(900.0).point == Spot.gate.point()
+}
+
+test "two spots on one lane are joined without going to the cross alley" {
+  var walk = Walk.standing(:cubicle(0), 0)
+  walk.go_to(:feed(0), 0)
+  expect walk.arrives == 34
+}
+
+test "a change of plan doesn't move the walker" {
+  var walk = Walk.standing(:gate, 0)
+  walk.go_to(:line(1), 0)
+  before = walk.pose_at(30.0)
+  walk.go_to(:robot(0), 30)
+  expect walk.pose_at(30.0) == before and walk.to == :robot(0)
+}
