@@ -1,0 +1,51 @@
+// The side of a cow that isn't in the records: where she is, and what she feels like doing.
+import random { Rng }
+import ../rules/cow { CowId }
+import ../rules/job { Session, attach_time }
+import ../rules/units { Deciliters, Seconds, Time, minute }
+import ./walk { Walk }
+
+const kick_chance = 0.04
+
+pub type Animal {
+  pub rng: Rng,
+  pub walk: Walk,
+  // How long she likes to leave it between milkings.
+  pub usual_gap: Seconds,
+  pub flow_a_minute: Deciliters,
+  pub next_visit: Time,
+  // When she'll have had enough of eating, or of lying down.
+  pub restless_at: Time,
+  pub pushes_since_milking: Int = 0,
+}
+
+// What came of a visit to the gate, and how long she then stays away, as percentages of her usual
+// gap.
+pub table Outcome | least: Int | most: Int {
+  milked          | 80         | 120
+  failed          | 15         | 60
+  refused         | 8          | 25
+  crowded_out     | 4          | 12
+  pushed_out      | 20         | 45
+}
+
+pub fn Animal.plan_visit(edit self, outcome: Outcome, now: Time) {
+  @next_visit = now + @usual_gap * @rng.between(outcome.least, outcome.most) / 100
+  match outcome {
+    :milked | :failed => @pushes_since_milking = 0
+    :pushed_out => @pushes_since_milking += 1
+    :refused | :crowded_out => {}
+  }
+}
+
+// She gives about what's expected of her, and now and then she kicks the cups off.
+pub fn Animal.next_session(edit self, cow: CowId, expected: Deciliters) -> Session {
+  full_amount = expected * @rng.between(92, 108) / 100
+  flow_time = max(minute, full_amount * minute / @flow_a_minute)
+  kick = attach_time + flow_time * @rng.between(10, 60) / 100
+  kicks_after = if @rng.chance(kick_chance) { some(kick) } else { none }
+  Session { cow, full_amount, flow_time, kicks_after }
+}
+
+// She's neither on her way to the gate, nor past it.
+pub fn Animal.is_roaming(self) -> Bool { @walk.to is :cubicle(_) | :feed(_) }

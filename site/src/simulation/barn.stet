@@ -1,0 +1,124 @@
+// The simulation. It moves the cows about and brings them to the dairy, whose rules decide the
+// rest.
+import ../rules/cow { CowId, herd_size }
+import ../rules/dairy { Dairy, RobotId, robot_count }
+import ../rules/gate { Verdict }
+import ../rules/units { Time, hour, minute }
+import ./animal { Animal, Outcome }
+import ./floor { Spot, feed_places }
+import ./herd
+import ./line { Line, Waiter }
+
+pub const tick_length = 10
+
+// The tanker empties the tank, the farmer gets up an hour later, and the morning ends at noon.
+pub const tanker_time = 4 * hour
+pub const start_time = 5 * hour
+pub const end_time = 12 * hour
+
+pub type Happening = admitted | refused(Verdict) | crowded_out | pushed_out(by: CowId) | failed
+
+pub data News { time: Time, cow: CowId, happening: Happening }
+
+pub type Barn {
+  pub dairy: Dairy,
+  pub readonly now: Time,
+  pub readonly animals: List<Animal>,
+  pub readonly line: Line = Line(),
+  pub readonly news: List<News> = [],
+}
+
+pub fn Barn.new(seed: Int) -> Barn {
+  cows = List.filled_by(herd_size, id => herd.make_cow(seed, id, tanker_time))
+  var barn = Barn {
+    dairy: Dairy(cows.map(cow => cow.0), tanker_time),
+    now: tanker_time,
+    animals: cows.map(cow => cow.1),
+  }
+
+  barn.run_until(start_time)
+  barn
+}
+
+pub fn Barn.is_over(self) -> Bool { @now >= end_time }
+
+pub fn Barn.run_until(edit self, time: Time) {
+  while @now + tick_length <= time and not @is_over() { @tick() }
+}
+
+pub fn Barn.break_robot(edit self, robot: RobotId) {
+  session = @dairy.robots[robot].job.session()
+  @dairy.break_robot(robot, @now)
+  if session is some(cut_short) { @let_out(cut_short.cow) }
+}
+
+fn Barn.tick(edit self) {
+  @now += tick_length
+  for cow in 0..herd_size { @move_cow(cow) }
+  for robot in 0..robot_count { @run_robot(robot) }
+}
+
+fn Barn.move_cow(edit self, cow: CowId) {
+  if not @animals[cow].walk.has_arrived(@now) { return }
+  if @animals[cow].walk.to is :gate { return @try_gate(cow) }
+  if not @animals[cow].is_roaming() { return }
+  if @now >= @animals[cow].next_visit {
+    @animals[cow].walk.go_to(:gate, @now)
+  } else if @now >= @animals[cow].restless_at {
+    @wander(cow)
+  }
+}
+
+// She goes to eat, unless she has just eaten or the place that she fancies is taken.
+fn Barn.wander(edit self, cow: CowId) {
+  place = Spot.feed(@animals[cow].rng.below(feed_places))
+  will_eat = @animals[cow].walk.to is not :feed(_) and @animals.all(other => other.walk.to != place)
+  edit animal = @animals[cow]
+  animal.walk.go_to(if will_eat { place } else { :cubicle(cow) }, @now)
+  minutes = if will_eat { animal.rng.between(20, 45) } else { animal.rng.between(30, 100) }
+  animal.restless_at = @now + minutes * minute
+}
+
+fn Barn.try_gate(edit self, cow: CowId) {
+  verdict = @dairy.gate.judge(@dairy.cows[cow], @now)
+  if not verdict.admits { return @turn_away(cow, :refused(verdict), :refused) }
+  match @line.join(Waiter { cow, temper: @dairy.cows[cow].temper }) {
+    :no_room => return @turn_away(cow, :crowded_out, :crowded_out)
+    :pushed_out(victim) => @turn_away(victim, :pushed_out(cow), :pushed_out)
+    :joined => {}
+  }
+
+  @news.push(News { time: @now, cow, happening: :admitted })
+  @close_up_line()
+}
+
+fn Barn.turn_away(edit self, cow: CowId, happening: Happening, outcome: Outcome) {
+  @news.push(News { time: @now, cow, happening })
+  @animals[cow].plan_visit(outcome, @now)
+  @wander(cow)
+}
+
+fn Barn.close_up_line(edit self) {
+  for place, waiter in @line.waiters { @animals[waiter.cow].walk.go_to(:line(place), @now) }
+}
+
+fn Barn.run_robot(edit self, robot: RobotId) {
+  session = @dairy.robots[robot].job.session()
+  @dairy.run_robot(robot, @now)
+  if session is some(ended) and not @dairy.is_in_robot(ended.cow) { @let_out(ended.cow) }
+  if @dairy.robots[robot].job is :idle { @let_in(robot) }
+}
+
+fn Barn.let_in(edit self, robot: RobotId) {
+  cow = @line.take_first() else return
+  session = @animals[cow].next_session(cow, @dairy.cows[cow].expected_yield(@now))
+  @dairy.start_milking(robot, session, @now)
+  @animals[cow].walk.go_to(:robot(robot), @now)
+  @close_up_line()
+}
+
+fn Barn.let_out(edit self, cow: CowId) {
+  if @dairy.cows[cow].is_unfinished() { return @turn_away(cow, :failed, :failed) }
+  @animals[cow].plan_visit(:milked, @now)
+  @wander(cow)
+}
