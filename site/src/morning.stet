@@ -1,0 +1,43 @@
+// The page's state: the morning that's being played, and the clock that drives it.
+import ./rules/units { minute }
+import ./simulation/barn { Barn, start_time, tick_length }
+
+// This herd makes a good first morning, with a line at the robots and a few cows overdue.
+pub const first_seed = 6
+
+pub table Speed | factor: Int {
+  stroll        | 30
+  trot          | 120
+  gallop        | 600
+}
+
+pub var barn = Barn(first_seed)
+pub var is_running = false
+pub var speed = Speed.stroll
+
+// The time that's drawn. It runs ahead of the barn's by less than a tick, so that walks are smooth.
+pub var drawn_time = F64(start_time)
+
+task keep_time {
+  run while @is_running and not @barn.is_over()
+
+  var last_frame = await Window.next_frame()
+  loop {
+    frame = await Window.next_frame()
+
+    // A hidden tab gets no frames, so a long gap counts as a short one.
+    @drawn_time += min(frame - last_frame, 250.0) / 1000.0 * F64(@speed.factor)
+    last_frame = frame
+    time = @drawn_time.floor().to_int() else panic("the clock isn't a number")
+    if time >= @barn.now + tick_length { @barn.run_until(time) }
+  }
+}
+
+pub fn toggle_running() { @is_running = not @is_running }
+
+pub fn set_speed(chosen: Speed) { @speed = chosen }
+
+pub fn skip_ahead() {
+  @barn.run_until(@barn.now + 30 * minute)
+  @drawn_time = F64(@barn.now)
+}

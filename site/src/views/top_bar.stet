@@ -1,0 +1,35 @@
+// The title, the clock, and the buttons that move it.
+import icons { Icon }
+import ../morning { Speed }
+import ../rules/units { clock_text }
+
+pub view TopBar() {
+  live is_over = morning.barn.is_over()
+
+  <header>
+    <hgroup>
+      <h1>"Milking Robot Morning"</h1>
+      <p>"Hoeve De Leeuwerik, Friesland · 120 cows, two robots and you"</p>
+    </hgroup>
+    <div class="controls">
+      <time class="clock">{clock_text(morning.barn.now)}</time>
+      <button class="primary play" disabled={@is_over} on.click={morning.toggle_running()}>
+        if morning.is_running and not @is_over {
+          <Icon name={icons.pause}/>
+          "Pause"
+        } else {
+          <Icon name={icons.play}/>
+          "Play"
+        }
+      </button>
+      <div class="segmented" role="group" aria-label="Speed">
+        for speed in Speed.all {
+          <button aria-pressed={speed == morning.speed} on.click={morning.set_speed(speed)}>
+            "{speed.factor}×"
+          </button>
+        }
+      </div>
+      <button disabled={@is_over} on.click={morning.skip_ahead()}>"Skip 30 min"</button>
+    </div>
+  </header>
+}
