@@ -15,7 +15,7 @@
   --fetch: #f08300;
   --rinse: #14b1ab;
   --cleaning: #8a63d2;
-  --broken: #c92a2a;
+  --broken: #6b4a3a;
   --repair: #e8b100;
   --admitted: #2f9e44;
 }
@@ -32,3 +32,11 @@ h3 { font-size: 1.1rem }
   padding: 1rem;
   min-width: 0;
 }
+
+.job-milking { --job: var(--milk) }
+.job-discarding { --job: var(--flagged) }
+.job-rinsing { --job: var(--rinse) }
+.job-cleaning { --job: var(--cleaning) }
+.job-broken { --job: var(--broken) }
+.job-repairing { --job: var(--repair) }
+.job-idle { --job: #9aa3ab }

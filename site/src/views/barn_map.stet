@@ -3,12 +3,14 @@ import extra/zoomable { Zoomable }
 import ../morning
 import ../rules/cow { CowId, herd_size }
 import ./figures { CowFigure }
+import ./machinery { Machinery }
 import ./scenery { Scenery }
 
 pub view BarnMap() {
   <Zoomable label="The barn">
     <svg viewBox="0 0 1200 530" role="img" aria-label="The barn from above">
       <Scenery/>
+      <Machinery/>
       for cow in 0..herd_size { <PlacedCow cow={cow}/> }
     </svg>
   </Zoomable>

@@ -1,0 +1,20 @@
+import test_tabs { BrowserTab }
+import ./morning { first_seed }
+import ./rules/units { minute }
+import ./simulation/barn { Barn, start_time }
+
+pub fn skip_half_hours(tab: BrowserTab, count: Int) {
+  for _ in 0..count { tab.click("Skip 30 min") }
+}
+
+// The first morning as it goes with no page, for a test to work out what the page should show.
+pub fn barn_after_half_hours(count: Int) -> Barn {
+  var barn = Barn(first_seed)
+  barn.run_until(start_time + count * 30 * minute)
+  barn
+}
+
+// Reads "1,234.5 L" as 12345.
+pub fn deciliters_in(text: Str) -> Int {
+  text.replace(",", "").replace(".", "").replace(" L", "").to_int() else panic("not an amount")
+}

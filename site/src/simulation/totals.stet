@@ -1,0 +1,24 @@
+// The figures that sum up a morning so far.
+import ../rules/units { Deciliters }
+import ./barn { Barn }
+
+pub data Totals {
+  in_tank: Deciliters,
+  discarded: Deciliters,
+  milkings: Int,
+  failed: Int,
+  pushed_out: Int,
+  overdue: Int,
+}
+
+pub fn Totals.new(barn: Barn) -> Totals {
+  tank = barn.dairy.tank
+  Totals {
+    in_tank: tank.total,
+    discarded: tank.discarded,
+    milkings: tank.log.size,
+    failed: tank.log.count(milking => not milking.is_complete),
+    pushed_out: barn.news.count(news => news.happening is :pushed_out(_)),
+    overdue: barn.dairy.cows.count(cow => cow.is_overdue(barn.now)),
+  }
+}

@@ -1,0 +1,24 @@
+// The words that several views use for the same thing.
+import ../rules/job { Job }
+
+// What a robot's job is called. A case's name is also the class that gives it its color.
+pub table Activity | label: Str {
+  milking          | "Milking"
+  discarding       | "Flagged cow"
+  rinsing          | "Rinsing"
+  cleaning         | "Cleaning"
+  broken           | "Broken"
+  repairing        | "In repair"
+  idle             | "Idle"
+}
+
+pub fn activity_of(job: Job) -> Activity {
+  match job {
+    :milking(session) => if session.flag is none { :milking } else { :discarding }
+    :washing(:rinse) => :rinsing
+    :washing(:cleaning) => :cleaning
+    :broken => :broken
+    :repairing => :repairing
+    :idle => :idle
+  }
+}
