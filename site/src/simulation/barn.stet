@@ -2,9 +2,11 @@
 // rest.
 import ../rules/cow { CowId, herd_size }
 import ../rules/dairy { Dairy, RobotId, robot_count }
+import ../rules/fetch_list { Entry, Sighting }
 import ../rules/gate { Verdict }
 import ../rules/units { Time, hour, minute }
 import ./animal { Animal, Outcome }
+import ./farmer { Farmer, Trip }
 import ./floor { Spot, feed_places }
 import ./herd
 import ./line { Line, Waiter }
@@ -25,6 +27,7 @@ pub type Barn {
   pub readonly now: Time,
   pub readonly animals: List<Animal>,
   pub readonly line: Line = Line(),
+  pub readonly farmer: Farmer = Farmer(tanker_time),
   pub readonly news: List<News> = [],
 }
 
@@ -52,9 +55,33 @@ pub fn Barn.break_robot(edit self, robot: RobotId) {
   if session is some(cut_short) { @let_out(cut_short.cow) }
 }
 
+pub fn Barn.cows_to_fetch(self) -> List<Entry> {
+  sightings = List.filled_by(herd_size, cow => Sighting {
+    is_available: @is_available(cow),
+    pushes: @animals[cow].pushes_since_milking,
+  })
+
+  fetch_list.rank(@dairy, sightings, @now)
+}
+
+fn Barn.is_available(self, cow: CowId) -> Bool {
+  @animals[cow].is_roaming() and not @farmer.is_fetching(cow)
+}
+
+pub fn Barn.can_fetch(self, cow: CowId) -> Bool {
+  @is_available(cow) and @dairy.gate.admits(@dairy.cows[cow], @now) and not @is_over()
+}
+
+pub fn Barn.fetch(edit self, cow: CowId) {
+  if @can_fetch(cow) { @farmer.add_trip(Trip { cow, asked_at: @now }) }
+}
+
+pub fn Barn.call_off(edit self, cow: CowId) { @farmer.call_off(cow) }
+
 fn Barn.tick(edit self) {
   @now += tick_length
   for cow in 0..herd_size { @move_cow(cow) }
+  @farmer.work(edit @animals, @now, tick_length)
   for robot in 0..robot_count { @run_robot(robot) }
 }
 
@@ -64,7 +91,8 @@ fn Barn.move_cow(edit self, cow: CowId) {
   if not @animals[cow].is_roaming() { return }
   if @now >= @animals[cow].next_visit {
     @animals[cow].walk.go_to(:gate, @now)
-  } else if @now >= @animals[cow].restless_at {
+    @farmer.close_trip(cow, :came_herself)
+  } else if @now >= @animals[cow].restless_at and not @farmer.is_fetching(cow) {
     @wander(cow)
   }
 }
@@ -79,10 +107,14 @@ fn Barn.wander(edit self, cow: CowId) {
   animal.restless_at = @now + minutes * minute
 }
 
+// The gate judges a fetched cow like any other, but the farmer waits with her if the line is full.
 fn Barn.try_gate(edit self, cow: CowId) {
+  is_fetched = @farmer.is_fetching(cow)
+  if is_fetched and @line.is_full() { return }
   verdict = @dairy.gate.judge(@dairy.cows[cow], @now)
+  @farmer.close_trip(cow, if verdict.admits { :delivered } else { :refused })
   if not verdict.admits { return @turn_away(cow, :refused(verdict), :refused) }
-  match @line.join(Waiter { cow, temper: @dairy.cows[cow].temper }) {
+  match @line.join(Waiter { cow, temper: @dairy.cows[cow].temper, is_fetched }) {
     :no_room => return @turn_away(cow, :crowded_out, :crowded_out)
     :pushed_out(victim) => @turn_away(victim, :pushed_out(cow), :pushed_out)
     :joined => {}

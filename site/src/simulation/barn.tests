@@ -50,3 +50,61 @@ test "each milking follows one admission by the gate" {
     if pushes > 0 { expect barn.dairy.cows[cow].temper == :timid }
   }
 }
+
+fn stages(barn: Barn) -> List<farmer.Stage> { barn.farmer.trips.map(trip => trip.stage) }
+
+test "a cow that's asked for twice is fetched once, and the farmer goes home" {
+  var barn = Barn(6)
+  cow = barn.cows_to_fetch()[0].cow
+  for _ in 0..2 { barn.fetch(cow) }
+  expect barn.cows_to_fetch().all(entry => entry.cow != cow)
+  barn.run_until(start_time + 40 * minute)
+  expect stages(barn) == [:delivered] and barn.farmer.is_home(barn.now)
+  expect barn.dairy.tank.log.count(milking => milking.cow == cow and milking.ended > start_time)
+    == 1
+  expect 4 * minute < barn.farmer.time_on_foot < 20 * minute
+}
+
+test "a trip can be called off until the farmer reaches her" {
+  var barn = Barn(6)
+  cow = barn.cows_to_fetch()[0].cow
+  barn.fetch(cow)
+  barn.tick()
+  barn.call_off(cow)
+  expect stages(barn).is_empty()
+  barn.fetch(cow)
+  while stages(barn) == [:finding] { barn.tick() }
+  barn.call_off(cow)
+  expect stages(barn) == [:driving]
+}
+
+test "the gate refuses a fetched cow if it was tightened while she walked" {
+  var barn = Barn(6)
+  barn.dairy.gate = gate.Gate { shortest_wait_hours: 4, least_liters: 4 }
+  cow = barn.dairy.cows.find_where(it => 4 * hour < start_time - it.last_milked < 5 * hour)
+    else panic("no such cow")
+  barn.fetch(cow)
+  barn.dairy.gate = gate.Gate {}
+  barn.run_until(start_time + 30 * minute)
+  expect stages(barn) == [:refused] and barn.dairy.cows[cow].last_milked < tanker_time
+}
+
+test "fetching the whole herd to broken robots fills the line, and it clears after the repair" {
+  var barn = Barn(6)
+  for robot in 0..2 { barn.break_robot(robot) }
+  while not barn.is_over() {
+    if barn.now <= 7 * hour and barn.now % hour == 0 {
+      for cow in 0..herd_size { barn.fetch(cow) }
+    }
+
+    if barn.now == 9 * hour {
+      expect barn.line.is_full() and stages(barn).has(:driving)
+      for robot in 0..2 { barn.dairy.repair_robot(robot, barn.now) }
+    }
+
+    barn.tick()
+    expect_everyone_in_place(barn)
+  }
+
+  expect stages(barn).has(:came_herself) and barn.farmer.is_home(barn.now)
+}
