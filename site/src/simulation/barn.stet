@@ -18,6 +18,9 @@ pub const tanker_time = 4 * hour
 pub const start_time = 5 * hour
 pub const end_time = 12 * hour
 
+// How far ahead the simulation looks, to see when a fetched cow would have come by herself.
+pub const foresight = 10 * hour
+
 pub type Happening = admitted | refused(Verdict) | crowded_out | pushed_out(by: CowId) | failed
 
 pub data News { time: Time, cow: CowId, happening: Happening }
@@ -73,7 +76,20 @@ pub fn Barn.can_fetch(self, cow: CowId) -> Bool {
 }
 
 pub fn Barn.fetch(edit self, cow: CowId) {
-  if @can_fetch(cow) { @farmer.add_trip(Trip { cow, asked_at: @now }) }
+  if not @can_fetch(cow) { return }
+  @farmer.add_trip(Trip { cow, asked_at: @now, milked_if_left: @milked_if_left(cow) })
+}
+
+// Plays a copy of the morning on, in which broken robots are repaired and nothing else is changed.
+fn Barn.milked_if_left(self, cow: CowId) -> Time? {
+  var other = copy self
+  for robot in 0..robot_count { other.dairy.repair_robot(robot, @now) }
+  while other.now < @now + foresight {
+    other.tick()
+    if other.dairy.cows[cow].last_milked > @now { return other.now }
+  }
+
+  none
 }
 
 pub fn Barn.call_off(edit self, cow: CowId) { @farmer.call_off(cow) }

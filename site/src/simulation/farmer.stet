@@ -9,7 +9,13 @@ const head_start = 12
 
 pub type Stage = finding | driving | delivered | refused | came_herself
 
-pub data Trip { cow: CowId, asked_at: Time, stage: Stage = :finding }
+pub data Trip {
+  cow: CowId,
+  asked_at: Time,
+  // When she would have been milked without this trip, if that's within `barn.foresight`.
+  milked_if_left: Time?,
+  stage: Stage = :finding,
+}
 
 pub fn Trip.is_open(self) -> Bool { @stage is :finding | :driving }
 

@@ -1,0 +1,33 @@
+// Judges the farmer's trips, by comparing each with a morning in which that cow was left alone.
+import ../rules/tank { Milking }
+import ../rules/units { Seconds, hour }
+import ./barn { foresight }
+import ./farmer { Trip }
+
+pub const worthwhile_gain = 2 * hour
+
+pub type Lesson =
+  | not_milked_yet
+  | refused
+  | came_herself
+  | sooner_by(Seconds)
+  | sooner_by_over(Seconds)
+
+pub fn lesson_of(trip: Trip, log: [Milking]) -> Lesson {
+  match trip.stage {
+    :finding | :driving => return :not_milked_yet
+    :refused => return :refused
+    :came_herself => return :came_herself
+    :delivered => {}
+  }
+
+  milking = log.first_where(it => it.cow == trip.cow and it.ended > trip.asked_at)
+    else return :not_milked_yet
+  if_left =
+    trip.milked_if_left else return :sooner_by_over(trip.asked_at + foresight - milking.ended)
+  :sooner_by(if_left - milking.ended)
+}
+
+pub fn Lesson.was_worth_it(self) -> Bool {
+  self is :sooner_by(gain) | :sooner_by_over(gain) and gain >= worthwhile_gain
+}

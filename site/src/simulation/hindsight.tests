@@ -1,0 +1,27 @@
+import ./barn { Barn, end_time, start_time }
+
+fn milking_at(ended: Int, cow: Int = 7) -> Milking {
+  Milking { cow, robot: 0, ended, amount: 100, flag: none, is_complete: true }
+}
+
+test "a trip is judged by the first milking of that cow after it was asked for" {
+  trip = Trip { cow: 7, asked_at: hour, milked_if_left: 5 * hour, stage: :delivered }
+  log = [milking_at(hour), milking_at(2 * hour, cow: 8), milking_at(3 * hour), milking_at(4 * hour)]
+  expect lesson_of(trip, log[..2]) == :not_milked_yet
+  expect lesson_of(trip, log) == :sooner_by(2 * hour)
+  expect lesson_of(Trip { ..trip, milked_if_left: none }, log) == :sooner_by_over(8 * hour)
+  expect lesson_of(Trip { ..trip, stage: :came_herself }, log) == :came_herself
+}
+
+expect Lesson.sooner_by(2 * hour).was_worth_it()
+expect not Lesson.sooner_by(2 * hour - 1).was_worth_it()
+
+test "what a trip says would have happened is what does happen without it" {
+  var left_alone = Barn(6), fetched = Barn(6)
+  cow = fetched.cows_to_fetch()[each(0..3)].cow
+  fetched.fetch(cow)
+  left_alone.run_until(end_time)
+  milking = left_alone.dairy.tank.log.first_where(it => it.cow == cow and it.ended > start_time)
+  expect milking is not none
+  expect fetched.farmer.trips[0].milked_if_left == milking?.ended
+}
