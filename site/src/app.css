@@ -1,3 +1,8 @@
 .console { max-width: 1640px; margin: 0 auto; padding: 0 1rem 2rem }
-main { display: grid; gap: 1rem }
+main, .column { display: grid; grid-template-columns: minmax(0, 1fr); gap: 0.75rem; align-content: start }
 .map { border-radius: 14px; overflow: hidden }
+
+@media (min-width: 1000px) {
+  main { grid-template: auto 1fr / minmax(0, 1fr) 25rem; align-items: start }
+  .errands { grid-area: 1 / 2 / 3 }
+}

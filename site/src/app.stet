@@ -1,13 +1,21 @@
 import ./views/barn_map { BarnMap }
+import ./views/fetch_panel { FetchPanel }
 import ./views/top_bar { TopBar }
 import ./views/totals_strip { TotalsStrip }
+import ./views/trips_panel { TripsPanel }
 
 view Page() {
   <div class="console">
     <TopBar/>
     <main>
-      <div class="map"><BarnMap/></div>
-      <TotalsStrip/>
+      <div class="column">
+        <div class="map"><BarnMap/></div>
+        <TotalsStrip/>
+      </div>
+      <div class="column errands">
+        <FetchPanel/>
+        <TripsPanel/>
+      </div>
     </main>
   </div>
 }

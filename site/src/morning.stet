@@ -1,4 +1,5 @@
 // The page's state: the morning that's being played, and the clock that drives it.
+import ./rules/cow { CowId }
 import ./rules/units { minute }
 import ./simulation/barn { Barn, start_time, tick_length }
 
@@ -17,6 +18,12 @@ pub var speed = Speed.stroll
 
 // The time that's drawn. It runs ahead of the barn's by less than a tick, so that walks are smooth.
 pub var drawn_time = F64(start_time)
+
+// The page names only the top of the fetch list, since the farmer has time for just a few.
+const short_list_size = 6
+
+pub live to_fetch = @barn.cows_to_fetch()
+pub live short_list = copy @to_fetch[..min(@to_fetch.size, short_list_size)]
 
 task keep_time {
   run while @is_running and not @barn.is_over()
@@ -41,3 +48,7 @@ pub fn skip_ahead() {
   @barn.run_until(@barn.now + 30 * minute)
   @drawn_time = F64(@barn.now)
 }
+
+pub fn fetch(cow: CowId) { @barn.fetch(cow) }
+
+pub fn call_off(cow: CowId) { @barn.call_off(cow) }

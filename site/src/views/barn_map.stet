@@ -2,7 +2,8 @@
 import extra/zoomable { Zoomable }
 import ../morning
 import ../rules/cow { CowId, herd_size }
-import ./figures { CowFigure }
+import ../simulation/walk { Pose }
+import ./figures { CowFigure, FarmerFigure }
 import ./machinery { Machinery }
 import ./scenery { Scenery }
 
@@ -12,19 +13,40 @@ pub view BarnMap() {
       <Scenery/>
       <Machinery/>
       for cow in 0..herd_size { <PlacedCow cow={cow}/> }
+      <PlacedFarmer/>
+      for place, entry in morning.short_list { <RankPin cow={entry.cow} rank={place + 1}/> }
     </svg>
   </Zoomable>
 }
 
-view PlacedCow(cow: CowId) {
-  live pose = morning.barn.animals[cow].walk.pose_at(morning.drawn_time)
-  live is_flagged = morning.barn.dairy.cows[cow].flag is not none
+fn pose_of(cow: CowId) -> Pose { morning.barn.animals[cow].walk.pose_at(morning.drawn_time) }
 
-  <g
-    class="cow"
-    data-number={cow + 1}
-    transform="translate({@pose.point.x} {@pose.point.y}) rotate({@pose.degrees})"
-  >
+fn placement(pose: Pose) -> Text {
+  "translate({pose.point.x} {pose.point.y}) rotate({pose.degrees})"
+}
+
+view PlacedCow(cow: CowId) {
+  live pose = pose_of(cow)
+  live is_flagged = morning.barn.dairy.cows[cow].flag is not none
+  live is_wanted = morning.barn.farmer.is_fetching(cow)
+
+  <g class="cow" data-number={cow + 1} transform={placement(@pose)}>
+    if @is_wanted { <ellipse class="wanted" rx="29" ry="17"/> }
     <CowFigure cow={cow} is_flagged={@is_flagged}/>
+  </g>
+}
+
+view PlacedFarmer() {
+  <g class="farmer" transform={placement(morning.barn.farmer.walk.pose_at(morning.drawn_time))}>
+    <FarmerFigure/>
+  </g>
+}
+
+view RankPin(cow: CowId, rank: Int) {
+  live point = pose_of(cow).point
+
+  <g class="pin" transform="translate({@point.x} {@point.y})">
+    <circle r="12"/>
+    <text y="5.5">{rank}</text>
   </g>
 }

@@ -6,3 +6,7 @@
 .muzzle { fill: #eab0a5 }
 .blaze { stroke: #fffdf8; stroke-width: 2.2; stroke-linecap: round }
 .flag { fill: var(--flagged) }
+
+.clogs { stroke: #f7c600; stroke-width: 7; stroke-linecap: round }
+.overalls { fill: #1456d8; stroke: white; stroke-width: 1.5 }
+.cap { fill: #f3dfae; stroke: #8a6d35 }

@@ -18,3 +18,9 @@ pub view CowFigure(cow: CowId, is_flagged: Bool) {
     }
   </g>
 }
+
+pub view FarmerFigure() {
+  <path class="clogs" d="M 2 -5 H 10 M 2 5 H 7"/>
+  <ellipse class="overalls" rx="7" ry="14"/>
+  <ellipse class="cap" cx="2" rx="8" ry="6.5"/>
+}

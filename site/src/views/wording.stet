@@ -1,5 +1,6 @@
 // The words that several views use for the same thing.
 import ../rules/job { Job }
+import ../rules/units { Seconds, hour }
 
 // What a robot's job is called. A case's name is also the class that gives it its color.
 pub table Activity | label: Str {
@@ -22,3 +23,5 @@ pub fn activity_of(job: Job) -> Activity {
     :idle => :idle
   }
 }
+
+pub fn habit_text(usual_gap: Seconds) -> Text { "every {(usual_gap + hour / 2) / hour} h" }

@@ -1,0 +1,25 @@
+p { margin: 0.3rem 0 0; font-size: 0.87rem }
+ol { list-style: none; margin: 0.5rem 0 0; padding: 0; outline: none }
+
+li {
+  display: grid;
+  grid-template-columns: auto 1fr auto;
+  align-items: center;
+  gap: 0.6rem;
+  margin: 0;
+  padding: 0.4rem 0;
+  border-top: 1px solid var(--border);
+}
+
+.rank {
+  width: 1.6rem;
+  line-height: 1.6rem;
+  border-radius: 50%;
+  background: var(--fetch);
+  color: #2b1700;
+  font-weight: 700;
+  text-align: center;
+}
+
+.badge { margin-left: 0.45rem }
+small { display: block; color: var(--muted-foreground); font-variant-numeric: tabular-nums }

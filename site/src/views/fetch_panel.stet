@@ -1,0 +1,66 @@
+// The ranked list of cows to fetch.
+import ../morning
+import ../rules/fetch_list { Entry }
+import ../rules/units { liters_text, span_text }
+import ./wording { habit_text }
+
+pub view FetchPanel() {
+  live dairy = morning.barn.dairy
+  live now = morning.barn.now
+  live admitted = @dairy.cows.count(cow => @dairy.gate.admits(cow, @now))
+  live shut_out =
+    @dairy.cows.count(cow => cow.is_overdue(@now) and not @dairy.gate.admits(cow, @now))
+  live unnamed = morning.to_fetch.size - morning.short_list.size
+
+  <section class="panel fetch-panel">
+    <h2>"Cows to fetch"</h2>
+    <p class="muted intro">
+      "The gate would admit {@admitted.with_noun("cow", "cows")}, and most will come by themselves. "
+      "A cow's habit is your best clue to who won't."
+    </p>
+    <ol tabindex="-1">
+      for place, entry in morning.short_list { <Row rank={place + 1} entry={entry}/> }
+    </ol>
+    if morning.to_fetch.is_empty() {
+      <p class="note">"Nobody needs fetching. Time for koffie."</p>
+    }
+    if @unnamed > 0 {
+      <p class="muted note">"And {@unnamed} more, less urgent."</p>
+    }
+    if @shut_out > 0 {
+      <p class="warning note">
+        "Your gate settings shut out {@shut_out.with_noun("overdue cow", "overdue cows")}."
+      </p>
+    }
+  </section>
+}
+
+view Row(rank: Int, entry: Entry) {
+  live cow = morning.barn.dairy.cows[entry.cow]
+  live animal = morning.barn.animals[entry.cow]
+  live now = morning.barn.now
+
+  <li>
+    <span class="rank">{rank}</span>
+    <div>
+      <strong class="cow-name">{@cow.name}</strong>
+      match entry.reason {
+        :unfinished => <span class="badge danger">"Failed partway"</span>
+        :overdue => <span class="badge warning">"Overdue"</span>
+        :pushed_out => <span class="badge primary">"Pushed out"</span>
+      }
+      <small>
+        "{liters_text(@cow.expected_yield(@now))} after {span_text(@cow.time_since_milking(@now))}"
+        " · comes {habit_text(@animal.usual_gap)}"
+      </small>
+    </div>
+    <button
+      class="small"
+      aria-label="Fetch {@cow.name}"
+      disabled={not morning.barn.can_fetch(entry.cow)}
+      on.click={morning.fetch(entry.cow)}
+    >
+      "Fetch"
+    </button>
+  </li>
+}

@@ -1,0 +1,39 @@
+import test_tabs { css, open_tab }
+import ../helpers { barn_after_half_hours }
+
+with test_tabs
+
+test "the list names the top six, and pins their ranks to them on the map" {
+  tab = open_tab("/")
+  names = tab.texts(css(".fetch-panel .cow-name"))
+  expect names == ["Antje 38", "Neeltje 51", "Ymkje 73", "Tetje 19", "Bertha 39", "Trijntje 108"]
+  expect tab.texts(css(".fetch-panel .badge"))[..2] == ["Failed partway", "Overdue"]
+  expect tab.is_visible("And 2 more, less urgent.")
+
+  pin = tab.attribute(css(".pin", text: "2"), "transform") else panic("there's no pin")
+  expect (tab.attribute(css(".cow[data-number='51']"), "transform") else "").starts_with(pin)
+}
+
+test "a cow leaves the list while she's being fetched, and returns if that's called off" {
+  tab = open_tab("/")
+  tab.click("Fetch Neeltje 51")
+  expect not tab.is_visible("Fetch Neeltje 51") and tab.count(css(".wanted")) == 1
+  expect tab.texts(css(".trips small")) == ["Waiting for you"]
+  tab.click("Call off Neeltje 51")
+  expect tab.is_visible("Fetch Neeltje 51") and tab.count(css(".trips li")) == 0
+}
+
+test "a double click doesn't also fetch the cow who moves up the list" {
+  tab = open_tab("/")
+  _ = tab.bounding_box("Fetch Neeltje 51")  // This moves the test to a browser that has a layout.
+  tab.double_click("Fetch Neeltje 51")
+  expect tab.texts(css(".trips .cow-name")) == ["Neeltje 51"]
+}
+
+test "a row gives her expected milk, how long it has been, and her habit" {
+  cow = barn_after_half_hours(0).dairy.cows[50]
+  waited = 5 * 3600 - cow.last_milked
+  milk = cow.daily_yield * (43_200 + (waited - 43_200) / 2) / 86_400
+  expect open_tab("/").texts(css(".fetch-panel small"))[1]
+    == "{liters_text(milk)} after {span_text(waited)} · comes every 16 h"
+}

@@ -1,0 +1,65 @@
+// The farmer's trips, newest first, and whether each turned out to be worth the walk.
+import ../morning
+import ../rules/units { span_text }
+import ../simulation/farmer { Trip }
+import ../simulation/hindsight { Lesson, lesson_of }
+
+pub view TripsPanel() {
+  live farmer = morning.barn.farmer
+
+  <section class="panel trips">
+    <header>
+      <h2>"Your walks"</h2>
+      <span class="muted on-foot">"{span_text(@farmer.time_on_foot)} on foot"</span>
+    </header>
+    if @farmer.trips.is_empty() {
+      <p class="muted">
+        "Pick a cow to fetch, and press Play. Once she's milked, you'll learn how much later she "
+        "would have come by herself. Two hours makes it worth the walk."
+      </p>
+    }
+    <ul tabindex="-1">
+      for trip in reverse @farmer.trips key (trip.cow, trip.asked_at) { <Row trip={trip}/> }
+    </ul>
+  </section>
+}
+
+view Row(trip: Trip) {
+  live name = morning.barn.dairy.cows[trip.cow].name
+  live lesson = lesson_of(trip, morning.barn.dairy.tank.log)
+  live is_over = morning.barn.is_over()
+
+  <li>
+    <div>
+      <strong class="cow-name">{@name}</strong>
+      <small>{describe(trip, @lesson, @is_over)}</small>
+    </div>
+    if trip.stage is :finding and not @is_over {
+      <button
+        class="small ghost"
+        aria-label="Call off {@name}"
+        on.click={morning.call_off(trip.cow)}
+      >
+        "Call off"
+      </button>
+    } else if @lesson.was_worth_it() {
+      <span class="badge success">"Worth the walk"</span>
+    } else if @lesson is not :not_milked_yet {
+      <span class="badge">"Not worth it"</span>
+    }
+  </li>
+}
+
+fn describe(trip: Trip, lesson: Lesson, is_over: Bool) -> Text {
+  match lesson {
+    :not_milked_yet if is_over => "Not milked by noon"
+    :not_milked_yet if trip.stage is :finding => "Waiting for you"
+    :not_milked_yet if trip.stage is :driving => "Going to the gate with you"
+    :not_milked_yet => "Through the gate"
+    :refused => "The gate refused her"
+    :came_herself => "She set off before you got there"
+    :sooner_by(gain) if gain <= 0 => "Milked no sooner"
+    :sooner_by(gain) => "Milked {span_text(gain)} sooner"
+    :sooner_by_over(gain) => "Milked over {span_text(gain)} sooner"
+  }
+}
