@@ -40,3 +40,13 @@ h3 { font-size: 1.1rem }
 .job-broken { --job: var(--broken) }
 .job-repairing { --job: var(--repair) }
 .job-idle { --job: #9aa3ab }
+
+.swatch::before {
+  content: "";
+  display: inline-block;
+  width: 0.7em;
+  height: 0.7em;
+  margin-right: 0.4em;
+  border-radius: 50%;
+  background: var(--job);
+}

@@ -1,5 +1,7 @@
+import widgets/tooltips
 import ./views/barn_map { BarnMap }
 import ./views/fetch_panel { FetchPanel }
+import ./views/robots_panel { RobotsPanel }
 import ./views/top_bar { TopBar }
 import ./views/totals_strip { TotalsStrip }
 import ./views/trips_panel { TripsPanel }
@@ -16,6 +18,8 @@ view Page() {
         <FetchPanel/>
         <TripsPanel/>
       </div>
+      <div class="panel"><RobotsPanel/></div>
     </main>
+    <tooltips.Tooltips/>
   </div>
 }

@@ -1,6 +1,7 @@
 // The page's state: the morning that's being played, and the clock that drives it.
 import ./rules/cow { CowId }
-import ./rules/units { minute }
+import ./rules/dairy { RobotId }
+import ./rules/units { Time, minute }
 import ./simulation/barn { Barn, start_time, tick_length }
 
 // This herd makes a good first morning, with a line at the robots and a few cows overdue.
@@ -52,3 +53,9 @@ pub fn skip_ahead() {
 pub fn fetch(cow: CowId) { @barn.fetch(cow) }
 
 pub fn call_off(cow: CowId) { @barn.call_off(cow) }
+
+pub fn break_robot(robot: RobotId) { @barn.break_robot(robot) }
+
+pub fn repair_robot(robot: RobotId) { @barn.dairy.repair_robot(robot, @barn.now) }
+
+pub fn toggle_cleaning(robot: RobotId, time: Time) { @barn.dairy.toggle_cleaning(robot, time) }

@@ -1,0 +1,124 @@
+// Each robot's state and controls, and a timeline of its morning on which to plan cleanings.
+import ../morning
+import ../rules/dairy { RobotId, robot_count }
+import ../rules/job { Spell }
+import ../rules/robot { Robot }
+import ../rules/units { Time, clock_text, hour, liters_text, minute, span_text }
+import ../simulation/barn { end_time, tanker_time }
+import ./wording { Activity, activity_of }
+
+pub view RobotsPanel() {
+  for robot in 0..robot_count { <RobotRow id={robot}/> }
+  <p class="muted hint">
+    "Press a + to plan a cleaning, and again to cancel it. A cleaning takes 25 minutes, a repair "
+    "20, and the rinse after a flagged cow 5."
+  </p>
+}
+
+view RobotRow(id: RobotId) {
+  live robot = morning.barn.dairy.robots[id]
+  live now = morning.barn.now
+  live spells = @robot.spells(@now)
+
+  <section class="robot" data-number={id + 1}>
+    <header>
+      <h3>"Robot {id + 1}"</h3>
+      <p class="doing swatch job-{activity_of(@robot.job).name}">
+        {describe(@robot, @now)}
+        if @robot.is_cleaning_due(@now) and @robot.job != :washing(:cleaning) {
+          " · cleaning is next"
+        }
+      </p>
+      <Buttons id={id}/>
+    </header>
+    <Timeline id={id} spells={@spells}/>
+    <ul class="time-spent">
+      for activity in Activity.all {
+        spent = @spells.sum(it => if activity_of(it.job) == activity { it.to - it.from } else { 0 })
+        if spent > 0 {
+          <li class="swatch job-{activity.name}">"{activity.label} {span_text(spent)}"</li>
+        }
+      }
+    </ul>
+  </section>
+}
+
+fn describe(robot: Robot, now: Time) -> Text {
+  left = "{((robot.ends_at() else now) - now).ceil_div(minute)} min left"
+  match robot.job {
+    :milking(session) => {
+      name = morning.barn.dairy.cows[session.cow].name
+      destination = if session.flag is none { "tank" } else { "drain" }
+      "Milking {name}: {liters_text(session.amount_after(now - robot.since))} for the {destination}"
+    }
+    :washing(_) | :repairing => "{activity_of(robot.job).label}, {left}"
+    :broken => "Broken until you repair it"
+    :idle => "Waiting for a cow"
+  }
+}
+
+view Buttons(id: RobotId) {
+  live robot = morning.barn.dairy.robots[id]
+  live is_over = morning.barn.is_over()
+  live is_broken = @robot.job is :broken
+  live verb = if @is_broken { "Repair" } else { "Break" }
+
+  <button
+    class="small"
+    aria-label="Clean now, robot {id + 1}"
+    disabled={@is_over or @robot.is_cleaning_due(morning.barn.now)}
+    on.click={morning.toggle_cleaning(id, morning.barn.now)}
+  >
+    "Clean now"
+  </button>
+  <button
+    class="small"
+    class.primary={@is_broken}
+    aria-label="{@verb} robot {id + 1}"
+    disabled={@is_over}
+    on.click={
+      // Otherwise a double click would break the robot and repair it.
+      if event.click_count > 1 { return }
+      if @is_broken { morning.repair_robot(id) } else { morning.break_robot(id) }
+    }
+  >
+    {@verb}
+  </button>
+}
+
+view Timeline(id: RobotId, spells: [Spell]) {
+  live planned = morning.barn.dairy.robots[id].planned_cleanings
+
+  <div class="timeline">
+    <svg
+      viewBox="{tanker_time} 0 {end_time - tanker_time} 1"
+      preserveAspectRatio="none"
+      aria-hidden="true"
+    >
+      for i, spell in spells key i {
+        <rect
+          class="job-{activity_of(spell.job).name}"
+          x={spell.from}
+          width={spell.to - spell.from}
+          height="1"
+        />
+      }
+    </svg>
+    for slot in 0..(end_time - tanker_time) / (30 * minute) {
+      time = tanker_time + slot * 30 * minute
+      <div class="slot">
+        <button
+          class="plain"
+          aria-label="Clean robot {id + 1} at {clock_text(time)}"
+          aria-pressed={@planned.has(time)}
+          data-tip="Cleaning at {clock_text(time)}"
+          disabled={time <= morning.barn.now}
+          on.click={morning.toggle_cleaning(id, time)}
+        >
+          if @planned.has(time) { "✓" } else { "+" }
+        </button>
+        if time % hour == 0 { <small aria-hidden="true">{clock_text(time)}</small> }
+      </div>
+    }
+  </div>
+}
