@@ -1,5 +1,7 @@
 import widgets/tooltips
+import ./morning
 import ./views/barn_map { BarnMap }
+import ./views/cow_card { CowCard }
 import ./views/fetch_panel { FetchPanel }
 import ./views/robots_panel { RobotsPanel }
 import ./views/top_bar { TopBar }
@@ -7,7 +9,7 @@ import ./views/totals_strip { TotalsStrip }
 import ./views/trips_panel { TripsPanel }
 
 view Page() {
-  <div class="console">
+  <div class="console" on.keydown.escape={morning.select(none)}>
     <TopBar/>
     <main>
       <div class="column">
@@ -20,6 +22,7 @@ view Page() {
       </div>
       <div class="panel"><RobotsPanel/></div>
     </main>
+    if morning.selected is some(cow) { <CowCard key={cow} id={cow}/> }
     <tooltips.Tooltips/>
   </div>
 }

@@ -1,5 +1,5 @@
 // The page's state: the morning that's being played, and the clock that drives it.
-import ./rules/cow { CowId }
+import ./rules/cow { CowId, Flag }
 import ./rules/dairy { RobotId }
 import ./rules/units { Time, minute }
 import ./simulation/barn { Barn, start_time, tick_length }
@@ -16,6 +16,7 @@ pub table Speed | factor: Int {
 pub var barn = Barn(first_seed)
 pub var is_running = false
 pub var speed = Speed.stroll
+pub var selected: CowId? = none
 
 // The time that's drawn. It runs ahead of the barn's by less than a tick, so that walks are smooth.
 pub var drawn_time = F64(start_time)
@@ -59,3 +60,7 @@ pub fn break_robot(robot: RobotId) { @barn.break_robot(robot) }
 pub fn repair_robot(robot: RobotId) { @barn.dairy.repair_robot(robot, @barn.now) }
 
 pub fn toggle_cleaning(robot: RobotId, time: Time) { @barn.dairy.toggle_cleaning(robot, time) }
+
+pub fn select(cow: CowId?) { @selected = cow }
+
+pub fn set_flag(cow: CowId, flag: Flag?) { @barn.dairy.set_flag(cow, flag) }

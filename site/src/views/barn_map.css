@@ -3,3 +3,5 @@ svg { display: block; width: 100%; user-select: none }
 .pin, .farmer { pointer-events: none }
 .pin circle { fill: var(--fetch); stroke: white; stroke-width: 2.5 }
 .pin text { fill: #2b1700; font-size: 16px; font-weight: 700; text-anchor: middle }
+.cow { cursor: pointer }
+.selected { fill: #cfe2ff; stroke: #1f4e9c; stroke-width: 3 }

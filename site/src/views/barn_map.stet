@@ -30,7 +30,8 @@ view PlacedCow(cow: CowId) {
   live is_flagged = morning.barn.dairy.cows[cow].flag is not none
   live is_wanted = morning.barn.farmer.is_fetching(cow)
 
-  <g class="cow" data-number={cow + 1} transform={placement(@pose)}>
+  <g class="cow" data-number={cow + 1} transform={placement(@pose)} on.click={morning.select(cow)}>
+    if morning.selected == cow { <ellipse class="selected" rx="34" ry="22"/> }
     if @is_wanted { <ellipse class="wanted" rx="29" ry="17"/> }
     <CowFigure cow={cow} is_flagged={@is_flagged}/>
   </g>

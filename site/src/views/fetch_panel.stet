@@ -2,6 +2,7 @@
 import ../morning
 import ../rules/fetch_list { Entry }
 import ../rules/units { liters_text, span_text }
+import ./cow_card { CowName }
 import ./wording { habit_text }
 
 pub view FetchPanel() {
@@ -43,7 +44,7 @@ view Row(rank: Int, entry: Entry) {
   <li>
     <span class="rank">{rank}</span>
     <div>
-      <strong class="cow-name">{@cow.name}</strong>
+      <CowName id={entry.cow}/>
       match entry.reason {
         :unfinished => <span class="badge danger">"Failed partway"</span>
         :overdue => <span class="badge warning">"Overdue"</span>

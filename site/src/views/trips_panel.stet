@@ -3,6 +3,7 @@ import ../morning
 import ../rules/units { span_text }
 import ../simulation/farmer { Trip }
 import ../simulation/hindsight { Lesson, lesson_of }
+import ./cow_card { CowName }
 
 pub view TripsPanel() {
   live farmer = morning.barn.farmer
@@ -31,7 +32,7 @@ view Row(trip: Trip) {
 
   <li>
     <div>
-      <strong class="cow-name">{@name}</strong>
+      <CowName id={trip.cow}/>
       <small>{describe(trip, @lesson, @is_over)}</small>
     </div>
     if trip.stage is :finding and not @is_over {

@@ -1,6 +1,7 @@
 // The words that several views use for the same thing.
 import ../rules/job { Job }
 import ../rules/units { Seconds, hour }
+import ../simulation/floor { Spot }
 
 // What a robot's job is called. A case's name is also the class that gives it its color.
 pub table Activity | label: Str {
@@ -25,3 +26,12 @@ pub fn activity_of(job: Job) -> Activity {
 }
 
 pub fn habit_text(usual_gap: Seconds) -> Text { "every {(usual_gap + hour / 2) / hour} h" }
+
+pub table whereabouts(heading_for: Spot, has_arrived: Bool) -> Str {
+  :cubicle(_) | true => "Lying down"
+  :feed(_)    | true => "Eating"
+  :line(_)    | _    => "In line"
+  :robot(_)   | _    => "In a robot"
+  :gate       | _    => "Going to the gate"
+  _           | _    => "Walking"
+}

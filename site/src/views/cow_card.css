@@ -1,0 +1,23 @@
+.cow-name { font-weight: 700; color: inherit; text-decoration: none }
+.cow-name:hover { text-decoration: underline }
+
+.cow-card {
+  position: fixed;
+  inset: auto 1rem 1rem auto;
+  z-index: 10;
+  width: min(25rem, 100vw - 2rem);
+  max-height: calc(100dvh - 2rem);
+  overflow-y: auto;
+  border: 2px solid var(--primary);
+  box-shadow: 0 10px 40px rgb(0 0 0 / 0.3);
+  outline: none;
+}
+
+header, footer { display: flex; align-items: center; gap: 0.7rem }
+hgroup, select { flex: 1; min-width: 0 }
+hgroup p { margin: 0; color: var(--muted-foreground) }
+svg { width: 5rem; border-radius: 8px; background: #e5cf98 }
+dl { display: grid; grid-template-columns: auto auto; gap: 0.1rem 1rem; margin: 0.7rem 0 }
+dt { color: var(--muted-foreground) }
+dd { margin: 0; text-align: right; font-variant-numeric: tabular-nums }
+.verdict { margin: 0 0 0.7rem; font-size: 0.9rem }

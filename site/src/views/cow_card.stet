@@ -1,0 +1,76 @@
+// The card for the selected cow. It isn't modal, so she can be watched on the map while it's open.
+import icons { Icon }
+import ../morning
+import ../rules/cow { CowId, Flag }
+import ../rules/units { clock_text, liters_text, span_text }
+import ./figures { CowFigure }
+import ./wording { habit_text, whereabouts }
+
+// A cow's name, as a button that opens her card.
+pub view CowName(id: CowId) {
+  <button class="link cow-name" on.click={morning.select(id)}>
+    {morning.barn.dairy.cows[id].name}
+  </button>
+}
+
+pub view CowCard(id: CowId) {
+  live cow = morning.barn.dairy.cows[id]
+  live walk = morning.barn.animals[id].walk
+  live verdict = morning.barn.dairy.gate.judge(@cow, morning.barn.now)
+
+  <aside class="panel cow-card" aria-label="Selected cow" tabindex="-1" autofocus>
+    <header>
+      <svg viewBox="-28 -17 56 34" aria-hidden="true">
+        <CowFigure cow={id} is_flagged={@cow.flag is not none}/>
+      </svg>
+      <hgroup>
+        <h2>{@cow.name}</h2>
+        <p>"{@cow.temper.label} · {whereabouts(@walk.to, @walk.has_arrived(morning.barn.now))}"</p>
+      </hgroup>
+      <button class="ghost icon" aria-label="Close" on.click={morning.select(none)}>
+        <Icon name={icons.x}/>
+      </button>
+    </header>
+    <Facts id={id}/>
+    <p class="verdict" class.success={@verdict.admits}>
+      if @verdict.admits { "The gate would admit her: " } else { "The gate would refuse her: " }
+      "{@verdict.label}."
+    </p>
+    <footer>
+      <FlagPicker id={id}/>
+      <button disabled={not morning.barn.can_fetch(id)} on.click={morning.fetch(id)}>
+        if morning.barn.farmer.is_fetching(id) { "Being fetched" } else { "Fetch her" }
+      </button>
+    </footer>
+  </aside>
+}
+
+view Facts(id: CowId) {
+  live cow = morning.barn.dairy.cows[id]
+  live now = morning.barn.now
+
+  <dl>
+    <dt>"Last milked"</dt>
+    <dd>"{clock_text(@cow.last_milked)}, {span_text(@cow.time_since_milking(@now))} ago"</dd>
+    <dt>"Expected now"</dt>
+    <dd>{liters_text(@cow.expected_yield(@now))}</dd>
+    <dt>"Gives in a day"</dt>
+    <dd>{liters_text(@cow.daily_yield)}</dd>
+    <dt>"Comes by herself"</dt>
+    <dd>{habit_text(morning.barn.animals[id].usual_gap)}</dd>
+  </dl>
+}
+
+view FlagPicker(id: CowId) {
+  <select
+    aria-label="Her milk"
+    disabled={morning.barn.is_over()}
+    value={morning.barn.dairy.cows[id].flag}
+    on.change={morning.set_flag(id, value)}
+  >
+    <option value="">"Not flagged"</option>
+    for flag in Flag.all {
+      <option value={flag.name}>"Discard: {flag.label.lower_ascii()}"</option>
+    }
+  </select>
+}
