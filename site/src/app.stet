@@ -2,8 +2,8 @@ import widgets/tooltips
 import ./morning
 import ./views/barn_map { BarnMap }
 import ./views/cow_card { CowCard }
+import ./views/desk { Desk }
 import ./views/fetch_panel { FetchPanel }
-import ./views/robots_panel { RobotsPanel }
 import ./views/top_bar { TopBar }
 import ./views/totals_strip { TotalsStrip }
 import ./views/trips_panel { TripsPanel }
@@ -20,7 +20,7 @@ view Page() {
         <FetchPanel/>
         <TripsPanel/>
       </div>
-      <div class="panel"><RobotsPanel/></div>
+      <Desk/>
     </main>
     if morning.selected is some(cow) { <CowCard key={cow} id={cow}/> }
     <tooltips.Tooltips/>

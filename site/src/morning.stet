@@ -1,6 +1,7 @@
 // The page's state: the morning that's being played, and the clock that drives it.
 import ./rules/cow { CowId, Flag }
 import ./rules/dairy { RobotId }
+import ./rules/gate { Gate }
 import ./rules/units { Time, minute }
 import ./simulation/barn { Barn, start_time, tick_length }
 
@@ -64,3 +65,5 @@ pub fn toggle_cleaning(robot: RobotId, time: Time) { @barn.dairy.toggle_cleaning
 pub fn select(cow: CowId?) { @selected = cow }
 
 pub fn set_flag(cow: CowId, flag: Flag?) { @barn.dairy.set_flag(cow, flag) }
+
+pub fn set_gate(gate: Gate) { @barn.dairy.gate = gate }

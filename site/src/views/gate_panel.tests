@@ -1,0 +1,46 @@
+import test_tabs { BrowserTab, css, open_tab }
+import ../helpers { barn_after_half_hours, skip_half_hours }
+
+with test_tabs
+
+fn open_with_gate(shortest: Int, liters: Int, longest: Int) -> BrowserTab {
+  tab = open_tab("/")
+  tab.click("Gate settings")
+  tab.type("Shortest wait", "{shortest}")
+  tab.type("Least expected yield", "{liters}")
+  tab.type("Longest wait", "{longest}")
+  tab
+}
+
+fn coordinate(tab: BrowserTab, name: Str, axis: Str) -> F64 {
+  (tab.attribute(css(".dot[data-tip='{name}']"), axis) else "").to_float() else panic("no such dot")
+}
+
+test "the green region follows the sliders, and holds just the admitted cows" {
+  tab = open_with_gate(8, 12, 14)
+  expect tab.texts(css("output")) == ["8 h", "12 L", "14 h"]
+  expect tab.attribute(css(".open-region"), "points")
+    == "264,10 264,154 432,154 432,250 600,250 600,10"
+
+  var admitted = 0
+  for cow in barn_after_half_hours(0).dairy.cows {
+    (x, y) = (coordinate(tab, cow.name, "cx"), coordinate(tab, cow.name, "cy"))
+    is_inside = x >= 432.0 or (x >= 264.0 and y <= 154.0)
+    is_admitted = tab.count(css(".admitted[data-tip='{cow.name}']")) == 1
+    expect is_admitted == (is_inside or cow.name == "Antje 38")
+    if is_admitted { admitted += 1 }
+  }
+
+  expect tab.has_text(css(".intro"), "would admit {admitted} cows")
+}
+
+test "a strict gate takes overdue cows off the list, says so, and milks fewer" {
+  tab = open_with_gate(10, 16, 16)
+  shut_out = barn_after_half_hours(0).dairy.cows
+    .count(cow => -11 * hour < cow.last_milked <= -7 * hour and cow.expected_yield(5 * hour) < 160)
+  expect tab.is_visible("Your gate settings shut out {shut_out} overdue cows.")
+  expect not tab.is_visible("Fetch Trijntje 108")
+  skip_half_hours(tab, 4)
+  milkings = tab.texts(css(".totals dd"))[2].to_int() else panic("not a count")
+  expect milkings < barn_after_half_hours(4).dairy.tank.log.size - 10
+}
