@@ -26,6 +26,7 @@ h2 { font-size: 1.25rem }
 h3 { font-size: 1.1rem }
 
 .panel {
+  --background: var(--card);
   background: var(--card);
   border: 1px solid var(--border);
   border-radius: 14px;

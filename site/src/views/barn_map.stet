@@ -25,12 +25,19 @@ fn placement(pose: Pose) -> Text {
   "translate({pose.point.x} {pose.point.y}) rotate({pose.degrees})"
 }
 
+// A click here is a shortcut. With a keyboard, the herd's table opens the same card.
 view PlacedCow(cow: CowId) {
   live pose = pose_of(cow)
   live is_flagged = morning.barn.dairy.cows[cow].flag is not none
   live is_wanted = morning.barn.farmer.is_fetching(cow)
 
-  <g class="cow" data-number={cow + 1} transform={placement(@pose)} on.click={morning.select(cow)}>
+  <g
+    class="cow"
+    role="presentation"
+    data-number={cow + 1}
+    transform={placement(@pose)}
+    on.click={morning.select(cow)}
+  >
     if morning.selected == cow { <ellipse class="selected" rx="34" ry="22"/> }
     if @is_wanted { <ellipse class="wanted" rx="29" ry="17"/> }
     <CowFigure cow={cow} is_flagged={@is_flagged}/>

@@ -1,11 +1,15 @@
 // The tabs under the map.
 import widgets/tabs
 import ./gate_panel { GatePanel }
+import ./herd_table { HerdTable }
+import ./milk_log { MilkLog }
 import ./robots_panel { RobotsPanel }
 
 table Topic | label: Str {
   robots    | "Robots"
   gate      | "Gate settings"
+  herd      | "Herd"
+  log       | "Milk log"
 }
 
 pub view Desk() {
@@ -25,6 +29,8 @@ pub view Desk() {
       match @topic {
         :robots => <RobotsPanel/>
         :gate => <GatePanel/>
+        :herd => <HerdTable/>
+        :log => <MilkLog/>
       }
     </tabs.Panel>
   </div>

@@ -105,6 +105,7 @@ view Dot(id: CowId) {
 
   <circle
     class="dot"
+    role="presentation"
     class.admitted={morning.barn.dairy.gate.admits(@cow, @now)}
     class.unfinished={@cow.is_unfinished()}
     class.selected={morning.selected == id}
