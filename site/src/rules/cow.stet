@@ -3,7 +3,7 @@ import ./units { Deciliters, Seconds, Time, hour }
 
 pub const herd_size = 120
 
-// After this long without a milking, a cow is overdue, and her full udder makes milk half as fast.
+// After this long without a full milking, a cow is overdue. A full udder makes milk half as fast.
 pub const overdue_after = 12 * hour
 
 pub type CowId = Int where 0 <= it < herd_size
@@ -21,24 +21,28 @@ pub table Flag | label: Str {
   mastitis     | "Mastitis"
 }
 
+// The milk that a failed milking left in a cow, and when she was last milked out.
+pub data Leftover { amount: Deciliters, last_emptied: Time }
+
 pub data Cow {
   name: Text,
   temper: Temper = :calm,
   daily_yield: Deciliters,
   last_milked: Time,
   flag: Flag? = none,
-  // The milk that her last milking left behind, if it failed partway.
-  left_behind: Deciliters? = none,
+  left_behind: Leftover? = none,
 }
 
 pub fn Cow.is_unfinished(self) -> Bool { @left_behind is not none }
 
 pub fn Cow.time_since_milking(self, now: Time) -> Seconds { now - @last_milked }
 
-pub fn Cow.is_overdue(self, now: Time) -> Bool { @time_since_milking(now) >= overdue_after }
+pub fn Cow.last_emptied(self) -> Time { @left_behind?.last_emptied else @last_milked }
+
+pub fn Cow.is_overdue(self, now: Time) -> Bool { now - @last_emptied() >= overdue_after }
 
 pub fn Cow.expected_yield(self, now: Time) -> Deciliters {
   elapsed = @time_since_milking(now)
   productive = elapsed - max(0, elapsed - overdue_after) / 2
-  (@left_behind else 0) + @daily_yield * productive / (24 * hour)
+  (@left_behind?.amount else 0) + @daily_yield * productive / (24 * hour)
 }

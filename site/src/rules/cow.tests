@@ -10,7 +10,10 @@ test "an udder fills steadily for twelve hours, and half as fast after that" {
 }
 
 test "milk that a failed milking left behind is still expected" {
-  expect Cow { ..antje(), left_behind: 55 }.expected_yield(0) == 85
+  expect Cow {
+    ..antje(),
+    left_behind: Leftover { amount: 55, last_emptied: -9 * hour },
+  }.expected_yield(0) == 85
 }
 
 test "a cow is overdue from twelve hours on" {

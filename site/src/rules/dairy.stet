@@ -1,6 +1,6 @@
 // The cows' records, the gate, the robots and the tank, as one value that keeps the dairy's rules.
 // The simulation and the page can change it only through the methods here.
-import ./cow { Cow, CowId, Flag, herd_size }
+import ./cow { Cow, CowId, Flag, Leftover, herd_size }
 import ./gate { Gate }
 import ./job { FlowTime, Job, Session, Spell }
 import ./robot { Robot }
@@ -115,6 +115,7 @@ fn Dairy.settle_milking(edit self, robot: RobotId, now: Time) {
   })
 
   edit cow = @cows[session.cow]
+  leftover = Leftover { amount: session.full_amount - amount, last_emptied: cow.last_emptied() }
   cow.last_milked = now
-  cow.left_behind = if is_complete { none } else { session.full_amount - amount }
+  cow.left_behind = if is_complete { none } else { leftover }
 }

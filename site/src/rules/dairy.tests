@@ -54,6 +54,16 @@ test "a breakdown fails the milking in that robot alone" {
   expect dairy.gate.judge(dairy.cows[8], 310) == :unfinished
 }
 
+test "failed milkings don't stop a cow from becoming overdue" {
+  var dairy = new_dairy()
+  for robot in 0..2 {
+    dairy.start_milking(robot, session_of(7), robot * hour)
+    dairy.break_robot(robot, robot * hour + 10)
+  }
+
+  expect not dairy.cows[7].is_overdue(2 * hour - 1) and dairy.cows[7].is_overdue(2 * hour)
+}
+
 // With only three cows, random steps often meet on the same one.
 type Few = Int where 0 <= it < 3
 

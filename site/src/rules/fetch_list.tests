@@ -24,7 +24,7 @@ fn listed(
 test "cows that are merely due aren't listed" { expect listed([milked(11)]).is_empty() }
 
 test "a failed milking comes first, and then the most milk carried the longest" {
-  failed = Cow { ..milked(0), left_behind: 40 }
+  failed = Cow { ..milked(0), left_behind: cow.Leftover { amount: 40, last_emptied: -7 * hour } }
   expect listed([milked(12), milked(14), milked(13, liters_a_day: 44), failed])
     == [(3, :unfinished), (2, :overdue), (1, :overdue), (0, :overdue)]
 }

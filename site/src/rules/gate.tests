@@ -19,7 +19,8 @@ test "a cow with little milk is admitted after the longest wait" {
 }
 
 test "a failed milking lets a cow straight back, even with nothing left" (gate: Gate) {
-  expect gate.judge(Cow { ..giving(24), left_behind: 0 }, 0) == :unfinished
+  left_behind = cow.Leftover { amount: 0, last_emptied: 0 }
+  expect gate.judge(Cow { ..giving(24), left_behind }, 0) == :unfinished
 }
 
 test "a milking that's dated in the future doesn't open the gate" (gate: Gate) {
