@@ -4,6 +4,7 @@ import ./views/barn_map { BarnMap }
 import ./views/cow_card { CowCard }
 import ./views/desk { Desk }
 import ./views/fetch_panel { FetchPanel }
+import ./views/news { NewsPanel }
 import ./views/top_bar { TopBar }
 import ./views/totals_strip { TotalsStrip }
 import ./views/trips_panel { TripsPanel }
@@ -19,6 +20,7 @@ view Page() {
       <div class="column errands">
         <FetchPanel/>
         <TripsPanel/>
+        <NewsPanel/>
       </div>
       <Desk/>
     </main>

@@ -5,6 +5,7 @@ import ../rules/cow { CowId, herd_size }
 import ../simulation/walk { Pose }
 import ./figures { CowFigure, FarmerFigure }
 import ./machinery { Machinery }
+import ./news { Captions }
 import ./scenery { Scenery }
 
 pub view BarnMap() {
@@ -15,6 +16,7 @@ pub view BarnMap() {
       for cow in 0..herd_size { <PlacedCow cow={cow}/> }
       <PlacedFarmer/>
       for place, entry in morning.short_list { <RankPin cow={entry.cow} rank={place + 1}/> }
+      <Captions/>
     </svg>
   </Zoomable>
 }

@@ -29,7 +29,7 @@ test "a cow that the gate would refuse can't be fetched, and the card says why" 
   tab.click(css(".cow[data-number='{just_milked + 1}']"))
   expect tab.is_visible("The gate would refuse her: it's too soon after her last milking.")
   expect tab.is_disabled("Fetch her")
-  tab.click("Antje 38")
+  tab.click(css(".fetch-panel .cow-name", text: "Antje 38"))
   expect tab.is_visible("The gate would admit her: her last milking failed partway.")
 }
 
