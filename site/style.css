@@ -34,6 +34,8 @@ h3 { font-size: 1.1rem }
   min-width: 0;
 }
 
+.panel.slim { padding-block: 0.6rem }
+
 .job-milking { --job: var(--milk) }
 .job-discarding { --job: var(--flagged) }
 .job-rinsing { --job: var(--rinse) }

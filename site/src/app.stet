@@ -1,3 +1,4 @@
+import widgets/dialog
 import widgets/tooltips
 import ./morning
 import ./views/barn_map { BarnMap }
@@ -5,6 +6,7 @@ import ./views/cow_card { CowCard }
 import ./views/desk { Desk }
 import ./views/fetch_panel { FetchPanel }
 import ./views/news { NewsPanel }
+import ./views/report { GoalList, NoonReport }
 import ./views/top_bar { TopBar }
 import ./views/totals_strip { TotalsStrip }
 import ./views/trips_panel { TripsPanel }
@@ -14,6 +16,7 @@ view Page() {
     <TopBar/>
     <main>
       <div class="column">
+        <section class="panel slim" aria-label="Goals"><GoalList/></section>
         <div class="map"><BarnMap/></div>
         <TotalsStrip/>
       </div>
@@ -25,6 +28,8 @@ view Page() {
       <Desk/>
     </main>
     if morning.selected is some(cow) { <CowCard key={cow} id={cow}/> }
+    if morning.shows_report { <NoonReport/> }
+    <dialog.ConfirmDialog/>
     <tooltips.Tooltips/>
   </div>
 }

@@ -14,10 +14,14 @@ pub table Speed | factor: Int {
   gallop        | 600
 }
 
+pub var seed = first_seed
 pub var barn = Barn(first_seed)
 pub var is_running = false
 pub var speed = Speed.stroll
 pub var selected: CowId? = none
+
+var wants_report = true
+pub live shows_report = @barn.is_over() and @wants_report
 
 // The time that's drawn. It runs ahead of the barn's by less than a tick, so that walks are smooth.
 pub var drawn_time = F64(start_time)
@@ -42,6 +46,17 @@ task keep_time {
     if time >= @barn.now + tick_length { @barn.run_until(time) }
   }
 }
+
+pub fn start_over(new_seed: Int) {
+  @seed = new_seed
+  @barn = Barn(new_seed)
+  @drawn_time = F64(start_time)
+  @is_running = false
+  @selected = none
+  @wants_report = true
+}
+
+pub fn show_report(is_shown: Bool) { @wants_report = is_shown }
 
 pub fn toggle_running() { @is_running = not @is_running }
 

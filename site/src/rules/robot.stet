@@ -81,6 +81,10 @@ pub fn Robot.is_cleaning_due(self, now: Time) -> Bool {
   @planned_cleanings.any(planned => planned <= now)
 }
 
+pub fn Robot.has_been_cleaned(self) -> Bool {
+  @history.any(it => it.job == :washing(:cleaning) and it.to - it.from >= Wash.cleaning.seconds)
+}
+
 // A cleaning that falls due waits for the robot's current job, so it never cuts a milking short.
 pub fn Robot.follow_schedule(edit self, now: Time) {
   claim @job.session() == old @job.session()

@@ -48,6 +48,8 @@ pub fn Barn.new(seed: Int) -> Barn {
 
 pub fn Barn.is_over(self) -> Bool { @now >= end_time }
 
+pub fn Barn.overdue_count(self) -> Int { @dairy.cows.count(cow => cow.is_overdue(@now)) }
+
 pub fn Barn.run_until(edit self, time: Time) {
   while @now + tick_length <= time and not @is_over() { @tick() }
 }

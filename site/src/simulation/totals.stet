@@ -1,6 +1,6 @@
 // The figures that sum up a morning so far.
 import ../rules/units { Deciliters }
-import ./barn { Barn }
+import ./barn { Barn, end_time }
 
 pub data Totals {
   in_tank: Deciliters,
@@ -19,6 +19,13 @@ pub fn Totals.new(barn: Barn) -> Totals {
     milkings: tank.log.size,
     failed: tank.log.count(milking => not milking.is_complete),
     pushed_out: barn.news.count(news => news.happening is :pushed_out(_)),
-    overdue: barn.dairy.cows.count(cow => cow.is_overdue(barn.now)),
+    overdue: barn.overdue_count(),
   }
+}
+
+// How the morning ends if the farmer does nothing at all.
+pub fn Totals.left_alone(seed: Int) -> Totals {
+  var barn = Barn(seed)
+  barn.run_until(end_time)
+  Totals(barn)
 }

@@ -1,7 +1,16 @@
 // The title, the clock, and the buttons that move it.
 import icons { Icon }
+import widgets/dialog
 import ../morning { Speed }
 import ../rules/units { clock_text }
+
+action ask_to_start_over() {
+  skip if running
+
+  if await dialog.confirm("Start this morning over?", accept: "Back to 05:00") {
+    morning.start_over(morning.seed)
+  }
+}
 
 pub view TopBar() {
   live is_over = morning.barn.is_over()
@@ -29,7 +38,19 @@ pub view TopBar() {
           </button>
         }
       </div>
-      <button disabled={@is_over} on.click={morning.skip_ahead()}>"Skip 30 min"</button>
+      if @is_over {
+        <button on.click={morning.show_report(true)}>"See the report"</button>
+      } else {
+        <button on.click={morning.skip_ahead()}>"Skip 30 min"</button>
+      }
+      <button
+        class="ghost icon"
+        aria-label="Start over"
+        data-tip="Start over"
+        on.click={ask_to_start_over()}
+      >
+        <Icon name={icons.rotate_ccw}/>
+      </button>
     </div>
   </header>
 }

@@ -3,7 +3,6 @@
   grid-template-columns: repeat(auto-fit, minmax(6.4rem, 1fr));
   gap: 0.5rem;
   margin: 0;
-  padding-block: 0.6rem;
 }
 
 dt { font-size: 0.85rem; color: var(--muted-foreground) }

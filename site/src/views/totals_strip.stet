@@ -5,7 +5,7 @@ import ../simulation/totals { Totals }
 pub view TotalsStrip() {
   live totals = Totals(morning.barn)
 
-  <dl class="totals panel">
+  <dl class="totals panel slim">
     <div><dt>"In the tank"</dt><dd>{liters_text(@totals.in_tank)}</dd></div>
     <div><dt>"Discarded"</dt><dd>{liters_text(@totals.discarded)}</dd></div>
     <div><dt>"Milkings"</dt><dd>{@totals.milkings}</dd></div>

@@ -1,0 +1,26 @@
+// The three things that make a good morning.
+import ../rules/dairy { robot_count }
+import ./barn { Barn }
+import ./hindsight { lesson_of }
+
+pub const most_overdue = 5
+
+pub data Goals { overdue: Int, robots_cleaned: Int, good_walks: Int, wasted_walks: Int }
+
+pub fn Goals.new(barn: Barn) -> Goals {
+  lessons = barn.farmer.trips.map(trip => lesson_of(trip, barn.dairy.tank.log))
+  Goals {
+    overdue: barn.overdue_count(),
+    robots_cleaned: barn.dairy.robots.count(robot => robot.has_been_cleaned()),
+    good_walks: lessons.count(lesson => lesson.was_worth_it()),
+    wasted_walks: lessons.count(
+      lesson => lesson is not :not_milked_yet and not lesson.was_worth_it()
+    ),
+  }
+}
+
+pub fn Goals.is_herd_milked(self) -> Bool { @overdue <= most_overdue }
+
+pub fn Goals.are_robots_clean(self) -> Bool { @robots_cleaned == robot_count }
+
+pub fn Goals.were_walks_wise(self) -> Bool { @good_walks > 0 and @good_walks >= 2 * @wasted_walks }

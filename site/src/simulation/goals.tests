@@ -1,0 +1,43 @@
+import ../rules/units { hour, minute }
+import ./barn { end_time }
+
+test "a farmer who stays in bed meets none of the first morning's goals" {
+  var barn = Barn(6)
+  barn.run_until(end_time)
+  goals = Goals(barn)
+  expect not goals.is_herd_milked() and not goals.are_robots_clean() and not goals.were_walks_wise()
+}
+
+// Spares the robots for fuller cows, fetches the lazy ones, and rounds up stragglers at the end.
+fn play_well(seed: Int) -> Goals {
+  var barn = Barn(seed)
+  barn.dairy.gate.least_liters = 12
+  barn.dairy.gate.longest_wait_hours = 10
+  barn.dairy.toggle_cleaning(0, 6 * hour)
+  barn.dairy.toggle_cleaning(1, 8 * hour)
+  while not barn.is_over() {
+    for entry in barn.cows_to_fetch() {
+      if barn.animals[entry.cow].usual_gap > 15 * hour or barn.now > 11 * hour {
+        barn.fetch(entry.cow)
+      }
+    }
+
+    barn.run_until(barn.now + 15 * minute)
+  }
+
+  Goals(barn)
+}
+
+test "a farmer who goes by what the page shows can meet all three" {
+  goals = play_well(6)
+  expect goals.is_herd_milked() and goals.are_robots_clean() and goals.were_walks_wise()
+}
+
+test "a cleaning that's cut short doesn't count" {
+  var barn = Barn(6)
+  barn.dairy.toggle_cleaning(0, barn.now)
+  barn.run_until(barn.now + 20 * minute)
+  barn.break_robot(0)
+  barn.run_until(barn.now + hour)
+  expect Goals(barn).robots_cleaned == 0
+}

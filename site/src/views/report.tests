@@ -1,0 +1,57 @@
+import test_tabs { css, open_tab, wait }
+import ../helpers { barn_after_half_hours, skip_half_hours }
+
+with test_tabs
+
+test "the report compares the morning with one that was left alone" {
+  tab = open_tab("/")
+  tab.click("Fetch Neeltje 51")
+  tab.click("Fetch Antje 38")
+  tab.click("Clean now, robot 1")
+  skip_half_hours(tab, 14)
+  totals = tab.texts(css(".totals dd"))
+  expect tab.texts(css(".report .goals small"))
+    == ["{totals[5]} not milked out for 12 hours", "1 of 2 cleaned", "1 of 2 worth the walk"]
+  expect tab.count(css(".report .met")) == 0
+  expect tab.texts(css(".yours")) == [totals[0], totals[2], totals[5], totals[4]]
+  expect tab.texts(css(".in-bed")) == ["1,168.9 L", "102", "10", "18"].map(it => "{it} without you")
+}
+
+test "a goal is ticked as soon as it's met" {
+  tab = open_tab("/")
+  tab.click("Fetch Neeltje 51")
+  for robot in 1..=2 { tab.click("Clean now, robot {robot}") }
+  skip_half_hours(tab, 2)
+  expect tab.texts(css(".met strong")) == ["Clean both robots", "Make two walks in three count"]
+}
+
+test "the clock stops at noon, nothing can be changed, and a new herd starts paused" {
+  tab = open_tab("/")
+  first_list = tab.texts(css(".fetch-panel li"))
+  tab.set_frame_rate(4)
+  skip_half_hours(tab, 13)
+  tab.click("600×")
+  tab.click("Play")
+  wait(10s)
+  tab.click("Look around")
+  expect tab.texts(css(".clock")) == ["12:00"]
+  expect tab.is_disabled("Play") and tab.is_disabled("Break robot 1")
+  expect tab.is_disabled(css(".fetch-panel li:first-child > button"))
+  tab.click("See the report")
+  tab.click("New herd")
+  wait(5s)
+  expect tab.texts(css(".clock")) == ["05:00"] and tab.texts(css(".fetch-panel li")) != first_list
+}
+
+test "starting over asks first, and then brings back the very same morning" {
+  tab = open_tab("/")
+  at_first = tab.texts(css("main"))
+  tab.click("Fetch Neeltje 51")
+  skip_half_hours(tab, 1)
+  tab.click("Start over")
+  tab.click("Cancel")
+  expect tab.texts(css(".clock")) == ["05:30"]
+  tab.click("Start over")
+  tab.click("Back to 05:00")
+  expect tab.texts(css("main")) == at_first
+}
