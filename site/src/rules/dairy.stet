@@ -2,10 +2,10 @@
 // The simulation and the page can change it only through the methods here.
 import ./cow { Cow, CowId, Flag, Leftover, herd_size }
 import ./gate { Gate }
-import ./job { FlowTime, Job, Session, Spell }
+import ./job { Session }
 import ./robot { Robot }
 import ./tank { Milking, Tank }
-import ./units { Deciliters, Seconds, Time }
+import ./units { Time }
 
 pub const robot_count = 2
 
@@ -46,6 +46,7 @@ pub fn Dairy.is_in_robot(self, cow: CowId) -> Bool {
 // The session's flag comes from the cow's record, whatever the caller put there.
 pub fn Dairy.start_milking(edit self, robot: RobotId, session: Session, now: Time) {
   require @robots[robot].job is :idle and not @is_in_robot(session.cow)
+  claim @robots[robot].job == :milking(Session { ..session, flag: @cows[session.cow].flag })
 
   @robots[robot].start_milking(Session { ..session, flag: @cows[session.cow].flag }, now)
 }
@@ -53,6 +54,11 @@ pub fn Dairy.start_milking(edit self, robot: RobotId, session: Session, now: Tim
 // Clearing a flag doesn't rescue a milking that's under way.
 pub fn Dairy.set_flag(edit self, cow: CowId, flag: Flag?) {
   claim @cows[cow].flag == flag
+  claim every robot in 0..robot_count {
+    if (old @robots)[robot].job.session()?.flag is not none {
+      @robots[robot].job.session()?.flag is not none
+    }
+  }
 
   if flag is some(reason) {
     for edit robot in @robots { robot.flag_milking(cow, reason) }

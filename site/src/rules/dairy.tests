@@ -1,4 +1,4 @@
-import ./units { hour }
+import ./units { Seconds, hour }
 
 fn new_dairy() -> Dairy {
   Dairy(List.filled(herd_size, Cow { name: "Antje", daily_yield: 300, last_milked: -10 * hour }), 0)

@@ -28,9 +28,16 @@ pub fn rank(dairy: Dairy, sightings: [Sighting], now: Time) -> List<Entry> {
 
   claim every entry in result { dairy.gate.admits(dairy.cows[entry.cow], now) }
   claim every i in 1..result.size { result[i - 1].sort_key() <= result[i].sort_key() }
+  claim every i in 1..result.size {
+    if dairy.cows[result[i].cow].is_unfinished() { dairy.cows[result[i - 1].cow].is_unfinished() }
+  }
 
   var entries = List<Entry>()
   for id in 0..herd_size {
+    invariant every entry in entries {
+      (entry.reason == :unfinished) == dairy.cows[entry.cow].is_unfinished()
+    }
+
     cow = dairy.cows[id]
     if not sightings[id].is_available or not dairy.gate.admits(cow, now) { continue }
     reason = reason_to_fetch(cow, sightings[id].pushes, now) else continue

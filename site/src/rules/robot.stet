@@ -95,6 +95,8 @@ pub fn Robot.follow_schedule(edit self, now: Time) {
 // Every change of job comes through here. A robot that owes a wash does that before it goes idle.
 fn Robot.switch_to(edit self, next: Job, now: Time) {
   proved require if next is :milking(_) { @job is :idle }
+  claim @history == old @history + [Spell { job: old @job, from: old @since, to: now }]
+  claim @since == now
 
   match @job {
     :milking(session) if session.flag is not none => @needs_rinse = true

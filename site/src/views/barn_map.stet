@@ -19,6 +19,11 @@ pub view BarnMap() {
       <Captions/>
     </svg>
   </Zoomable>
+  <p class="legend">
+    <span class="swatch job-discarding">"Flagged: her milk is discarded"</span>
+    <span class="swatch to-fetch">"On the fetch list"</span>
+    <span>"Press any cow to meet her"</span>
+  </p>
 }
 
 fn pose_of(cow: CowId) -> Pose { morning.barn.animals[cow].walk.pose_at(morning.drawn_time) }

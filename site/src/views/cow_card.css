@@ -3,7 +3,7 @@
 
 .cow-card {
   position: fixed;
-  inset: auto 1rem 1rem auto;
+  inset: auto max(1rem, 50vw - 805px) 1rem auto;
   z-index: 10;
   width: min(25rem, 100vw - 2rem);
   max-height: calc(100dvh - 2rem);
@@ -17,7 +17,7 @@ header, footer { display: flex; align-items: center; gap: 0.7rem }
 hgroup, select { flex: 1; min-width: 0 }
 hgroup p { margin: 0; color: var(--muted-foreground) }
 svg { width: 5rem; border-radius: 8px; background: #e5cf98 }
-dl { display: grid; grid-template-columns: auto auto; gap: 0.1rem 1rem; margin: 0.7rem 0 }
+dl { display: grid; grid-template-columns: auto auto; align-items: baseline; gap: 0.1rem 1rem; margin: 0.7rem 0 }
 dt { color: var(--muted-foreground) }
 dd { margin: 0; text-align: right; font-variant-numeric: tabular-nums }
 .verdict { margin: 0 0 0.7rem; font-size: 0.9rem }

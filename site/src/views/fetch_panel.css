@@ -5,13 +5,14 @@ li {
   display: grid;
   grid-template-columns: auto 1fr auto;
   align-items: center;
-  gap: 0.6rem;
+  gap: 0 0.6rem;
   margin: 0;
   padding: 0.4rem 0;
   border-top: 1px solid var(--border);
 }
 
 .rank {
+  grid-row: 1 / 3;
   width: 1.6rem;
   line-height: 1.6rem;
   border-radius: 50%;
@@ -22,4 +23,10 @@ li {
 }
 
 .badge { margin-left: 0.45rem }
-small { display: block; color: var(--muted-foreground); font-variant-numeric: tabular-nums }
+li > button { grid-area: 1 / 3 / 3 }
+small { grid-area: 2 / 2; color: var(--muted-foreground); font-variant-numeric: tabular-nums }
+
+@media (max-width: 450px) {
+  li > button { grid-row: 1 }
+  small { grid-column: 2 / 4 }
+}

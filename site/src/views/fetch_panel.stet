@@ -50,11 +50,11 @@ view Row(rank: Int, entry: Entry) {
         :overdue => <span class="badge warning">"Overdue"</span>
         :pushed_out => <span class="badge primary">"Pushed out"</span>
       }
-      <small>
-        "{liters_text(@cow.expected_yield(@now))} after {span_text(@cow.time_since_milking(@now))}"
-        " · comes {habit_text(@animal.usual_gap)}"
-      </small>
     </div>
+    <small>
+      "{liters_text(@cow.expected_yield(@now))} after {span_text(@cow.time_since_milking(@now))}"
+      " · comes {habit_text(@animal.usual_gap)}"
+    </small>
     <button
       class="small"
       aria-label="Fetch {@cow.name}"

@@ -10,8 +10,9 @@ text { fill: #33404d; font-size: 15px; text-anchor: middle }
 
 .pipe, .running { fill: none; stroke-linejoin: round }
 .pipe { stroke: #7f8d9a; stroke-width: 8 }
+.pipe.waste { stroke: #96566c }
 .running { stroke: white; stroke-width: 4; stroke-dasharray: 12 5 }
-.running.discarded { stroke: #ff7aa8 }
+.running.discarded { stroke: #ffc2d8 }
 
 .stall { fill: color-mix(in srgb, var(--job) 30%, white); stroke: var(--job); stroke-width: 3 }
 .cabinet { fill: var(--job); stroke: var(--job); stroke-width: 3 }

@@ -16,7 +16,8 @@ const tank_height = 160.0
 pub view Machinery() {
   <GateLamp/>
   for robot in 0..robot_count {
-    <path class="pipe" d={pipe(robot, to_drain: false) + pipe(robot, to_drain: true)}/>
+    <path class="pipe waste" d={pipe(robot, to_drain: true)}/>
+    <path class="pipe" d={pipe(robot)}/>
   }
   for robot in 0..robot_count {
     <RunningMilk robot={robot}/>
@@ -26,8 +27,12 @@ pub view Machinery() {
 }
 
 fn pipe(robot: RobotId, to_drain: Bool = false) -> Text {
-  ending = if to_drain { "H 1060 V 304 H 1100" } else { "H 1124 V 62" }
-  "M {Spot.robot(robot).point().x + 29.0} 96 V 34 {ending} "
+  x = Spot.robot(robot).point().x
+  if to_drain {
+    "M {x + 35.0} 96 V 46 H 1060 V 304 H 1100"
+  } else {
+    "M {x + 23.0} 96 V 30 H 1124 V 62"
+  }
 }
 
 view GateLamp() {

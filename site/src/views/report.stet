@@ -8,6 +8,7 @@ import ../simulation/totals { Totals }
 
 pub view GoalList() {
   live goals = Goals(morning.barn)
+  live walks = @goals.good_walks + @goals.wasted_walks
 
   <ul class="goals">
     <Goal title="At most {most_overdue} cows overdue at noon" is_met={@goals.is_herd_milked()}>
@@ -17,7 +18,11 @@ pub view GoalList() {
       "{@goals.robots_cleaned} of 2 cleaned"
     </Goal>
     <Goal title="Make two walks in three count" is_met={@goals.were_walks_wise()}>
-      "{@goals.good_walks} of {@goals.good_walks + @goals.wasted_walks} worth the walk"
+      if @walks == 0 {
+        "No cow fetched and milked yet"
+      } else {
+        "{@goals.good_walks} of {@walks} worth the walk"
+      }
     </Goal>
   </ul>
 }
@@ -49,6 +54,7 @@ pub view NoonReport() {
       <Compared label="Overdue" yours="{@yours.overdue}" in_bed="{@in_bed.overdue}"/>
       <Compared label="Pushed out" yours="{@yours.pushed_out}" in_bed="{@in_bed.pushed_out}"/>
     </dl>
+    <p class="luck">"One change ripples through the whole line, so small differences are luck."</p>
     <footer>
       <button class="ghost" on.click={morning.show_report(false)}>"Look around"</button>
       <button on.click={morning.start_over(morning.seed)}>"Same herd again"</button>

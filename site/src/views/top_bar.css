@@ -14,3 +14,16 @@ hgroup p { margin: 0; font-size: 0.85rem; color: var(--muted-foreground) }
 @media (min-width: 1000px) {
   header { position: sticky; top: 0; z-index: 5 }
 }
+
+/* On a small screen, the title scrolls away and only the controls stay. */
+@media (max-width: 999px) {
+  header { display: contents }
+  hgroup { padding-top: 0.7rem }
+  .controls { position: sticky; top: 0; z-index: 5; padding: 0.4rem 0; background: var(--paper) }
+  .clock { flex: 1 }
+}
+
+@media (max-width: 600px) {
+  .controls { justify-content: space-between; row-gap: 0.2rem }
+  .clock { flex-basis: 60%; font-size: 1.6rem }
+}

@@ -1,0 +1,13 @@
+import test_tabs { becomes_true, css, open_tab }
+
+test "good milk is seen running to the tank, and a flagged cow's to the drain" with test_tabs {
+  tab = open_tab("/")
+  tab.set_frame_rate(4)
+  tab.click("120×")
+  tab.click("Play")
+
+  // Both robots finish an unflagged cow at 05:05.
+  expect becomes_true(5s, () => tab.count(css(".running[d$='H 1124 V 62']")) == 2)
+  expect becomes_true(20s, () => tab.count(css(".robot-box.job-rinsing")) == 1)
+  expect (tab.attribute(css(".running.discarded"), "d") else "").ends_with("V 304 H 1100")
+}
