@@ -1,4 +1,5 @@
 import test_tabs { css, open_tab, wait }
+import ./helpers { barn_after_half_hours }
 
 with test_tabs
 
@@ -19,4 +20,10 @@ test "the clock runs only while it's playing, at the chosen speed" {
   expect tab.texts(css(".clock")) == ["05:36"]
 }
 
-test "the whole herd is drawn" { expect open_tab("/").count(css(".cow")) == 120 }
+test "the whole herd is drawn, with a band on just the flagged cows" {
+  tab = open_tab("/")
+  expect tab.count(css(".cow")) == 120
+  for id, cow in barn_after_half_hours(0).dairy.cows {
+    expect (tab.count(css(".cow[data-number='{id + 1}'] .flag")) == 1) == (cow.flag is not none)
+  }
+}

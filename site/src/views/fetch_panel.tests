@@ -8,6 +8,7 @@ test "the list names the top six, and pins their ranks to them on the map" {
   names = tab.texts(css(".fetch-panel .cow-name"))
   expect names == ["Antje 38", "Neeltje 51", "Ymkje 73", "Tetje 19", "Bertha 39", "Trijntje 108"]
   expect tab.texts(css(".fetch-panel .badge"))[..2] == ["Failed partway", "Overdue"]
+  expect tab.texts(css(".rank")) == ["1", "2", "3", "4", "5", "6"]
   expect tab.is_visible("And 2 more, less urgent.")
 
   pin = tab.attribute(css(".pin", text: "2"), "transform") else panic("there's no pin")

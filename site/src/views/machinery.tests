@@ -1,6 +1,8 @@
 import test_tabs { becomes_true, css, open_tab }
 
-test "good milk is seen running to the tank, and a flagged cow's to the drain" with test_tabs {
+with test_tabs
+
+test "good milk is seen running to the tank, and a flagged cow's to the drain" {
   tab = open_tab("/")
   tab.set_frame_rate(4)
   tab.click("120×")
@@ -10,4 +12,13 @@ test "good milk is seen running to the tank, and a flagged cow's to the drain" w
   expect becomes_true(5s, () => tab.count(css(".running[d$='H 1124 V 62']")) == 2)
   expect becomes_true(20s, () => tab.count(css(".robot-box.job-rinsing")) == 1)
   expect (tab.attribute(css(".running.discarded"), "d") else "").ends_with("V 304 H 1100")
+}
+
+test "the gate's lamp is red as a cow is refused, and green as one is admitted" {
+  tab = open_tab("/")
+  tab.set_frame_rate(4)
+  tab.click("Play")
+  expect becomes_true(10s, () => tab.texts(css(".caption")).has("Too little milk"))
+  expect tab.count(css(".gate.shut")) == 1
+  expect becomes_true(20s, () => tab.count(css(".gate.open")) == 1)
 }
