@@ -26,7 +26,6 @@ h2 { font-size: 1.25rem }
 h3 { font-size: 1.1rem }
 
 .panel {
-  --background: var(--card);
   background: var(--card);
   border: 1px solid var(--border);
   border-radius: 14px;
@@ -35,6 +34,7 @@ h3 { font-size: 1.1rem }
 }
 
 .panel.slim { padding-block: 0.6rem }
+.panel tr:not(:hover) { --row-background: var(--card) }
 
 .job-milking { --job: var(--milk) }
 .job-discarding { --job: var(--flagged) }

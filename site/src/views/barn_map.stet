@@ -57,10 +57,12 @@ view PlacedFarmer() {
   </g>
 }
 
+// A pin hides a flagged cow's band, so it wears that color as a ring.
 view RankPin(cow: CowId, rank: Int) {
   live point = pose_of(cow).point
+  live is_flagged = morning.barn.dairy.cows[cow].flag is not none
 
-  <g class="pin" transform="translate({@point.x} {@point.y})">
+  <g class="pin" class.flagged={@is_flagged} transform="translate({@point.x} {@point.y})">
     <circle r="12"/>
     <text y="5.5">{rank}</text>
   </g>

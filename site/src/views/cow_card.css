@@ -1,4 +1,4 @@
-.cow-name { font-weight: 700; color: inherit; text-decoration: none }
+.cow-name { font-weight: 700; color: inherit; text-decoration: none; white-space: nowrap }
 .cow-name:hover { text-decoration: underline }
 
 .cow-card {

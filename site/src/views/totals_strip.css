@@ -1,8 +1,12 @@
 .totals {
   display: grid;
-  grid-template-columns: repeat(auto-fit, minmax(6.4rem, 1fr));
+  grid-template-columns: repeat(3, 1fr);
   gap: 0.5rem;
   margin: 0;
+}
+
+@media (min-width: 680px) {
+  .totals { grid-template-columns: 7.5rem repeat(5, auto) }
 }
 
 dt { font-size: 0.85rem; color: var(--muted-foreground) }
