@@ -42,7 +42,7 @@ pub view HerdTable() {
     column("place", "Doing", width: 150),
     column("temper", "Temper", filter: true),
     column("milk", "Milk", filter: true),
-    column("waited", "Since milking", searchable: false),
+    column("waited", "Waited", searchable: false),
     column("expected", "Expected", searchable: false),
     column("usual_gap", "Comes", searchable: false),
   ]
