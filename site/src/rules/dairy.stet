@@ -32,6 +32,16 @@ pub type Dairy {
       }
     }
   }
+  // Flagging, repairing and the like leave the tank and its log alone.
+  claim every pub method except [run_robot, break_robot] { identical(@tank, old @tank) }
+  // They leave all that the gate goes by alone too, so only a milking changes a cow's wait.
+  claim every pub method except [run_robot, break_robot] {
+    every id in 0..herd_size { @cows[id] == Cow { ..(old @cows)[id], flag: @cows[id].flag } }
+  }
+  // Only the farmer sets or clears a flag.
+  claim every pub method except [set_flag] {
+    every id in 0..herd_size { @cows[id].flag == (old @cows)[id].flag }
+  }
 
 pub fn Dairy.new(take cows: List<Cow>, now: Time) -> Dairy {
   require cows.size == herd_size
@@ -54,6 +64,7 @@ pub fn Dairy.start_milking(edit self, robot: RobotId, session: Session, now: Tim
 // Clearing a flag doesn't rescue a milking that's under way.
 pub fn Dairy.set_flag(edit self, cow: CowId, flag: Flag?) {
   claim @cows[cow].flag == flag
+  claim every other in 0..herd_size { other == cow or @cows[other] == (old @cows)[other] }
   claim every robot in 0..robot_count {
     if (old @robots)[robot].job.session()?.flag is not none {
       @robots[robot].job.session()?.flag is not none

@@ -64,6 +64,21 @@ test "failed milkings don't stop a cow from becoming overdue" {
   expect not dairy.cows[7].is_overdue(2 * hour - 1) and dairy.cows[7].is_overdue(2 * hour)
 }
 
+test "flagging, repairing and planning a cleaning neither move milk nor end a cow's wait" {
+  var dairy = new_dairy()
+  dairy.start_milking(0, session_of(7), 0)
+  dairy.run_robot(0, 450)
+  dairy.break_robot(0, 460)
+  before = copy dairy
+
+  dairy.set_flag(7, :mastitis)
+  dairy.set_flag(7, none)
+  dairy.repair_robot(0, 470)
+  dairy.toggle_cleaning(0, 480)
+  expect dairy.tank == before.tank and dairy.cows == before.cows
+  expect dairy.gate.judge(dairy.cows[7], 480) == :too_soon
+}
+
 // With only three cows, random steps often meet on the same one.
 type Few = Int where 0 <= it < 3
 
