@@ -112,7 +112,7 @@ spec fn Dairy.has_settled(self, before: Dairy, robot: RobotId, now: Time) -> Boo
 
   @tank.total == before.tank.total + (if is_flagged { 0 } else { session.amount_after(elapsed) })
     and (not is_flagged or @robots[robot].needs_rinse)
-    and @cows[session.cow].is_unfinished() == (elapsed < session.full_time())
+    and @cows[session.cow].is_unfinished() != session.is_complete_after(elapsed)
     and @robots[robot].job is not :milking(_)
 }
 
@@ -121,7 +121,7 @@ fn Dairy.settle_milking(edit self, robot: RobotId, now: Time) {
   session = @robots[robot].job.session() else return
   elapsed = now - @robots[robot].since
   amount = session.amount_after(elapsed)
-  is_complete = elapsed >= session.full_time()
+  is_complete = session.is_complete_after(elapsed)
   @tank.receive(Milking {
     cow: session.cow,
     robot,

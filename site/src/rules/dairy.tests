@@ -44,6 +44,15 @@ test "a cow that kicks the cups off is readmitted at once, until she's milked ou
   expect dairy.gate.judge(dairy.cows[7], 750) == :too_soon
 }
 
+test "a kick stops the milk and fails the milking, however late the robot notices" {
+  noticed = each(259, 450, hour)
+  var dairy = new_dairy()
+  dairy.start_milking(0, session_of(7, kicks_after: 250), 0)
+  if each(true, false) { dairy.run_robot(0, noticed) } else { dairy.break_robot(0, noticed) }
+  expect dairy.tank.total == 40 and dairy.cows[7].expected_yield(noticed) == 80
+  expect dairy.gate.judge(dairy.cows[7], noticed) == :unfinished
+}
+
 test "a breakdown fails the milking in that robot alone" {
   var dairy = new_dairy()
   dairy.start_milking(0, session_of(7), 0)

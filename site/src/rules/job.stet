@@ -26,8 +26,25 @@ pub data Session {
 
 pub fn Session.full_time(self) -> Seconds { attach_time + @flow_time }
 
+// A robot is only looked at now and then, and the time since a kick mustn't count as milking.
+fn Session.time_milked(self, elapsed: Seconds) -> Seconds {
+  min(elapsed, @kicks_after else elapsed)
+}
+
+pub fn Session.is_complete_after(self, elapsed: Seconds) -> Bool {
+  spec needed = attach_time + @flow_time
+  claim result == (elapsed >= needed and not (@kicks_after is some(kick) and kick < needed))
+
+  @time_milked(elapsed) - attach_time >= @flow_time
+}
+
 pub fn Session.amount_after(self, elapsed: Seconds) -> Deciliters {
-  @full_amount * (elapsed - attach_time).clamp(0, @flow_time) / @flow_time
+  // She gives nothing before the cups are on, all of her milk if she's milked out, and never more.
+  claim if elapsed <= attach_time { result == 0 }
+  claim if @is_complete_after(elapsed) { result == @full_amount }
+  claim if @full_amount >= 0 { 0 <= result <= @full_amount }
+
+  @full_amount * (@time_milked(elapsed) - attach_time).clamp(0, @flow_time) / @flow_time
 }
 
 pub type Job = idle | milking(Session) | washing(Wash) | broken | repairing

@@ -14,7 +14,7 @@ test "the report compares the morning with one that was left alone" {
     == ["{totals[5]} not milked out for 12 hours", "1 of 2 cleaned", "1 of 2 worth the walk"]
   expect tab.count(css(".report .met")) == 0
   expect tab.texts(css(".yours")) == [totals[0], totals[2], totals[5], totals[4]]
-  expect tab.texts(css(".in-bed")) == ["1,168.9 L", "102", "10", "18"].map(it => "{it} without you")
+  expect tab.texts(css(".in-bed")) == ["1,168.8 L", "102", "10", "18"].map(it => "{it} without you")
 }
 
 test "a goal is ticked as soon as it's met" {
