@@ -38,6 +38,10 @@ pub type Dairy {
   claim every pub method except [run_robot, break_robot] {
     every id in 0..herd_size { @cows[id] == Cow { ..(old @cows)[id], flag: @cows[id].flag } }
   }
+  // Nor can they end a milking, or turn flagged milk back toward the tank.
+  claim every pub method except [run_robot, break_robot] {
+    every id in 0..robot_count { goes_on_milking((old @robots)[id], @robots[id]) }
+  }
   // Only the farmer sets or clears a flag.
   claim every pub method except [set_flag] {
     every id in 0..herd_size { @cows[id].flag == (old @cows)[id].flag }
@@ -71,6 +75,13 @@ pub fn Dairy.set_flag(edit self, cow: CowId, flag: Flag?) {
     }
   }
 
+  // No other cow's milk is wasted.
+  claim every robot in 0..robot_count {
+    if flag is none or (old @robots)[robot].job.session()?.cow != cow {
+      @robots[robot] == (old @robots)[robot]
+    }
+  }
+
   if flag is some(reason) {
     for edit robot in @robots { robot.flag_milking(cow, reason) }
   }
@@ -82,6 +93,13 @@ pub fn Dairy.set_flag(edit self, cow: CowId, flag: Flag?) {
 pub fn Dairy.run_robot(edit self, robot: RobotId, now: Time) {
   spec is_done = old @robots[robot].is_done(now)
   claim if is_done { @has_settled(old self, robot, now) } else { identical(@tank, old @tank) }
+  claim if not is_done {
+    @cows == old @cows and goes_on_milking((old @robots)[robot], @robots[robot])
+  }
+
+  claim @robots[robot].job.session()
+    == if is_done { none } else { old @robots[robot].job.session() }
+  claim every id in 0..robot_count { id == robot or @robots[id] == (old @robots)[id] }
 
   if @robots[robot].is_done(now) {
     @settle_milking(robot, now)
@@ -92,7 +110,8 @@ pub fn Dairy.run_robot(edit self, robot: RobotId, now: Time) {
 }
 
 pub fn Dairy.break_robot(edit self, robot: RobotId, now: Time) {
-  claim @has_settled(old self, robot, now)
+  claim @has_settled(old self, robot, now) and @robots[robot].job is :broken
+  claim every id in 0..robot_count { id == robot or @robots[id] == (old @robots)[id] }
 
   @settle_milking(robot, now)
   @robots[robot].break_down(now)
@@ -104,16 +123,36 @@ pub fn Dairy.toggle_cleaning(edit self, robot: RobotId, time: Time) {
   @robots[robot].toggle_cleaning(time)
 }
 
+// The same cow is still being milked, and if her milk was bound for the drain, it still is.
+spec fn goes_on_milking(before: Robot, after: Robot) -> Bool {
+  :milking(was) = before.job else return true
+  :milking(session) = after.job else return false
+
+  session == Session { ..was, flag: session.flag }
+    and after.since == before.since
+    and (was.flag is none or session.flag is not none)
+}
+
 // What has to follow when a robot's job ends, whether it ran its course or was cut short.
 spec fn Dairy.has_settled(self, before: Dairy, robot: RobotId, now: Time) -> Bool {
-  :milking(session) = before.robots[robot].job else return identical(@tank, before.tank)
-  elapsed = now - before.robots[robot].since
-  is_flagged = before.cows[session.cow].flag is not none or session.flag is not none
+  :milking(session) =
+    before.robots[robot].job else return identical(@tank, before.tank) and @cows == before.cows
+  (cow, flag, elapsed) = (session.cow, session.flag, now - before.robots[robot].since)
+  (drawn, is_complete) = (session.amount_after(elapsed), session.is_complete_after(elapsed))
+  is_flagged = before.cows[cow].flag is not none or flag is not none
+  entry = Milking { cow, robot, ended: now, amount: drawn, flag, is_complete }
 
-  @tank.total == before.tank.total + (if is_flagged { 0 } else { session.amount_after(elapsed) })
+  @tank.log == before.tank.log + [entry]
+    and @tank.total == before.tank.total + (if is_flagged { 0 } else { drawn })
+    and @tank.discarded == before.tank.discarded + (if is_flagged { drawn } else { 0 })
     and (not is_flagged or @robots[robot].needs_rinse)
-    and @cows[session.cow].is_unfinished() != session.is_complete_after(elapsed)
     and @robots[robot].job is not :milking(_)
+    and @cows[cow].is_unfinished() != is_complete
+    and @cows[cow].last_milked == now
+    and @cows[cow].last_emptied()
+      == (if is_complete { now } else { before.cows[cow].last_emptied() })
+    and drawn + (@cows[cow].left_behind?.amount else 0) == session.full_amount
+    and every other in 0..herd_size { other == cow or @cows[other] == before.cows[other] }
 }
 
 // This is the only place where milk leaves a robot.
