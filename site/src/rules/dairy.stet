@@ -2,7 +2,7 @@
 // The simulation and the page can change it only through the methods here.
 import ./cow { Cow, CowId, Flag, Leftover, herd_size }
 import ./gate { Gate }
-import ./job { Session }
+import ./job { Session, Spell }
 import ./robot { Robot }
 import ./tank { Milking, Tank }
 import ./units { Time }
@@ -32,23 +32,34 @@ pub type Dairy {
       }
     }
   }
+  // Once a cow has been milked, she's unfinished only if her latest milking failed, and her wait
+  // runs from its end.
+  claim every at in 0..@tank.log.size {
+    if is_her_latest(@tank.log, at) { agrees_with(@cows[@tank.log[at].cow], @tank.log[at]) }
+  }
+  // The log has each milking that a robot has ended just once, in order, and nothing else.
+  claim every milking in @tank.log { 0 <= milking.robot < robot_count }
+  claim every id in 0..robot_count {
+    turns_logged(@tank.log, id) == turns_ended(@robots[id].history)
+  }
   // Flagging, repairing and the like leave the tank and its log alone.
-  claim every pub method except [run_robot, break_robot] { identical(@tank, old @tank) }
+  claim every method except [run_robot, break_robot] { identical(@tank, old @tank) }
   // They leave all that the gate goes by alone too, so only a milking changes a cow's wait.
-  claim every pub method except [run_robot, break_robot] {
+  claim every method except [run_robot, break_robot] {
     every id in 0..herd_size { @cows[id] == Cow { ..(old @cows)[id], flag: @cows[id].flag } }
   }
   // Nor can they end a milking, or turn flagged milk back toward the tank.
-  claim every pub method except [run_robot, break_robot] {
+  claim every method except [run_robot, break_robot] {
     every id in 0..robot_count { goes_on_milking((old @robots)[id], @robots[id]) }
   }
   // Only the farmer sets or clears a flag.
-  claim every pub method except [set_flag] {
+  claim every method except [set_flag] {
     every id in 0..herd_size { @cows[id].flag == (old @cows)[id].flag }
   }
 
 pub fn Dairy.new(take cows: List<Cow>, now: Time) -> Dairy {
   require cows.size == herd_size
+  claim result.cows == cows and result.tank.log.is_empty()
 
   Dairy { cows, robots: [Robot(now), Robot(now)] }
 }
@@ -102,7 +113,7 @@ pub fn Dairy.run_robot(edit self, robot: RobotId, now: Time) {
   claim every id in 0..robot_count { id == robot or @robots[id] == (old @robots)[id] }
 
   if @robots[robot].is_done(now) {
-    @settle_milking(robot, now)
+    settle_milking(edit @tank, edit @cows, robot, @robots[robot].current_spell(now))
     @robots[robot].finish_job(now)
   }
 
@@ -113,7 +124,7 @@ pub fn Dairy.break_robot(edit self, robot: RobotId, now: Time) {
   claim @has_settled(old self, robot, now) and @robots[robot].job is :broken
   claim every id in 0..robot_count { id == robot or @robots[id] == (old @robots)[id] }
 
-  @settle_milking(robot, now)
+  settle_milking(edit @tank, edit @cows, robot, @robots[robot].current_spell(now))
   @robots[robot].break_down(now)
 }
 
@@ -121,6 +132,30 @@ pub fn Dairy.repair_robot(edit self, robot: RobotId, now: Time) { @robots[robot]
 
 pub fn Dairy.toggle_cleaning(edit self, robot: RobotId, time: Time) {
   @robots[robot].toggle_cleaning(time)
+}
+
+spec fn is_her_latest(log: [Milking], at: Int) -> Bool {
+  0 <= at < log.size and every later in at + 1..log.size { log[later].cow != log[at].cow }
+}
+
+spec fn agrees_with(cow: Cow, milking: Milking) -> Bool {
+  (cow.left_behind is none) == milking.is_complete and cow.last_milked == milking.ended
+}
+
+// What the log and a robot's history both say about a milking.
+spec data Turn { cow: CowId, flag: Flag?, ended: Time }
+
+spec fn turns_logged(log: [Milking], robot: Int) -> [Turn] {
+  log
+    .filter(it => it.robot == robot)
+    .map(it => Turn { cow: it.cow, flag: it.flag, ended: it.ended })
+}
+
+spec fn turns_ended(history: [Spell]) -> [Turn] { history.flat_map(spell => turns_in(spell)) }
+
+spec fn turns_in(spell: Spell) -> [Turn] {
+  :milking(session) = spell.job else return []
+  [Turn { cow: session.cow, flag: session.flag, ended: spell.to }]
 }
 
 // The same cow is still being milked, and if her milk was bound for the drain, it still is.
@@ -155,23 +190,24 @@ spec fn Dairy.has_settled(self, before: Dairy, robot: RobotId, now: Time) -> Boo
     and every other in 0..herd_size { other == cow or @cows[other] == before.cows[other] }
 }
 
-// This is the only place where milk leaves a robot.
-fn Dairy.settle_milking(edit self, robot: RobotId, now: Time) {
-  session = @robots[robot].job.session() else return
-  elapsed = now - @robots[robot].since
+// This is the only place where milk leaves a robot. It can't take the whole Dairy, whose log is
+// ahead of the robot's history until the caller has ended the job.
+fn settle_milking(edit tank: Tank, edit cows: [Cow], robot: RobotId, spell: Spell) {
+  session = spell.job.session() else return
+  elapsed = spell.to - spell.from
   amount = session.amount_after(elapsed)
   is_complete = session.is_complete_after(elapsed)
-  @tank.receive(Milking {
+  tank.receive(Milking {
     cow: session.cow,
     robot,
-    ended: now,
+    ended: spell.to,
     amount,
     flag: session.flag,
     is_complete,
   })
 
-  edit cow = @cows[session.cow]
+  edit cow = cows[session.cow]
   leftover = Leftover { amount: session.full_amount - amount, last_emptied: cow.last_emptied() }
-  cow.last_milked = now
+  cow.last_milked = spell.to
   cow.left_behind = if is_complete { none } else { leftover }
 }

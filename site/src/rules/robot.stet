@@ -41,10 +41,10 @@ pub fn Robot.ends_at(self) -> Time? { @since + (try @job.length()) }
 
 pub fn Robot.is_done(self, now: Time) -> Bool { @ends_at() is some(end) and now >= end }
 
+pub fn Robot.current_spell(self, now: Time) -> Spell { Spell { job: @job, from: @since, to: now } }
+
 // The history, and then the job that's under way.
-pub fn Robot.spells(self, now: Time) -> List<Spell> {
-  @history + [Spell { job: @job, from: @since, to: now }]
-}
+pub fn Robot.spells(self, now: Time) -> List<Spell> { @history + [@current_spell(now)] }
 
 pub fn Robot.start_milking(edit self, session: Session, now: Time) {
   require @job is :idle
