@@ -18,6 +18,14 @@ spec fn belongs_on_list(dairy: Dairy, id: CowId, seen: Sighting, now: Time) -> B
     and (cow.left_behind is not none or (is_left_out and dairy.gate.admits(cow, now)))
 }
 
+spec fn is_true_of(reason: Reason, cow: Cow, seen: Sighting, now: Time) -> Bool {
+  match reason {
+    :unfinished => cow.left_behind is not none
+    :overdue => cow.left_behind is none and now - cow.last_milked >= 12 * hour
+    :pushed_out => cow.left_behind is none and now - cow.last_milked < 12 * hour and seen.pushes > 0
+  }
+}
+
 pub fn rank(dairy: Dairy, sightings: [Sighting], now: Time) -> List<Entry> {
   require sightings.size == herd_size
 
@@ -27,9 +35,26 @@ pub fn rank(dairy: Dairy, sightings: [Sighting], now: Time) -> List<Entry> {
   }
 
   claim every entry in result { dairy.gate.admits(dairy.cows[entry.cow], now) }
+
+  // It names no cow twice, and the reason that it gives for each is true.
+  claim every later in 0..result.size {
+    every earlier in 0..later { result[earlier].cow != result[later].cow }
+  }
+
+  claim every entry in result {
+    is_true_of(entry.reason, dairy.cows[entry.cow], sightings[entry.cow], now)
+  }
+
+  // The unfinished cows come first, and otherwise the most urgent.
   claim every i in 1..result.size { result[i - 1].sort_key() <= result[i].sort_key() }
   claim every i in 1..result.size {
     if dairy.cows[result[i].cow].is_unfinished() { dairy.cows[result[i - 1].cow].is_unfinished() }
+  }
+
+  claim every i in 1..result.size {
+    if (result[i - 1].reason == :unfinished) == (result[i].reason == :unfinished) {
+      result[i - 1].urgency >= result[i].urgency
+    }
   }
 
   var entries = List<Entry>()

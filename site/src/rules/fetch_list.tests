@@ -42,3 +42,8 @@ test "a cow isn't listed if she's already coming, or the gate would refuse her" 
   strict = Gate { least_liters: 16, longest_wait_hours: 16 }
   expect listed([milked(17), milked(13, liters_a_day: 20)], away: [0], gate: strict).is_empty()
 }
+
+test "when the whole herd is overdue, the list has each cow once" {
+  cows = List.filled_by(herd_size, id => milked(13, liters_a_day: 20 + id))
+  expect listed(cows).map(entry => Int(entry.0)) == List.filled_by(herd_size, place => 119 - place)
+}
