@@ -11,6 +11,12 @@ pub type Joining = joined | no_room | pushed_out(CowId)
 
 pub type Line { pub readonly waiters: List<Waiter> }
   claim @waiters.size <= all_places
+  // Until her turn comes, nobody loses her place but a timid cow who came by herself.
+  claim every method except [take_first] {
+    every waiter in old @waiters {
+      if waiter.is_fetched or waiter.temper != :timid { @waiters.has(waiter) }
+    }
+  }
 
 pub fn Line.new() -> Line { Line { waiters: [] } }
 
@@ -19,12 +25,18 @@ pub fn Line.is_full(self) -> Bool { @waiters.size == all_places }
 // A fetched cow goes ahead of all who came by themselves. A bold cow takes the place of the first
 // timid one that the farmer didn't bring.
 pub fn Line.join(edit self, newcomer: Waiter) -> Joining {
-  // Nobody loses her place but a timid cow who came by herself.
-  claim every waiter in old @waiters {
-    if waiter.is_fetched or waiter.temper != :timid { @waiters.has(waiter) }
+  claim if result is :no_room { identical(self, old self) } else { @waiters.has(newcomer) }
+  claim if result is :no_room {
+    @waiters.size >= (if newcomer.is_fetched { 12 } else { 8 })
   }
 
-  claim if result is :no_room { identical(self, old self) } else { @waiters.has(newcomer) }
+  // Nobody else gets in, and nobody leaves but the one timid cow that the result names.
+  claim @waiters.size == old @waiters.size + (if result is :joined { 1 } else { 0 })
+  claim every waiter in @waiters { waiter == newcomer or (old @waiters).has(waiter) }
+  claim every waiter in old @waiters { @waiters.has(waiter) or result == :pushed_out(waiter.cow) }
+  claim if result is :pushed_out(cow) {
+    newcomer.temper == :bold and (old @waiters).has(Waiter { cow, temper: :timid })
+  }
 
   if newcomer.is_fetched {
     if @is_full() { return :no_room }
@@ -43,5 +55,9 @@ pub fn Line.join(edit self, newcomer: Waiter) -> Joining {
 }
 
 pub fn Line.take_first(edit self) -> CowId? {
+  // Just the first cow leaves, and the others keep their order.
+  claim result == (old @waiters).first()?.cow
+  claim if result is none { @waiters.is_empty() } else { @waiters == (old @waiters)[1..] }
+
   if @waiters.is_empty() { none } else { @waiters.remove(0).cow }
 }

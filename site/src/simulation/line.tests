@@ -32,3 +32,13 @@ test "a line of eight has room only for four fetched cows" {
 
   expect line.join(Waiter { cow: 14, temper: :calm, is_fetched: true }) == :no_room
 }
+
+test "a full line empties one cow at a time, in order" {
+  var line = line_of(List.filled(8, Temper.timid))
+  for cow in 8..12 {
+    _ = line.join(Waiter { cow, temper: :calm, is_fetched: true })
+  }
+
+  for cow in [8, 9, 10, 11, 0, 1, 2, 3, 4, 5, 6, 7] { expect line.take_first() == cow }
+  expect line.take_first() is none
+}
