@@ -73,12 +73,12 @@ pub fn call_off(cow: CowId) { @barn.call_off(cow) }
 
 pub fn break_robot(robot: RobotId) { @barn.break_robot(robot) }
 
-pub fn repair_robot(robot: RobotId) { @barn.dairy.repair_robot(robot, @barn.now) }
+pub fn repair_robot(robot: RobotId) { @barn.repair_robot(robot) }
 
-pub fn toggle_cleaning(robot: RobotId, time: Time) { @barn.dairy.toggle_cleaning(robot, time) }
+pub fn toggle_cleaning(robot: RobotId, time: Time) { @barn.toggle_cleaning(robot, time) }
 
 pub fn select(cow: CowId?) { @selected = cow }
 
-pub fn set_flag(cow: CowId, flag: Flag?) { @barn.dairy.set_flag(cow, flag) }
+pub fn set_flag(cow: CowId, flag: Flag?) { @barn.set_flag(cow, flag) }
 
-pub fn set_gate(gate: Gate) { @barn.dairy.gate = gate }
+pub fn set_gate(gate: Gate) { @barn.set_gate(gate) }

@@ -1,9 +1,9 @@
 // The simulation. It moves the cows about and brings them to the dairy, whose rules decide the
 // rest.
-import ../rules/cow { CowId, herd_size }
+import ../rules/cow { CowId, Flag, herd_size }
 import ../rules/dairy { Dairy, RobotId, robot_count }
 import ../rules/fetch_list { Entry, Sighting }
-import ../rules/gate { Verdict }
+import ../rules/gate { Gate, Verdict }
 import ../rules/units { Time, hour, minute }
 import ./animal { Animal, Outcome }
 import ./farmer { Farmer, Trip }
@@ -26,7 +26,7 @@ pub type Happening = admitted | refused(Verdict) | crowded_out | pushed_out(by: 
 pub data News { time: Time, cow: CowId, happening: Happening }
 
 pub type Barn {
-  pub dairy: Dairy,
+  pub readonly dairy: Dairy,
   pub readonly now: Time,
   pub readonly animals: List<Animal>,
   pub readonly line: Line = Line(),
@@ -60,6 +60,16 @@ pub fn Barn.break_robot(edit self, robot: RobotId) {
   if session is some(cut_short) { @let_out(cut_short.cow) }
 }
 
+pub fn Barn.repair_robot(edit self, robot: RobotId) { @dairy.repair_robot(robot, @now) }
+
+pub fn Barn.toggle_cleaning(edit self, robot: RobotId, time: Time) {
+  @dairy.toggle_cleaning(robot, time)
+}
+
+pub fn Barn.set_flag(edit self, cow: CowId, flag: Flag?) { @dairy.set_flag(cow, flag) }
+
+pub fn Barn.set_gate(edit self, gate: Gate) { @dairy.gate = gate }
+
 pub fn Barn.cows_to_fetch(self) -> List<Entry> {
   sightings = List.filled_by(herd_size, cow => Sighting {
     is_available: @is_available(cow),
@@ -85,7 +95,7 @@ pub fn Barn.fetch(edit self, cow: CowId) {
 // Plays a copy of the morning on, in which broken robots are repaired and nothing else is changed.
 fn Barn.milked_if_left(self, cow: CowId) -> Time? {
   var other = copy self
-  for robot in 0..robot_count { other.dairy.repair_robot(robot, @now) }
+  for robot in 0..robot_count { other.repair_robot(robot) }
   while other.now < @now + foresight {
     other.tick()
     if other.dairy.cows[cow].last_milked > @now { return other.now }

@@ -31,7 +31,7 @@ test "no cow is mislaid while the robots keep breaking down" {
   while not barn.is_over() {
     barn.tick()
     if barn.now % (47 * minute) == 0 { barn.break_robot(barn.now / hour % 2) }
-    if barn.now % (13 * minute) == 0 { barn.dairy.repair_robot(barn.now / minute % 2, barn.now) }
+    if barn.now % (13 * minute) == 0 { barn.repair_robot(barn.now / minute % 2) }
     expect_everyone_in_place(barn)
   }
 
@@ -80,11 +80,11 @@ test "a trip can be called off until the farmer reaches her" {
 
 test "the gate refuses a fetched cow if it was tightened while she walked" {
   var barn = Barn(6)
-  barn.dairy.gate = gate.Gate { shortest_wait_hours: 4, least_liters: 4 }
+  barn.set_gate(Gate { shortest_wait_hours: 4, least_liters: 4 })
   cow = barn.dairy.cows.find_where(it => 4 * hour < start_time - it.last_milked < 5 * hour)
     else panic("no such cow")
   barn.fetch(cow)
-  barn.dairy.gate = gate.Gate {}
+  barn.set_gate(Gate {})
   barn.run_until(start_time + 30 * minute)
   expect stages(barn) == [:refused] and barn.dairy.cows[cow].last_milked < tanker_time
 }
@@ -99,7 +99,7 @@ test "fetching the whole herd to broken robots fills the line, and it clears aft
 
     if barn.now == 9 * hour {
       expect barn.line.is_full() and stages(barn).has(:driving)
-      for robot in 0..2 { barn.dairy.repair_robot(robot, barn.now) }
+      for robot in 0..2 { barn.repair_robot(robot) }
     }
 
     barn.tick()

@@ -1,3 +1,4 @@
+import ../rules/gate { Gate }
 import ../rules/units { hour, minute }
 import ./barn { end_time }
 
@@ -11,10 +12,9 @@ test "a farmer who stays in bed meets none of the first morning's goals" {
 // Spares the robots for fuller cows, fetches the lazy ones, and rounds up stragglers at the end.
 fn play_well(seed: Int) -> Goals {
   var barn = Barn(seed)
-  barn.dairy.gate.least_liters = 12
-  barn.dairy.gate.longest_wait_hours = 10
-  barn.dairy.toggle_cleaning(0, 6 * hour)
-  barn.dairy.toggle_cleaning(1, 8 * hour)
+  barn.set_gate(Gate { least_liters: 12, longest_wait_hours: 10 })
+  barn.toggle_cleaning(0, 6 * hour)
+  barn.toggle_cleaning(1, 8 * hour)
   while not barn.is_over() {
     for entry in barn.cows_to_fetch() {
       if barn.animals[entry.cow].usual_gap > 15 * hour or barn.now > 11 * hour {
@@ -35,7 +35,7 @@ test "a farmer who goes by what the page shows can meet all three" {
 
 test "a cleaning that's cut short doesn't count" {
   var barn = Barn(6)
-  barn.dairy.toggle_cleaning(0, barn.now)
+  barn.toggle_cleaning(0, barn.now)
   barn.run_until(barn.now + 20 * minute)
   barn.break_robot(0)
   barn.run_until(barn.now + hour)
