@@ -33,6 +33,36 @@ pub type Barn {
   pub readonly farmer: Farmer = Farmer(tanker_time),
   pub readonly news: List<News> = [],
 }
+  // These hold for each tick and each thing that the farmer does. run_until only repeats tick.
+  claim every method except [run_until] { only_admitted_get_in(old self, self) }
+  claim every method except [run_until] { places_are_kept(old self, self) }
+  // The simulation never sets or clears a flag, and only time or a breakdown moves any milk.
+  claim every pub method except [set_flag] {
+    every cow in 0..herd_size { @dairy.cows[cow].flag == (old @dairy).cows[cow].flag }
+  }
+  claim every pub method except [run_until, break_robot] { identical(@dairy.tank, old @dairy.tank) }
+
+spec fn Barn.is_past_gate(self, cow: CowId) -> Bool {
+  @line.waiters.any(waiter => waiter.cow == cow) or @dairy.is_in_robot(cow)
+}
+
+// No cow gets into the line or a robot unless the gate admits her.
+spec fn only_admitted_get_in(before: Barn, after: Barn) -> Bool {
+  every cow in 0..herd_size {
+    if after.is_past_gate(cow) and not before.is_past_gate(cow) {
+      before.dairy.gate.admits(before.dairy.cows[cow], after.now)
+    }
+  }
+}
+
+spec fn can_be_pushed(waiter: Waiter) -> Bool { waiter.temper == :timid and not waiter.is_fetched }
+
+// Unless she's timid and came by herself, a cow leaves the line only for a robot.
+spec fn places_are_kept(before: Barn, after: Barn) -> Bool {
+  every waiter in before.line.waiters {
+    can_be_pushed(waiter) or after.line.waiters.has(waiter) or after.dairy.is_in_robot(waiter.cow)
+  }
+}
 
 pub fn Barn.new(seed: Int) -> Barn {
   cows = List.filled_by(herd_size, id => herd.make_cow(seed, id, tanker_time))
@@ -66,7 +96,11 @@ pub fn Barn.toggle_cleaning(edit self, robot: RobotId, time: Time) {
   @dairy.toggle_cleaning(robot, time)
 }
 
-pub fn Barn.set_flag(edit self, cow: CowId, flag: Flag?) { @dairy.set_flag(cow, flag) }
+pub fn Barn.set_flag(edit self, cow: CowId, flag: Flag?) {
+  claim @dairy.cows[cow].flag == flag
+
+  @dairy.set_flag(cow, flag)
+}
 
 pub fn Barn.set_gate(edit self, gate: Gate) { @dairy.gate = gate }
 
@@ -108,9 +142,27 @@ pub fn Barn.call_off(edit self, cow: CowId) { @farmer.call_off(cow) }
 
 fn Barn.tick(edit self) {
   @now += tick_length
-  for cow in 0..herd_size { @move_cow(cow) }
+  for cow in 0..herd_size {
+    invariant identical(@dairy, old @dairy) and @now == old @now + tick_length
+    invariant only_admitted_get_in(old self, self)
+    invariant every waiter in old @line.waiters {
+      can_be_pushed(waiter) or @line.waiters.has(waiter)
+    }
+
+    @move_cow(cow)
+  }
+
   @farmer.work(edit @animals, @now, tick_length)
-  for robot in 0..robot_count { @run_robot(robot) }
+  for robot in 0..robot_count {
+    invariant @now == old @now + tick_length and only_admitted_get_in(old self, self)
+    invariant every waiter in old @line.waiters {
+      can_be_pushed(waiter)
+        or @line.waiters.has(waiter)
+        or any earlier in 0..robot { @dairy.robots[earlier].job.session()?.cow == waiter.cow }
+    }
+
+    @run_robot(robot)
+  }
 }
 
 fn Barn.move_cow(edit self, cow: CowId) {
@@ -137,6 +189,20 @@ fn Barn.wander(edit self, cow: CowId) {
 
 // The gate judges a fetched cow like any other, but the farmer waits with her if the line is full.
 fn Barn.try_gate(edit self, cow: CowId) {
+  // She waits with her own temper, and as a fetched cow if the farmer brought her.
+  spec arrival = Waiter {
+    cow,
+    temper: old @dairy.cows[cow].temper,
+    is_fetched: old @farmer.is_fetching(cow),
+  }
+
+  claim every waiter in @line.waiters { waiter == arrival or (old @line.waiters).has(waiter) }
+
+  // If the gate admits her, only a full line keeps her out.
+  claim if @dairy.gate.admits(@dairy.cows[cow], @now) {
+    @line.waiters.has(arrival) or @line.waiters.size >= (if arrival.is_fetched { 12 } else { 8 })
+  }
+
   is_fetched = @farmer.is_fetching(cow)
   if is_fetched and @line.is_full() { return }
   verdict = @dairy.gate.judge(@dairy.cows[cow], @now)
@@ -163,6 +229,11 @@ fn Barn.close_up_line(edit self) {
 }
 
 fn Barn.run_robot(edit self, robot: RobotId) {
+  // A robot takes its cows only from the line.
+  claim every cow in 0..herd_size {
+    if @is_past_gate(cow) { (old self).is_past_gate(cow) }
+  }
+
   session = @dairy.robots[robot].job.session()
   @dairy.run_robot(robot, @now)
   if session is some(ended) and not @dairy.is_in_robot(ended.cow) { @let_out(ended.cow) }
