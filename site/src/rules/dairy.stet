@@ -12,7 +12,7 @@ pub const robot_count = 2
 pub type RobotId = Int where 0 <= it < robot_count
 
 pub type Dairy {
-  pub gate: Gate = Gate {},
+  pub readonly gate: Gate = Gate {},
   pub readonly cows: List<Cow>,
   pub readonly robots: List<Robot>,
   pub readonly tank: Tank = Tank(),
@@ -52,9 +52,16 @@ pub type Dairy {
   claim every method except [run_robot, break_robot] {
     every id in 0..robot_count { goes_on_milking((old @robots)[id], @robots[id]) }
   }
-  // Only the farmer sets or clears a flag.
+  // Only the farmer changes a flag or the gate's settings.
   claim every method except [set_flag] {
     every id in 0..herd_size { @cows[id].flag == (old @cows)[id].flag }
+  }
+  claim every method except [set_gate] { @gate == old @gate }
+  // Nothing changes a cow's temper, or what she gives in a day.
+  claim every method {
+    every id, cow in old @cows {
+      @cows[id].temper == cow.temper and @cows[id].daily_yield == cow.daily_yield
+    }
   }
 
 pub fn Dairy.new(take cows: List<Cow>, now: Time) -> Dairy {
@@ -99,6 +106,8 @@ pub fn Dairy.set_flag(edit self, cow: CowId, flag: Flag?) {
 
   @cows[cow].flag = flag
 }
+
+pub fn Dairy.set_gate(edit self, gate: Gate) { @gate = gate }
 
 // Ends the robot's job if its time is up, and starts any cleaning that's due.
 pub fn Dairy.run_robot(edit self, robot: RobotId, now: Time) {

@@ -12,7 +12,7 @@ fn listed(
   gate: Gate = Gate {},
 ) -> List<(CowId, Reason)> {
   var dairy = Dairy(List.filled_by(herd_size, id => first_cows.get(id) else milked(9)), 0)
-  dairy.gate = gate
+  dairy.set_gate(gate)
   sightings = List.filled_by(herd_size, id => Sighting {
     is_available: not away.has(id),
     pushes: pushed.count(it => it == id),

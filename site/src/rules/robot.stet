@@ -34,6 +34,15 @@ pub type Robot {
       any wash in flagged + 1..@history.size { is_full_wash(@history[wash]) }
     }
   }
+  // The history is true: each change of job adds the one that ended, and nothing is backdated.
+  claim every method {
+    if @history == old @history {
+      @since == old @since
+        and (@job == old @job or (@job is :milking(_) and old @job is :milking(_)))
+    } else {
+      @history == old @history + [Spell { job: old @job, from: old @since, to: @since }]
+    }
+  }
 
 pub fn Robot.new(now: Time) -> Robot { Robot { since: now } }
 

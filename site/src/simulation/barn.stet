@@ -102,7 +102,7 @@ pub fn Barn.set_flag(edit self, cow: CowId, flag: Flag?) {
   @dairy.set_flag(cow, flag)
 }
 
-pub fn Barn.set_gate(edit self, gate: Gate) { @dairy.gate = gate }
+pub fn Barn.set_gate(edit self, gate: Gate) { @dairy.set_gate(gate) }
 
 pub fn Barn.cows_to_fetch(self) -> List<Entry> {
   sightings = List.filled_by(herd_size, cow => Sighting {
