@@ -38,9 +38,7 @@ test "no cow is mislaid while the robots keep breaking down" {
   expect barn.news.count(news => news.happening is :failed) >= 5
 }
 
-test "each milking follows one admission by the gate" {
-  var barn = Barn(3)
-  barn.run_until(end_time)
+fn expect_one_admission_each(barn: Barn) {
   for cow in 0..herd_size {
     admissions = barn.news.count(news => news.cow == cow and news.happening is :admitted)
     pushes = barn.news.count(news => news.cow == cow and news.happening is :pushed_out(_))
@@ -49,6 +47,12 @@ test "each milking follows one admission by the gate" {
     expect admissions == pushes + milkings + (if is_inside { 1 } else { 0 })
     if pushes > 0 { expect barn.dairy.cows[cow].temper == :timid }
   }
+}
+
+test "each milking follows one admission by the gate" {
+  var barn = Barn(3)
+  barn.run_until(end_time)
+  expect_one_admission_each(barn)
 }
 
 fn stages(barn: Barn) -> List<farmer.Stage> { barn.farmer.trips.map(trip => trip.stage) }
@@ -107,4 +111,80 @@ test "fetching the whole herd to broken robots fills the line, and it clears aft
   }
 
   expect stages(barn).has(:came_herself) and barn.farmer.is_home(barn.now)
+}
+
+// Works out the fetch list as README.md describes it, counting each cow's pushes from the news.
+fn plain_fetch_list(barn: Barn) -> List<Int> {
+  var ranked = List<(Bool, Int, Int)>()
+  for id, cow in barn.dairy.cows {
+    if barn.animals[id].walk.to is :gate | :line(_) | :robot(_) { continue }
+    if barn.farmer.trips.any(it => it.cow == id and it.stage is :finding | :driving) { continue }
+    if not barn.dairy.gate.admits(cow, barn.now) { continue }
+
+    pushes = barn.news.count(
+      it => it.cow == id and it.happening is :pushed_out(_) and it.time > cow.last_milked
+    )
+    carried_for = barn.now - (cow.left_behind?.last_emptied else cow.last_milked)
+    urgency = cow.expected_yield(barn.now) * carried_for * (100 + 25 * pushes)
+    if cow.left_behind is not none or carried_for >= 12 * hour or pushes > 0 {
+      ranked.push((cow.left_behind is none, -urgency, id))
+    }
+  }
+
+  ranked.sorted().map(it => it.2)
+}
+
+// With one robot and a loose gate, the line is long, and some cows are pushed out again and again.
+test "the fetch list agrees with a plain one all through a crowded morning" {
+  var barn = Barn(each(1..4))
+  barn.set_gate(Gate { shortest_wait_hours: 4, least_liters: 4 })
+  barn.break_robot(0)
+  while not barn.is_over() {
+    barn.run_until(barn.now + 5 * minute)
+    expect barn.cows_to_fetch().map(entry => Int(entry.cow)) == plain_fetch_list(barn)
+  }
+
+  expect barn.animals.any(animal => animal.pushes_since_milking > 1)
+}
+
+type Command =
+  | fetch_listed(u8)
+  | call_off_latest
+  | flag_in(RobotId, Flag?)
+  | smash(RobotId)
+  | mend(RobotId)
+  | clean(RobotId)
+  | adjust(Gate)
+
+// Each command is followed by that many ticks.
+type Play = List<(Command, u8)> where it.size <= 30
+
+fn obey(edit barn: Barn, command: Command) {
+  match command {
+    :fetch_listed(place) => if barn.cows_to_fetch().get(place % 6) is some(entry) {
+      barn.fetch(entry.cow)
+    }
+    :call_off_latest => if barn.farmer.trips.last()?.cow is some(cow) { barn.call_off(cow) }
+    :flag_in(robot, flag) => if barn.dairy.robots[robot].job.session()?.cow is some(cow) {
+      barn.set_flag(cow, flag)
+    }
+    :smash(robot) => barn.break_robot(robot)
+    :mend(robot) => barn.repair_robot(robot)
+    :clean(robot) => barn.toggle_cleaning(robot, barn.now)
+    :adjust(gate) => barn.set_gate(gate)
+  }
+}
+
+test "whatever the farmer does, no cow is mislaid and the list is right" (seed: u8, play: Play) {
+  set_time_limit(120s)
+  var barn = Barn(seed)
+  for (command, ticks) in play {
+    obey(edit barn, command)
+    expect_everyone_in_place(barn)
+    barn.run_until(barn.now + Int(ticks) * tick_length)
+    expect_everyone_in_place(barn)
+    expect barn.cows_to_fetch().map(entry => Int(entry.cow)) == plain_fetch_list(barn)
+  }
+
+  expect_one_admission_each(barn)
 }
