@@ -82,6 +82,16 @@ test "a trip can be called off until the farmer reaches her" {
   expect stages(barn) == [:driving]
 }
 
+test "calling off one trip leaves the others, which are made in order" {
+  var barn = Barn(6)
+  cows = barn.cows_to_fetch()[..3].map(entry => entry.cow)
+  for cow in cows { barn.fetch(cow) }
+  barn.call_off(cows[1])
+  expect barn.farmer.trips.map(trip => trip.cow) == [cows[0], cows[2]]
+  while stages(barn) == [:finding, :finding] { barn.tick() }
+  expect stages(barn) == [:driving, :finding]
+}
+
 test "the gate refuses a fetched cow if it was tightened while she walked" {
   var barn = Barn(6)
   barn.set_gate(Gate { shortest_wait_hours: 4, least_liters: 4 })

@@ -41,3 +41,18 @@ test "a cleaning that's cut short doesn't count" {
   barn.run_until(barn.now + hour)
   expect Goals(barn).robots_cleaned == 0
 }
+
+test "each goal is met at its limit, and missed just past it" {
+  met = Goals { overdue: 5, robots_cleaned: 2, good_walks: 4, wasted_walks: 2 }
+  expect met.is_herd_milked() and met.are_robots_clean() and met.were_walks_wise()
+  expect not Goals { ..met, overdue: 6 }.is_herd_milked()
+  expect not Goals { ..met, robots_cleaned: 1 }.are_robots_clean()
+  expect not Goals { ..met, good_walks: 3 }.were_walks_wise()
+}
+
+test "a walk counts neither way until it has been judged" {
+  var barn = Barn(6)
+  barn.fetch(barn.cows_to_fetch()[0].cow)
+  goals = Goals(barn)
+  expect barn.farmer.trips.size == 1 and goals.good_walks == 0 and goals.wasted_walks == 0
+}

@@ -11,6 +11,7 @@ test "a trip is judged by the first milking of that cow after it was asked for" 
   expect lesson_of(trip, log) == :sooner_by(2 * hour)
   expect lesson_of(Trip { ..trip, milked_if_left: none }, log) == :sooner_by_over(8 * hour)
   expect lesson_of(Trip { ..trip, stage: :came_herself }, log) == :came_herself
+  expect lesson_of(Trip { ..trip, stage: :refused }, log) == :refused
 }
 
 expect Lesson.sooner_by(2 * hour).was_worth_it()
@@ -22,6 +23,21 @@ test "what a trip says would have happened is what does happen without it" {
   fetched.fetch(cow)
   left_alone.run_until(end_time)
   milking = left_alone.dairy.tank.log.first_where(it => it.cow == cow and it.ended > start_time)
+  expect milking is not none
+  expect fetched.farmer.trips[0].milked_if_left == milking?.ended
+}
+
+test "a trip is judged as if the broken robots were repaired at once, but they stay broken" {
+  var repaired = Barn(6)
+  for robot in 0..2 { repaired.break_robot(robot) }
+  var fetched = copy repaired
+  cow = fetched.cows_to_fetch()[0].cow
+  fetched.fetch(cow)
+  expect fetched.dairy.robots.all(robot => robot.job is :broken)
+
+  for robot in 0..2 { repaired.repair_robot(robot) }
+  repaired.run_until(end_time)
+  milking = repaired.dairy.tank.log.first_where(it => it.cow == cow and it.ended > start_time)
   expect milking is not none
   expect fetched.farmer.trips[0].milked_if_left == milking?.ended
 }
