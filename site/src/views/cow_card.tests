@@ -50,3 +50,16 @@ test "flagging the cow in a robot discards her milk, even if the flag is cleared
   expect tab.texts(css(".amount")).map(text => deciliters_in(text))
     == [barn.dairy.tank.total, barn.dairy.tank.discarded + in_jar]
 }
+
+test "a cow wears a band, on her card and on the map, only while she's flagged" {
+  tab = open_tab("/")
+  tab.click(css(".cow[data-number='51']"))
+  bands = css(".cow-card .flag, .cow[data-number='51'] .flag")
+  expect tab.count(bands) == 0
+  tab.type("Her milk", "Discard: antibiotics")
+  expect tab.count(bands) == 2
+  tab.type("Her milk", "Not flagged")
+  expect tab.count(bands) == 0
+  tab.click("Close")
+  expect tab.count(css(".cow-card")) == 0
+}

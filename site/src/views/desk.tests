@@ -1,4 +1,4 @@
-import test_tabs { css, open_tab }
+import test_tabs { BrowserTab, css, open_tab }
 import ../helpers { barn_after_half_hours, deciliters_in, skip_half_hours }
 import ../rules/units { clock_text, liters_text, span_text }
 
@@ -43,4 +43,62 @@ test "the herd starts with the cow who has waited longest, and her name opens he
     == [span_text(18_000 - cow.last_milked), liters_text(cow.expected_yield(18_000))]
   tab.click(css("tbody .cow-name", text: cow.name))
   expect tab.texts(css(".cow-card h2")) == [cow.name]
+}
+
+fn rows_on_all_pages(tab: BrowserTab, columns: Int) -> List<List<Text>> {
+  var rows = List<List<Text>>()
+  loop {
+    cells = tab.texts(css("tbody tr > *"))
+    for row in cells.chunks(columns) { rows.push(row) }
+    if tab.is_disabled("Next page") { return rows }
+    tab.click("Next page")
+  }
+}
+
+test "the log has a row for each milking, and every cell is right" {
+  dairy = barn_after_half_hours(4).dairy
+  tab = open_tab("/")
+  skip_half_hours(tab, 4)
+  tab.click("Milk log")
+  rows = rows_on_all_pages(tab, 6)
+  expect rows.size == dairy.tank.log.size
+  for i, milking in dairy.tank.log.sorted_by(it => -it.ended) {
+    expect rows[i] == [
+      dairy.cows[milking.cow].name,
+      if milking.is_complete { "Milked out" } else { "Failed partway" },
+      if milking.flag is some(flag) { "Drain ({flag.name})" } else { "Tank" },
+      "{milking.robot + 1}",
+      clock_text(milking.ended),
+      liters_text(milking.amount),
+    ]
+  }
+}
+
+test "the herd has a row for each cow, and every cell is right" {
+  barn = barn_after_half_hours(0)
+  tab = open_tab("/")
+  tab.click("Herd")
+  rows = rows_on_all_pages(tab, 7)
+  expect rows.size == 120
+  for id, cow in barn.dairy.cows {
+    animal = barn.animals[id]
+    doing = match animal.walk.to {
+      :gate => "Going to the gate"
+      :line(_) => "In line"
+      :robot(_) => "In a robot"
+      :feed(_) if barn.now >= animal.walk.arrives => "Eating"
+      :cubicle(_) if barn.now >= animal.walk.arrives => "Lying down"
+      else => "Walking"
+    }
+
+    row = rows.first_where(it => it[0] == cow.name) else panic("she has no row")
+    expect row[1..] == [
+      doing,
+      cow.temper.label,
+      cow.flag?.label else "Good",
+      span_text(barn.now - cow.last_milked),
+      liters_text(cow.expected_yield(barn.now)),
+      "every {(F64(animal.usual_gap) / 3600.0).round()} h",
+    ]
+  }
 }

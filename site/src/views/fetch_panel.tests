@@ -15,6 +15,20 @@ test "the list names the top six, and pins their ranks to them on the map" {
   expect (tab.attribute(css(".cow[data-number='51']"), "transform") else "").starts_with(pin)
 }
 
+test "each pin is on the cow of that rank, and has a ring only if she's flagged" {
+  tab = open_tab("/")
+  for place, number in [38, 51, 73, 19, 39, 108] {
+    pin = tab.attribute(css(".pin", text: "{place + 1}"), "transform") else panic("there's no pin")
+    cow = tab.attribute(css(".cow[data-number='{number}']"), "transform") else panic("no such cow")
+    expect cow.starts_with(pin)
+  }
+
+  expect tab.count(css(".pin")) == 6 and tab.count(css(".pin.flagged")) == 0
+  tab.click(css(".fetch-panel .cow-name", text: "Ymkje 73"))
+  tab.type("Her milk", "Discard: colostrum")
+  expect tab.texts(css(".pin.flagged")) == ["3"]
+}
+
 test "a cow leaves the list while she's being fetched, and returns if that's called off" {
   tab = open_tab("/")
   tab.click("Fetch Neeltje 51")

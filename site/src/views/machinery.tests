@@ -1,4 +1,4 @@
-import test_tabs { becomes_true, css, open_tab }
+import test_tabs { becomes_true, css, open_tab, wait }
 
 with test_tabs
 
@@ -21,4 +21,19 @@ test "the gate's lamp is red as a cow is refused, and green as one is admitted" 
   expect becomes_true(10s, () => tab.texts(css(".caption")).has("Too little milk"))
   expect tab.count(css(".gate.shut")) == 1
   expect becomes_true(20s, () => tab.count(css(".gate.open")) == 1)
+}
+
+// Cows are admitted at 05:01:20 and 05:03:10, and one is refused at 05:01:40.
+test "the gate's lamp follows the latest cow, goes out in between, and is red for a full line" {
+  tab = open_tab("/")
+  tab.set_frame_rate(10)
+  tab.click("Play")
+  for (pause, green, red) in [(1s, 0, 0), (2s, 1, 0), (1s, 0, 1), (1.5s, 0, 0), (1.5s, 1, 0)] {
+    wait(pause)
+    expect tab.count(css(".gate.open")) == green and tab.count(css(".gate.shut")) == red
+  }
+
+  tab.click("120×")
+  expect becomes_true(20s, () => tab.texts(css(".caption")).has("Line is full"))
+  expect tab.count(css(".gate.open")) == 0 and tab.count(css(".gate.shut")) == 1
 }
