@@ -55,3 +55,16 @@ test "starting over asks first, and then brings back the very same morning" {
   tab.click("Back to 05:00")
   expect tab.texts(css("main")) == at_first
 }
+
+test "noon locks the flags and the gate, and the same herd can be played again" {
+  tab = open_tab("/")
+  first_list = tab.texts(css(".fetch-panel li"))
+  tab.click("Gate settings")
+  tab.click(css(".cow[data-number='51']"))
+  skip_half_hours(tab, 14)
+  tab.click("Look around")
+  expect tab.is_disabled("Her milk") and tab.is_disabled("Shortest wait")
+  tab.click("See the report")
+  tab.click("Same herd again")
+  expect tab.texts(css(".clock")) == ["05:00"] and tab.texts(css(".fetch-panel li")) == first_list
+}

@@ -1,4 +1,4 @@
-import test_tabs { css, open_tab }
+import test_tabs { becomes_true, css, open_tab }
 import ../helpers { barn_after_half_hours, skip_half_hours }
 import ../simulation/barn { Barn, start_time }
 
@@ -21,4 +21,21 @@ test "a walk is judged by how much later the cow comes if she's left" with test_
   expect tab.texts(css(".trips small")) == ["Milked {span_text(gain)} sooner"]
   expect tab.texts(css(".trips .badge")) == [verdict]
   expect tab.is_visible("{fetched.farmer.time_on_foot / 60} min on foot")
+}
+
+test "a walk that ends at a shut gate is wasted" with test_tabs {
+  tab = open_tab("/")
+  tab.set_frame_rate(4)
+  tab.click("Fetch Trijntje 108")
+  tab.click("Gate settings")
+  tab.type("Least expected yield", "16")
+  tab.type("Longest wait", "16")
+  tab.click("120×")
+  tab.click("Play")
+  expect becomes_true(10s, () => tab.texts(css(".trips small")) == ["Going to the gate with you"])
+  tab.click("Pause")
+  skip_half_hours(tab, 1)
+  expect tab.texts(css(".trips small")) == ["The gate refused her"]
+  expect tab.texts(css(".trips .badge")) == ["Not worth it"]
+  expect tab.is_visible("0 of 1 worth the walk")
 }
