@@ -59,6 +59,7 @@ pub fn rank(dairy: Dairy, sightings: [Sighting], now: Time) -> List<Entry> {
 
   var entries = List<Entry>()
   for id in 0..herd_size {
+    // The sort goes by the reason, so this is what puts the unfinished cows first.
     invariant every entry in entries {
       (entry.reason == :unfinished) == dairy.cows[entry.cow].is_unfinished()
     }

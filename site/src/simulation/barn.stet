@@ -155,6 +155,8 @@ fn Barn.tick(edit self) {
   @farmer.work(edit @animals, @now, tick_length)
   for robot in 0..robot_count {
     invariant @now == old @now + tick_length and only_admitted_get_in(old self, self)
+
+    // A cow who has left the line is in a robot that has had its turn, so she stays there.
     invariant every waiter in old @line.waiters {
       can_be_pushed(waiter)
         or @line.waiters.has(waiter)
