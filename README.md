@@ -27,29 +27,46 @@ starts again with the first herd. The cows' habits and yields are made up to be 
 
 ## The rules, and how they're checked
 
-These are proved, for every herd and every order of events:
+These are proved, for every herd and every order of events. Each says where its proof stops.
 
-- **Flagged milk never reaches the tank.** If a cow is flagged at any moment of her milking, that
-  milking adds nothing to the tank, even if the flag is cleared or the robot breaks first.
+- **Flagged milk never reaches the tank.** If a cow is flagged at any moment of her milking, all of
+  that milking goes to the drain, even if the flag is cleared or the robot breaks first. The
+  simulation never changes a flag by itself.
 - **The robot rinses before the next cow.** Between a flagged milking and any later one, that robot
-  has washed for at least five unbroken minutes.
-- **A cow whose milking failed partway is readmitted without the wait.** A milking that ends early
-  marks her as unfinished until one succeeds, and the gate admits an unfinished cow under any
-  settings. She can still find the line full, like any other cow.
-- **The tank's total is the sum of the accepted milkings,** and the tank and the drain together hold
-  all the milk in the log. An unflagged milking adds just what the robot drew. Working out that
-  amount is only tested.
+  has washed for at least five unbroken minutes. That the robots are told the right time is only
+  tested.
+- **A cow whose milking failed partway is readmitted without the wait.** A kick or a breakdown that
+  ends a milking early marks her as unfinished until one succeeds. The gate then admits her under
+  any settings, and only a full line keeps her out. That she walks back to it is only tested.
+- **No other cow skips the wait.** Once the herd has been made up, only the end of her own milking
+  can mark a cow as unfinished, or change when she was last milked.
 - **The gate admits any other cow** once she has waited the shortest wait, if she's expected to give
-  enough or has waited the longest wait. Working out her expected yield is only tested, and so is
-  that the simulation takes every cow through the gate.
-- **Only a timid cow loses her place in the line,** and never one that you fetched.
+  enough or has waited the longest wait. No tick of the simulation, and no command of yours, lets a
+  cow that it refuses in from the barn. Working out her expected yield is only tested.
+- **The tank's total is the sum of the accepted milkings,** and the tank and the drain together hold
+  all the milk in the log. Flagging, repairing, planning a cleaning, fetching and setting the gate
+  leave all three alone.
+- **Each milking is logged just once,** with its cow, robot, time and flag, and all the milk that
+  was drawn. That's none before the cups are on, all she has if she's milked out, and never more.
+  The amount in between is only tested, and so is when a robot's job is over.
+- **Only a timid cow loses her place in the line,** and never one that you fetched. After any tick
+  or command, every other cow is still in the line or has gone into a robot. Letting the first cow
+  in keeps the rest in order. Where a newcomer stands is only tested.
 - **The fetch list has exactly** the available cows that the gate would admit and that are
-  unfinished, overdue or were pushed out, with the unfinished ones first. The formula that orders
-  the rest, who's available, and the count of pushes are only tested.
+  unfinished, overdue or were pushed out. Each is named once, with a true reason, the unfinished
+  first and then by urgency. The formula for urgency, who's available, and the count of pushes are
+  only tested.
 
-Everything else is only tested: the cows' behavior, the farmer's trips and how they're judged,
-cleaning schedules, repairs, the goals, and what the page shows. One test follows the milk through
-the pipes with a model of its own, over random steps.
+The claims about a tick leave out `Barn.run_until`, the loop that repeats it. No claim covers a call
+that panics, or says that any cow is ever milked.
+
+These are checked at run time: a milking starts only in an idle robot, for a cow who isn't in the
+other one, and no negative amount of milk is shown.
+
+Everything else is only tested: the cows' behavior, that no cow is in two places, the farmer's trips
+and how they're judged, cleaning schedules, repairs, the goals, what each control does, and what the
+page shows. One test follows the milk through the pipes with a model of its own, over random steps.
+Another plays random commands on random herds, and compares the fetch list with a plain version.
 
 ## Choices where the brief is silent
 
@@ -66,7 +83,8 @@ the pipes with a model of its own, over random steps.
 
 - site/src/rules has the gate, the robots, the tank and the fetch list. `Dairy` joins the first
   three, and is the only way to change them.
-- site/src/simulation moves the cows and the farmer. Neither folder has any vars or views.
+- site/src/simulation moves the cows and the farmer. Its `Barn` holds the dairy, and is the page's
+  only way to change it. Neither folder has any vars or views.
 - site/src/morning.stet has the page's state, and site/src/views draws it.
 
 The page uses Stet's look, data tables, zoom frame, dialogs, tabs, tooltips and icons. It leaves out
