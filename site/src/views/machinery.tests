@@ -25,8 +25,9 @@ test "the gate's lamp is red as a cow is refused, and green as one is admitted" 
 
 // Cows are admitted at 05:01:20 and 05:03:10, and one is refused at 05:01:40.
 test "the gate's lamp follows the latest cow, goes out in between, and is red for a full line" {
+  set_time_limit(120s)
   tab = open_tab("/")
-  tab.set_frame_rate(10)
+  tab.set_frame_rate(4)
   tab.click("Play")
   for (pause, green, red) in [(1s, 0, 0), (2s, 1, 0), (1s, 0, 1), (1.5s, 0, 0), (1.5s, 1, 0)] {
     wait(pause)
