@@ -198,3 +198,12 @@ test "whatever the farmer does, no cow is mislaid and the list is right" (seed: 
 
   expect_one_admission_each(barn)
 }
+
+// Antje 38 kicked the cups off at 04:37. She comes back at 06:01, to a line of eight.
+test "a cow whose milking failed is let back in while a cleaning holds up the line" {
+  var barn = Barn(6)
+  barn.toggle_cleaning(0, start_time + 30 * minute)
+  barn.run_until(6 * hour + 5 * minute)
+  expect barn.news.filter(news => news.cow == 37).map(news => news.happening)
+    == [:admitted, :failed, :admitted]
+}
