@@ -205,6 +205,11 @@ fn Barn.try_gate(edit self, cow: CowId) {
     @line.waiters.has(arrival) or @line.waiters.size >= (if arrival.is_fetched { 12 } else { 8 })
   }
 
+  // A half-milked cow is never sent away while there's a place for her to stand.
+  claim if @dairy.cows[cow].left_behind is not none {
+    @line.waiters.has(arrival) or @line.waiters.size == 12
+  }
+
   is_fetched = @farmer.is_fetching(cow)
   if is_fetched and @line.is_full() { return }
   verdict = @dairy.gate.judge(@dairy.cows[cow], @now)
