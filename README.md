@@ -37,7 +37,8 @@ These are proved, for every herd and every order of events. Each says where its 
   tested.
 - **A cow whose milking failed partway is readmitted without the wait.** A kick or a breakdown that
   ends a milking early marks her as unfinished until one succeeds. The gate then admits her under
-  any settings, and only a full line keeps her out. That she walks back to it is only tested.
+  any settings, and she joins the line unless all twelve places are taken. That she walks back to
+  the gate is only tested.
 - **No other cow skips the wait.** Once the herd has been made up, only the end of her own milking
   can mark a cow as unfinished, or change when she was last milked.
 - **The gate admits any other cow** once she has waited the shortest wait, if she's expected to give
@@ -73,6 +74,7 @@ Another plays random commands on random herds, and compares the fetch list with 
 - Milk from an unflagged cow's failed milking is accepted, and the rest stays in her.
 - A cow is overdue 12 hours after her last full milking. Urgency is her expected milk times the time
   since then, plus a quarter for each push. The page names the top six.
+- The line has twelve places. Once eight are taken, the rest are for fetched or unfinished cows.
 - A fetched cow goes ahead of those who came by themselves, but the gate still judges her.
 - A cleaning waits for the cow in the robot, and counts as her rinse. A wash that a breakdown cuts
   short starts over after the repair. Leaving a robot uncleaned costs only that goal.

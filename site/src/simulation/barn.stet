@@ -215,7 +215,8 @@ fn Barn.try_gate(edit self, cow: CowId) {
   verdict = @dairy.gate.judge(@dairy.cows[cow], @now)
   @farmer.close_trip(cow, if verdict.admits { :delivered } else { :refused })
   if not verdict.admits { return @turn_away(cow, :refused(verdict), :refused) }
-  match @line.join(Waiter { cow, temper: @dairy.cows[cow].temper, is_fetched }) {
+  newcomer = Waiter { cow, temper: @dairy.cows[cow].temper, is_fetched }
+  match @line.join(newcomer, is_unfinished: verdict == :unfinished) {
     :no_room => return @turn_away(cow, :crowded_out, :crowded_out)
     :pushed_out(victim) => @turn_away(victim, :pushed_out(cow), :pushed_out)
     :joined => {}

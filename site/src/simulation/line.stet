@@ -1,7 +1,7 @@
 // The line between the gate and the robots, where bold cows push timid ones out.
 import ../rules/cow { CowId, Temper }
 
-// The last four places are kept for cows that the farmer brings.
+// The last four places are kept for cows that the farmer brings, and those whose milking failed.
 pub const open_places = 8
 pub const all_places = 12
 
@@ -24,10 +24,10 @@ pub fn Line.is_full(self) -> Bool { @waiters.size == all_places }
 
 // A fetched cow goes ahead of all who came by themselves. A bold cow takes the place of the first
 // timid one that the farmer didn't bring.
-pub fn Line.join(edit self, newcomer: Waiter) -> Joining {
+pub fn Line.join(edit self, newcomer: Waiter, is_unfinished: Bool = false) -> Joining {
   claim if result is :no_room { identical(self, old self) } else { @waiters.has(newcomer) }
   claim if result is :no_room {
-    @waiters.size >= (if newcomer.is_fetched { 12 } else { 8 })
+    @waiters.size >= (if newcomer.is_fetched or is_unfinished { 12 } else { 8 })
   }
 
   // Nobody else gets in, and nobody leaves but the one timid cow that the result names.
@@ -49,7 +49,8 @@ pub fn Line.join(edit self, newcomer: Waiter) -> Joining {
     return :pushed_out(replace(edit @waiters[place], newcomer).cow)
   }
 
-  if @waiters.size >= open_places { return :no_room }
+  places = if is_unfinished { all_places } else { open_places }
+  if @waiters.size >= places { return :no_room }
   @waiters.push(newcomer)
   :joined
 }

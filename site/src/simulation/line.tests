@@ -33,6 +33,16 @@ test "a line of eight has room only for four fetched cows" {
   expect line.join(Waiter { cow: 14, temper: :calm, is_fetched: true }) == :no_room
 }
 
+test "half-milked cows may use the last four places too, but don't go first" {
+  var line = line_of(List.filled(8, Temper.calm))
+  for cow in 8..12 {
+    expect line.join(Waiter { cow, temper: :calm }, is_unfinished: true) == :joined
+  }
+
+  expect line.join(Waiter { cow: 12, temper: :calm }, is_unfinished: true) == :no_room
+  expect order(line) == [0, 1, 2, 3, 4, 5, 6, 7, 8, 9, 10, 11]
+}
+
 test "a full line empties one cow at a time, in order" {
   var line = line_of(List.filled(8, Temper.timid))
   for cow in 8..12 {
