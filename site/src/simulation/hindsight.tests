@@ -1,4 +1,4 @@
-import ./barn { Barn, end_time, start_time }
+import ./barn { Barn, end_time, start_time, tick_length }
 
 fn milking_at(ended: Int, cow: Int = 7) -> Milking {
   Milking { cow, robot: 0, ended, amount: 100, flag: none, is_complete: true }
@@ -40,4 +40,20 @@ test "a trip is judged as if the broken robots were repaired at once, but they s
   milking = repaired.dairy.tank.log.first_where(it => it.cow == cow and it.ended > start_time)
   expect milking is not none
   expect fetched.farmer.trips[0].milked_if_left == milking?.ended
+}
+
+test "a walk isn't worth it if the robot breaks before she gives a drop" {
+  var barn = Barn(6)
+  barn.fetch(50)
+  while not barn.dairy.is_in_robot(50) { barn.run_until(barn.now + tick_length) }
+  for robot in 0..2 { barn.break_robot(robot) }
+  expect barn.dairy.cows[50].is_overdue(barn.now)
+  expect not lesson_of(barn.farmer.trips[0], barn.dairy.tank.log).was_worth_it()
+}
+
+// Left alone, Els 79 kicks the cups off at 05:54, and doesn't come back until 07:30.
+test "a kick in the copy of the morning doesn't count as her milking" {
+  var barn = Barn(6)
+  barn.fetch(78)
+  expect barn.farmer.trips[0].milked_if_left is some(time) and time > 7 * hour
 }
