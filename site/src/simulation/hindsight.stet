@@ -14,6 +14,16 @@ pub type Lesson =
   | sooner_by_over(Seconds)
 
 pub fn lesson_of(trip: Trip, log: [Milking]) -> Lesson {
+  // A walk gains time only if she was milked out after it, and the gain is counted from then.
+  claim if result is :sooner_by(gain) | :sooner_by_over(gain) {
+    any milking in log {
+      milking.cow == trip.cow
+        and milking.is_complete
+        and milking.ended > trip.asked_at
+        and milking.ended + gain == (trip.milked_if_left else trip.asked_at + 10 * hour)
+    }
+  }
+
   match trip.stage {
     :finding | :driving => return :not_milked_yet
     :refused => return :refused

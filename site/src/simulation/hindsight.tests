@@ -1,3 +1,4 @@
+import ../rules/cow { CowId }
 import ./barn { Barn, end_time, start_time, tick_length }
 
 fn milking_at(ended: Int, cow: Int = 7) -> Milking {
@@ -56,4 +57,24 @@ test "a kick in the copy of the morning doesn't count as her milking" {
   var barn = Barn(6)
   barn.fetch(78)
   expect barn.farmer.trips[0].milked_if_left is some(time) and time > 7 * hour
+}
+
+test "the copy gives the time at which she's really milked out" (seed: u8, any_cow: CowId) {
+  set_time_limit(120s)
+  at_start = Barn(seed)
+  var left_alone = copy at_start
+  left_alone.run_until(end_time)
+  log = left_alone.dairy.tank.log.filter(it => it.ended > start_time)
+  kickers = log.filter(it => not it.is_complete).map(it => it.cow)
+  for cow in kickers + [any_cow] {
+    if not at_start.can_fetch(cow) { continue }
+    var fetched = copy at_start
+    fetched.fetch(cow)
+    foreseen = fetched.farmer.trips[0].milked_if_left
+    if log.first_where(it => it.cow == cow and it.is_complete) is some(milking) {
+      expect foreseen == milking.ended
+    } else if foreseen is some(time) {
+      expect time > end_time
+    }
+  }
 }
