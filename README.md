@@ -16,7 +16,7 @@ Press **Play**. By noon, try to have at most five cows overdue, both robots clea
 three of your walks worthwhile.
 
 - **Fetch** a cow from the ranked list. The page plays a copy of the morning without that walk, and
-  later tells you how much sooner she was milked. Two hours makes it worth the walk.
+  later tells you how much sooner she was milked out. Two hours makes it worth the walk.
 - **Press any cow** or her name to see her record, fetch her, or flag her milk to be discarded.
 - Under **Robots**, plan cleanings on the timeline, and break or repair a robot.
 - Under **Gate settings**, move the limits and see who would be admitted.
@@ -57,6 +57,8 @@ These are proved, for every herd and every order of events. Each says where its 
   unfinished, overdue or were pushed out. Each is named once, with a true reason, the unfinished
   first and then by urgency. The formula for urgency, who's available, and the count of pushes are
   only tested.
+- **A walk gains time only if she was milked out after it,** and the gain is counted from the end of
+  that milking. When she would have been milked out without it is only tested.
 
 The claims about a tick leave out `Barn.run_until`, the loop that repeats it. No claim covers a call
 that panics, or says that any cow is ever milked.
@@ -64,9 +66,9 @@ that panics, or says that any cow is ever milked.
 These are checked at run time: a milking starts only in an idle robot, for a cow who isn't in the
 other one, and no negative amount of milk is shown.
 
-Everything else is only tested: the cows' behavior, that no cow is in two places, the farmer's trips
-and how they're judged, cleaning schedules, repairs, the goals, what each control does, and what the
-page shows. One test follows the milk through the pipes with a model of its own, over random steps.
+Everything else is only tested: the cows' behavior, that no cow is in two places, the farmer's trips,
+cleaning schedules, repairs, the goals, what each control does, and what the page shows.
+One test follows the milk through the pipes with a model of its own, over random steps.
 Another plays random commands on random herds, and compares the fetch list with a plain version.
 
 ## Choices where the brief is silent
@@ -78,6 +80,7 @@ Another plays random commands on random herds, and compares the fetch list with 
 - A fetched cow goes ahead of those who came by themselves, but the gate still judges her.
 - A cleaning waits for the cow in the robot, and counts as her rinse. A wash that a breakdown cuts
   short starts over after the repair. Leaving a robot uncleaned costs only that goal.
+- A walk counts neither way if her milking fails, or hasn't ended by noon.
 - The copy of the morning that judges a walk looks ten hours ahead, and repairs any broken robot at
   once. It knows nothing of what you do afterward.
 

@@ -132,7 +132,7 @@ fn Barn.milked_if_left(self, cow: CowId) -> Time? {
   for robot in 0..robot_count { other.repair_robot(robot) }
   while other.now < @now + foresight {
     other.tick()
-    if other.dairy.cows[cow].last_milked > @now { return other.now }
+    if other.dairy.cows[cow].last_emptied() > @now { return other.now }
   }
 
   none

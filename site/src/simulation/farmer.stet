@@ -12,7 +12,7 @@ pub type Stage = finding | driving | delivered | refused | came_herself
 pub data Trip {
   cow: CowId,
   asked_at: Time,
-  // When she would have been milked without this trip, if that's within `barn.foresight`.
+  // When she would have been milked out without this trip, if that's within `barn.foresight`.
   milked_if_left: Time?,
   stage: Stage = :finding,
 }

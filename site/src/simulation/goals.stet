@@ -13,9 +13,7 @@ pub fn Goals.new(barn: Barn) -> Goals {
     overdue: barn.overdue_count(),
     robots_cleaned: barn.dairy.robots.count(robot => robot.has_been_cleaned()),
     good_walks: lessons.count(lesson => lesson.was_worth_it()),
-    wasted_walks: lessons.count(
-      lesson => lesson is not :not_milked_yet and not lesson.was_worth_it()
-    ),
+    wasted_walks: lessons.count(lesson => lesson.was_wasted()),
   }
 }
 

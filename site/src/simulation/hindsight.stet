@@ -10,6 +10,7 @@ pub type Lesson =
   | not_milked_yet
   | refused
   | came_herself
+  | milking_failed
   | sooner_by(Seconds)
   | sooner_by_over(Seconds)
 
@@ -33,6 +34,7 @@ pub fn lesson_of(trip: Trip, log: [Milking]) -> Lesson {
 
   milking = log.first_where(it => it.cow == trip.cow and it.ended > trip.asked_at)
     else return :not_milked_yet
+  if not milking.is_complete { return :milking_failed }
   if_left =
     trip.milked_if_left else return :sooner_by_over(trip.asked_at + foresight - milking.ended)
   :sooner_by(if_left - milking.ended)
@@ -40,4 +42,9 @@ pub fn lesson_of(trip: Trip, log: [Milking]) -> Lesson {
 
 pub fn Lesson.was_worth_it(self) -> Bool {
   self is :sooner_by(gain) | :sooner_by_over(gain) and gain >= worthwhile_gain
+}
+
+// A failed milking says nothing about the farmer's choice, so that walk counts neither way.
+pub fn Lesson.was_wasted(self) -> Bool {
+  self is not :not_milked_yet | :milking_failed and not @was_worth_it()
 }

@@ -5,7 +5,7 @@ with test_tabs
 
 test "the report compares the morning with one that was left alone" {
   tab = open_tab("/")
-  tab.click("Fetch Neeltje 51")
+  tab.click("Fetch Ymkje 73")
   tab.click("Fetch Antje 38")
   tab.click("Clean now, robot 1")
   skip_half_hours(tab, 14)
@@ -19,7 +19,7 @@ test "the report compares the morning with one that was left alone" {
 
 test "a goal is ticked as soon as it's met" {
   tab = open_tab("/")
-  tab.click("Fetch Neeltje 51")
+  tab.click("Fetch Ymkje 73")
   for robot in 1..=2 { tab.click("Clean now, robot {robot}") }
   skip_half_hours(tab, 2)
   expect tab.texts(css(".met strong")) == ["Clean both robots", "Make two walks in three count"]

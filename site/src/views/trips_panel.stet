@@ -45,7 +45,7 @@ view Row(trip: Trip) {
       </button>
     } else if @lesson.was_worth_it() {
       <span class="badge success">"Worth the walk"</span>
-    } else if @lesson is not :not_milked_yet {
+    } else if @lesson.was_wasted() {
       <span class="badge">"Not worth it"</span>
     }
   </li>
@@ -59,6 +59,7 @@ fn describe(trip: Trip, lesson: Lesson, is_over: Bool) -> Text {
     :not_milked_yet => "Through the gate"
     :refused => "The gate refused her"
     :came_herself => "She set off before you got there"
+    :milking_failed => "Her milking failed, so this walk isn't counted"
     :sooner_by(gain) if gain <= 0 => "Milked no sooner"
     :sooner_by(gain) => "Milked {span_text(gain)} sooner"
     :sooner_by_over(gain) => "Milked over {span_text(gain)} sooner"

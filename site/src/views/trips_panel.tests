@@ -3,13 +3,12 @@ import ../helpers { barn_after_half_hours, skip_half_hours }
 import ../simulation/barn { Barn, start_time }
 
 fn next_milked(barn: Barn, cow: Int) -> Int {
-  milking = barn.dairy.tank.log.first_where(it => it.cow == cow and it.ended > start_time)
-  milking?.ended else panic("she wasn't milked")
+  hers = barn.dairy.tank.log.filter(it => it.cow == cow and it.ended > start_time)
+  hers.first_where(it => it.is_complete)?.ended else panic("she wasn't milked out")
 }
 
 test "a walk is judged by how much later the cow comes if she's left" with test_tabs {
-  (cow, name, verdict) =
-    each((50, "Neeltje 51", "Worth the walk"), (37, "Antje 38", "Not worth it"))
+  (cow, name, verdict) = each((72, "Ymkje 73", "Worth the walk"), (37, "Antje 38", "Not worth it"))
   var fetched = barn_after_half_hours(0)
   fetched.fetch(cow)
   fetched.run_until(start_time + 3600)
@@ -38,4 +37,17 @@ test "a walk that ends at a shut gate is wasted" with test_tabs {
   expect tab.texts(css(".trips small")) == ["The gate refused her"]
   expect tab.texts(css(".trips .badge")) == ["Not worth it"]
   expect tab.is_visible("0 of 1 worth the walk")
+}
+
+test "a walk whose milking fails isn't counted, even once another has her milked" with test_tabs {
+  tab = open_tab("/")
+  tab.click("Fetch Neeltje 51")  // She kicks the cups off at 05:18.
+  skip_half_hours(tab, 1)
+  expect tab.texts(css(".trips small")) == ["Her milking failed, so this walk isn't counted"]
+  expect tab.count(css(".trips .badge")) == 0 and tab.is_visible("No cow fetched and milked yet")
+
+  tab.click("Fetch Neeltje 51")
+  skip_half_hours(tab, 2)
+  expect tab.texts(css(".trips .badge")) == ["Worth the walk"]
+  expect tab.is_visible("1 of 1 worth the walk")
 }
