@@ -1,5 +1,5 @@
 import test_tabs { css, open_tab }
-import ../helpers { barn_after_half_hours }
+import ../helpers { barn_after_half_hours, skip_half_hours }
 
 with test_tabs
 
@@ -51,4 +51,12 @@ test "a row gives her expected milk, how long it has been, and her habit" {
   milk = cow.daily_yield * (43_200 + (waited - 43_200) / 2) / 86_400
   expect open_tab("/").texts(css(".fetch-panel small"))[1]
     == "{liters_text(milk)} after {span_text(waited)} · comes every 16 h"
+}
+
+// She was last milked out at 16:15 yesterday, and kicks the cups off at 05:18.
+test "a failed milking doesn't make an overdue cow's row look fresh" {
+  tab = open_tab("/")
+  tab.click("Fetch Neeltje 51")
+  skip_half_hours(tab, 1)
+  expect tab.has_text(css(".fetch-panel li", showing: "Neeltje 51"), "after 13 h 14")
 }
