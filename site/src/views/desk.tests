@@ -102,3 +102,30 @@ test "the herd has a row for each cow, and every cell is right" {
     ]
   }
 }
+
+test "after breakdowns, every wait that's shown runs from the last full milking" {
+  half_hours = each(0, 3, 7)
+  var barn = barn_after_half_hours(half_hours)
+  tab = open_tab("/")
+  skip_half_hours(tab, half_hours)
+  for robot in 0..2 {
+    barn.break_robot(robot)
+    tab.click("Break robot {robot + 1}")
+  }
+
+  // The table shows as many overdue cows as the totals count.
+  tab.click("Herd")
+  rows = rows_on_all_pages(tab, 7)
+  overdue = rows.count(row => row[4].cut_text(" h ").0.to_int() is some(hours) and hours >= 12)
+  expect tab.texts(css(".totals dd"))[5] == "{overdue}"
+
+  expect barn.dairy.cows.count(cow => cow.is_unfinished()) >= 2
+  for cow in barn.dairy.cows {
+    emptied = cow.left_behind?.last_emptied else continue
+    waited = span_text(barn.now - emptied)
+    expect rows.any(row => row[0] == cow.name and row[4] == waited)
+    expect tab.has_text(css(".fetch-panel li", showing: cow.name), "after {waited} ·")
+    tab.press_in(css(".fetch-panel .cow-name", text: cow.name), "enter")
+    expect tab.texts(css(".cow-card dd"))[0] == "{clock_text(emptied)}, {waited} ago"
+  }
+}
