@@ -74,8 +74,9 @@ Another plays random commands on random herds, and compares the fetch list with 
 ## Choices where the brief is silent
 
 - Milk from an unflagged cow's failed milking is accepted, and the rest stays in her.
-- A cow is overdue 12 hours after her last full milking. Urgency is her expected milk times the time
-  since then, plus a quarter for each push. The page names the top six.
+- Every wait that's shown runs from a cow's last full milking, and she's overdue after 12 hours.
+  Urgency is her expected milk times that wait, plus a quarter for each push since she was last in
+  a robot. The page names the top six.
 - The line has twelve places. Once eight are taken, the rest are for fetched or unfinished cows.
 - A fetched cow goes ahead of those who came by themselves, but the gate still judges her.
 - A cleaning waits for the cow in the robot, and counts as her rinse. A wash that a breakdown cuts

@@ -39,7 +39,9 @@ pub fn Cow.time_since_milking(self, now: Time) -> Seconds { now - @last_milked }
 
 pub fn Cow.last_emptied(self) -> Time { @left_behind?.last_emptied else @last_milked }
 
-pub fn Cow.is_overdue(self, now: Time) -> Bool { now - @last_emptied() >= overdue_after }
+pub fn Cow.time_since_emptied(self, now: Time) -> Seconds { now - @last_emptied() }
+
+pub fn Cow.is_overdue(self, now: Time) -> Bool { @time_since_emptied(now) >= overdue_after }
 
 pub fn Cow.expected_yield(self, now: Time) -> Deciliters {
   elapsed = @time_since_milking(now)

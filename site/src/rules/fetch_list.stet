@@ -82,7 +82,7 @@ fn reason_to_fetch(cow: Cow, pushes: Int, now: Time) -> Reason? {
 
 // The milk that she carries, times how long it has been, and a quarter more for each push.
 fn urgency_of(cow: Cow, pushes: Int, now: Time) -> Int {
-  cow.expected_yield(now) * (now - cow.last_emptied()) * (4 + pushes)
+  cow.expected_yield(now) * cow.time_since_emptied(now) * (4 + pushes)
 }
 
 // Half-milked cows come first, since they're the likeliest to get an infected udder.

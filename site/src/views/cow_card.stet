@@ -50,8 +50,8 @@ view Facts(id: CowId) {
   live now = morning.barn.now
 
   <dl>
-    <dt>"Last milked"</dt>
-    <dd>"{clock_text(@cow.last_milked)}, {span_text(@cow.time_since_milking(@now))} ago"</dd>
+    <dt>"Last milked out"</dt>
+    <dd>"{clock_text(@cow.last_emptied())}, {span_text(@cow.time_since_emptied(@now))} ago"</dd>
     <dt>"Expected now"</dt>
     <dd>{liters_text(@cow.expected_yield(@now))}</dd>
     <dt>"Gives in a day"</dt>

@@ -96,7 +96,7 @@ test "the herd has a row for each cow, and every cell is right" {
       doing,
       cow.temper.label,
       cow.flag?.label else "Good",
-      span_text(barn.now - cow.last_milked),
+      span_text(barn.now - (cow.left_behind?.last_emptied else cow.last_milked)),
       liters_text(cow.expected_yield(barn.now)),
       "every {(F64(animal.usual_gap) / 3600.0).round()} h",
     ]
@@ -120,10 +120,11 @@ test "after breakdowns, every wait that's shown runs from the last full milking"
   expect tab.texts(css(".totals dd"))[5] == "{overdue}"
 
   expect barn.dairy.cows.count(cow => cow.is_unfinished()) >= 2
-  for cow in barn.dairy.cows {
+  for id, cow in barn.dairy.cows {
     emptied = cow.left_behind?.last_emptied else continue
     waited = span_text(barn.now - emptied)
     expect rows.any(row => row[0] == cow.name and row[4] == waited)
+    if not barn.animals[id].is_roaming() { continue }
     expect tab.has_text(css(".fetch-panel li", showing: cow.name), "after {waited} ·")
     tab.press_in(css(".fetch-panel .cow-name", text: cow.name), "enter")
     expect tab.texts(css(".cow-card dd"))[0] == "{clock_text(emptied)}, {waited} ago"

@@ -52,7 +52,7 @@ view Row(rank: Int, entry: Entry) {
       }
     </div>
     <small>
-      "{liters_text(@cow.expected_yield(@now))} after {span_text(@cow.time_since_milking(@now))}"
+      "{liters_text(@cow.expected_yield(@now))} after {span_text(@cow.time_since_emptied(@now))}"
       " · comes {habit_text(@animal.usual_gap)}"
     </small>
     <button

@@ -75,7 +75,7 @@ view Chart() {
   <svg
     viewBox="0 0 620 292"
     role="img"
-    aria-label="Each cow's expected yield, against the time since her last milking"
+    aria-label="Each cow's expected yield, against the time since her last full milking"
   >
     <polygon class="open-region" points={open_region(morning.barn.dairy.gate)}/>
     for liters in 0..=most_liters by 10 {
@@ -87,7 +87,7 @@ view Chart() {
     }
     <text x="46" y="26">"Expected yield"</text>
     <text x="594" y="243" text-anchor="end">"The gate opens in the green"</text>
-    <text x="320" y="287" text-anchor="middle">"Time since her last milking"</text>
+    <text x="320" y="287" text-anchor="middle">"Time since her last full milking"</text>
     for cow in 0..herd_size { <Dot id={cow}/> }
   </svg>
 }
@@ -109,7 +109,7 @@ view Dot(id: CowId) {
     class.admitted={morning.barn.dairy.gate.admits(@cow, @now)}
     class.unfinished={@cow.is_unfinished()}
     class.selected={morning.selected == id}
-    cx={x_of(@cow.time_since_milking(@now))}
+    cx={x_of(@cow.time_since_emptied(@now))}
     cy={y_of(@cow.expected_yield(@now))}
     r="4.5"
     data-tip={@cow.name}

@@ -34,6 +34,12 @@ test "the green region follows the sliders, and holds just the admitted cows" {
   expect tab.has_text(css(".intro"), "would admit {admitted} cows")
 }
 
+test "an unfinished cow's dot is placed by her last full milking" {
+  leftover = barn_after_half_hours(0).dairy.cows[37].left_behind else panic("she's milked out")
+  hours = F64(5 * hour - leftover.last_emptied) / 3600.0
+  expect (coordinate(open_with_gate(6, 9, 11), "Antje 38", "cx") - 40.0 - 28.0 * hours).abs() < 0.01
+}
+
 test "a strict gate takes overdue cows off the list, says so, and milks fewer" {
   tab = open_with_gate(10, 16, 16)
   shut_out = barn_after_half_hours(0).dairy.cows

@@ -29,7 +29,7 @@ fn row_of(barn: Barn, id: CowId) -> HerdRow {
     place: whereabouts(animal.walk.to, animal.walk.has_arrived(barn.now)),
     temper: cow.temper.label,
     milk: cow.flag?.label else "Good",
-    waited: cow.time_since_milking(barn.now),
+    waited: cow.time_since_emptied(barn.now),
     expected: cow.expected_yield(barn.now),
     usual_gap: animal.usual_gap,
   }
