@@ -139,3 +139,11 @@ test "no flagged milk reaches the tank, even by way of a dirty pipe" (steps: Lis
     }
   }
 }
+
+// At 30 liters a day, she's full at 15 liters, and then makes 2.5 more in four hours.
+test "a breakdown that draws no milk doesn't make a full cow fill faster" {
+  var dairy = new_dairy()
+  dairy.start_milking(0, Session { ..session_of(7), full_amount: 150 }, 2 * hour)
+  dairy.break_robot(0, 2 * hour)
+  expect dairy.cows[7].expected_yield(6 * hour) == 175
+}
