@@ -7,6 +7,7 @@ pub const herd_size = 120
 pub const overdue_after = 12 * hour
 
 pub type CowId = Int where 0 <= it < herd_size
+pub type DailyYield = Deciliters where it > 0
 
 pub table Temper | label: Str {
   timid          | "Timid"
@@ -27,7 +28,7 @@ pub data Leftover { amount: Deciliters, last_emptied: Time }
 pub data Cow {
   name: Text,
   temper: Temper = :calm,
-  daily_yield: Deciliters,
+  daily_yield: DailyYield,
   last_milked: Time,
   flag: Flag? = none,
   left_behind: Leftover? = none,
@@ -43,8 +44,11 @@ pub fn Cow.time_since_emptied(self, now: Time) -> Seconds { now - @last_emptied(
 
 pub fn Cow.is_overdue(self, now: Time) -> Bool { @time_since_emptied(now) >= overdue_after }
 
+// Milk that a failed milking left behind takes up room, so she's full that much sooner.
 pub fn Cow.expected_yield(self, now: Time) -> Deciliters {
+  leftover = @left_behind?.amount else 0
+  time_to_fill = max(0, overdue_after - leftover * 24 * hour / @daily_yield)
   elapsed = @time_since_milking(now)
-  productive = elapsed - max(0, elapsed - overdue_after) / 2
-  (@left_behind?.amount else 0) + @daily_yield * productive / (24 * hour)
+  productive = elapsed - max(0, elapsed - time_to_fill) / 2
+  leftover + @daily_yield * productive / (24 * hour)
 }
