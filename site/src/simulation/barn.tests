@@ -207,3 +207,19 @@ test "a cow whose milking failed is let back in while a cleaning holds up the li
   expect barn.news.filter(news => news.cow == 37).map(news => news.happening)
     == [:admitted, :failed, :admitted]
 }
+
+fn time_to_fetch(take barn: Barn, cow: CowId) -> Int {
+  asked_at = barn.now
+  barn.fetch(cow)
+  while barn.farmer.is_fetching(cow) { barn.tick() }
+  barn.now - asked_at
+}
+
+test "a trip that's called off at the door doesn't hold up the next one" {
+  var barn = Barn(6)
+  barn.fetch(72)
+  barn.tick()
+  barn.call_off(72)
+  barn.tick()
+  expect time_to_fetch(barn, 50) == time_to_fetch(Barn(6), 50)
+}
