@@ -223,3 +223,25 @@ test "a trip that's called off at the door doesn't hold up the next one" {
   barn.tick()
   expect time_to_fetch(barn, 50) == time_to_fetch(Barn(6), 50)
 }
+
+// Nowhere is further than along a lane to the cross alley, up or down that, and along another lane.
+// At each end, a stall adds at most its depth of 52, twice.
+fn longest_way(from: floor.Point, to: floor.Point) -> F64 {
+  (from.x - 842.0).abs() + (from.y - to.y).abs() + (to.x - 842.0).abs() + 4.0 * 52.0
+}
+
+test "whatever is asked or called off, the farmer makes no detour and no jump" (play: Play) {
+  set_time_limit(120s)
+  var barn = Barn(6)
+  for (command, ticks) in play {
+    obey(edit barn, command)
+    for _ in 0..ticks % 32 {
+      before = barn.farmer.walk.pose_at(F64(barn.now)).point
+      barn.tick()
+      walk = barn.farmer.walk
+      here = walk.pose_at(F64(barn.now)).point
+      expect (here - before).length() <= 30.001
+      expect F64(walk.arrives - barn.now) <= (longest_way(here, walk.to.point()) / 3.0).ceil()
+    }
+  }
+}
