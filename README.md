@@ -79,6 +79,7 @@ Another plays random commands on random herds, and compares the fetch list with 
   a robot. The page names the top six.
 - The line has twelve places. Once eight are taken, the rest are for fetched or unfinished cows.
 - A fetched cow goes ahead of those who came by themselves, but the gate still judges her.
+- A trip can be called off until you reach her. You turn round at once, and it isn't counted.
 - A cleaning waits for the cow in the robot, and counts as her rinse. A wash that a breakdown cuts
   short starts over after the repair. Leaving a robot uncleaned costs only that goal.
 - A walk counts neither way if her milking fails, or hasn't ended by noon.

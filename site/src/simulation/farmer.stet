@@ -2,6 +2,7 @@
 import ../rules/cow { CowId }
 import ../rules/units { Seconds, Time }
 import ./animal { Animal }
+import ./floor { Spot }
 import ./walk { Walk }
 
 // The farmer sets off this many seconds after the cow, so as to walk behind her.
@@ -48,14 +49,19 @@ pub fn Farmer.close_trip(edit self, cow: CowId, ending: Stage) {
 
 pub fn Farmer.work(edit self, edit animals: List<Animal>, now: Time, elapsed: Seconds) {
   if not @is_home(now) { @time_on_foot += elapsed }
-  current = @trips.find_where(trip => trip.is_open()) else return @walk.go_to(:farmhouse, now)
+  current = @trips.find_where(trip => trip.is_open()) else return @head_for(:farmhouse, now)
   if @trips[current].stage is :driving { return }
 
   edit animal = animals[@trips[current].cow]
-  @walk.go_to(animal.walk.to, now)
+  @head_for(animal.walk.to, now)
   if @walk.has_arrived(now) and animal.walk.has_arrived(now) {
     animal.walk.go_to(:gate, now)
     @walk.go_to(:gate, now + head_start)
     @trips[current].stage = :driving
   }
+}
+
+// The farmer sees a cow all the way to the gate, but drops any other walk at once.
+fn Farmer.head_for(edit self, spot: Spot, now: Time) {
+  if @walk.to is :gate { @walk.go_to(spot, now) } else { @walk.turn_to(spot, now) }
 }

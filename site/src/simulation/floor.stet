@@ -68,3 +68,22 @@ pub fn route(from: Spot, to: Spot) -> List<Point> {
   if out.last() == back.last() { return [out[0], out[1], back[1], back[0]] }
   out + back.reversed()
 }
+
+// The lanes meet at right angles and have no loops. So a way that never doubles back is the
+// shortest, and it's found by dropping each corner that's in line with its two neighbors.
+pub fn without_detours(corners: [Point]) -> List<Point> {
+  var kept = List<Point>()
+  for corner in corners {
+    while kept.size >= 2 and are_in_line(kept[kept.size - 2], kept[kept.size - 1], corner) {
+      _ = kept.pop()
+    }
+
+    kept.push(corner)
+  }
+
+  kept
+}
+
+fn are_in_line(a: Point, b: Point, c: Point) -> Bool {
+  (a.x == b.x and b.x == c.x) or (a.y == b.y and b.y == c.y)
+}

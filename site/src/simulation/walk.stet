@@ -24,15 +24,22 @@ pub fn Walk.has_arrived(self, now: Time) -> Bool { now >= @arrives }
 pub fn Walk.go_to(edit self, spot: Spot, now: Time) {
   if spot == @to { return }
   if @has_arrived(now) { (@started, @corners) = (now, []) }
-  @corners += floor.route(@to, spot)
-  @to = spot
-  @arrives = @started + ((@length() / pace).ceil().to_int() else panic("a walk has no length"))
+  self = Walk.along(@corners + floor.route(@to, spot), spot, @started)
 }
 
-fn Walk.length(self) -> F64 {
-  var total = 0.0
-  for i in 1..@corners.size { total += (@corners[i] - @corners[i - 1]).length() }
-  total
+// Someone who's still under way turns round on the spot. This is only for walks along the lanes.
+pub fn Walk.turn_to(edit self, spot: Spot, now: Time) {
+  if spot == @to or @has_arrived(now) { return @go_to(spot, now) }
+  (here, next) = @place_after(F64(now - @started) * pace)
+  long_way = [here] + @corners[next..] + floor.route(@to, spot)
+  self = Walk.along(floor.without_detours(long_way), spot, now)
+}
+
+fn Walk.along(take corners: List<Point>, to: Spot, started: Time) -> Walk {
+  var length = 0.0
+  for i in 1..corners.size { length += (corners[i] - corners[i - 1]).length() }
+  seconds = (length / pace).ceil().to_int() else panic("a walk has no length")
+  Walk { to, arrives: started + seconds, started, corners }
 }
 
 // The time can have a fraction, since the drawing moves between the simulation's ticks.
@@ -45,13 +52,16 @@ pub fn Walk.pose_at(self, time: F64) -> Pose {
   Pose { point: @point_after(distance), degrees }
 }
 
-fn Walk.point_after(self, distance: F64) -> Point {
+fn Walk.point_after(self, distance: F64) -> Point { @place_after(distance).0 }
+
+// Returns the point that's this far along, and the index of the next corner.
+fn Walk.place_after(self, distance: F64) -> (Point, Int) {
   var left = max(distance, 0.0)
   for i in 1..@corners.size {
     leg = @corners[i] - @corners[i - 1]
-    if left < leg.length() { return @corners[i - 1] + leg * (left / leg.length()) }
+    if left < leg.length() { return (@corners[i - 1] + leg * (left / leg.length()), i) }
     left -= leg.length()
   }
 
-  @to.point()
+  (@to.point(), @corners.size)
 }
