@@ -56,3 +56,18 @@ test "the timeline has a rinse after every flagged cow" {
   flagged = barn_after_half_hours(6).dairy.tank.log.count(milking => milking.flag is not none)
   expect flagged > 1 and tab.count(css("rect.job-discarding + rect.job-rinsing")) == flagged
 }
+
+test "a cleaning that falls due during another one is announced" {
+  tab = open_tab("/")
+  tab.set_frame_rate(4)
+  tab.click("Clean robot 1 at 05:30")
+  tab.click("600×")
+  tab.click("Play")
+  wait(2s)
+  tab.click("Clean now, robot 1")
+  wait(2s)
+  tab.click("Pause")
+  expect tab.texts(css(".doing"))[0] == "Cleaning, 7 min left · cleaning is next"
+  skip_half_hours(tab, 1)
+  expect tab.texts(css(".doing"))[0] == "Cleaning, 2 min left"
+}
