@@ -68,7 +68,12 @@ pub fn Robot.flag_milking(edit self, cow: CowId, flag: Flag) {
   }
 }
 
-pub fn Robot.finish_job(edit self, now: Time) { @switch_to(:idle, now) }
+pub fn Robot.finish_job(edit self, now: Time) {
+  // A job is followed by a cleaning just when the farmer was told that one is next.
+  claim if old @is_done(now) { (@job == :washing(:cleaning)) == old @is_cleaning_next(now) }
+
+  @switch_to(:idle, now)
+}
 
 pub fn Robot.break_down(edit self, now: Time) {
   if @job is not :broken { @switch_to(:broken, now) }
@@ -88,6 +93,10 @@ pub fn Robot.toggle_cleaning(edit self, time: Time) {
 
 pub fn Robot.is_cleaning_due(self, now: Time) -> Bool {
   @planned_cleanings.any(planned => planned <= now)
+}
+
+pub fn Robot.is_cleaning_next(self, now: Time) -> Bool {
+  @is_cleaning_due(now) and @job != :washing(:cleaning)
 }
 
 pub fn Robot.has_been_cleaned(self) -> Bool {

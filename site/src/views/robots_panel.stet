@@ -25,9 +25,7 @@ view RobotRow(id: RobotId) {
       <h3>"Robot {id + 1}"</h3>
       <p class="doing swatch job-{activity_of(@robot.job).name}">
         {describe(@robot, @now)}
-        if @robot.is_cleaning_due(@now) and @robot.job != :washing(:cleaning) {
-          " · cleaning is next"
-        }
+        if @robot.is_cleaning_next(@now) { " · cleaning is next" }
       </p>
       <Buttons id={id}/>
     </header>
