@@ -95,8 +95,10 @@ pub fn Robot.is_cleaning_due(self, now: Time) -> Bool {
   @planned_cleanings.any(planned => planned <= now)
 }
 
+// A cleaning covers those that were due when it began, and no later one.
 pub fn Robot.is_cleaning_next(self, now: Time) -> Bool {
-  @is_cleaning_due(now) and @job != :washing(:cleaning)
+  if @job != :washing(:cleaning) { return @is_cleaning_due(now) }
+  @planned_cleanings.any(planned => @since < planned <= now)
 }
 
 pub fn Robot.has_been_cleaned(self) -> Bool {
