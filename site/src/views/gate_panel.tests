@@ -1,4 +1,4 @@
-import test_tabs { BrowserTab, css, open_tab }
+import test_tabs { BrowserTab, becomes_true, css, open_tab }
 import ../helpers { barn_after_half_hours, skip_half_hours }
 
 with test_tabs
@@ -49,4 +49,32 @@ test "a strict gate takes overdue cows off the list, says so, and milks fewer" {
   skip_half_hours(tab, 4)
   milkings = tab.texts(css(".totals dd"))[2].to_int() else panic("not a count")
   expect milkings < barn_after_half_hours(4).dairy.tank.log.size - 10
+}
+
+// At 05:00 this gate shuts out Marijke 13, Tetje 19, Boukje 96 and Trijntje 108.
+test "a cow who's already through the gate isn't said to be shut out" {
+  tab = open_with_gate(6, 9, 16)
+  tab.set_frame_rate(4)
+  tab.click("Fetch Trijntje 108")
+  tab.click("600×")
+  tab.click("Play")
+  expect becomes_true(5s, () => tab.texts(css(".trips small")) == ["Through the gate"])
+  tab.click("Pause")
+  tab.type("Least expected yield", "16")
+  expect tab.texts(css(".warning.note")) == ["Your gate settings shut out 3 overdue cows."]
+}
+
+fn fetch_everyone_listed(tab: BrowserTab) {
+  while tab.texts(css(".fetch-panel .cow-name")).first() is some(name) {
+    tab.press_in("Fetch {name}", "enter")
+  }
+}
+
+test "it's time for koffie only when no overdue cow is left in the barn" {
+  tab = open_with_gate(6, 16, 16)
+  fetch_everyone_listed(tab)
+  expect tab.texts(css(".fetch-panel .note")) == ["Your gate settings shut out 4 overdue cows."]
+  tab.type("Longest wait", "11")
+  fetch_everyone_listed(tab)
+  expect tab.texts(css(".fetch-panel .note")) == ["Nobody needs fetching. Time for koffie."]
 }
