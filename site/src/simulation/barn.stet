@@ -113,6 +113,16 @@ pub fn Barn.cows_to_fetch(self) -> List<Entry> {
   fetch_list.rank(@dairy, sightings, @now)
 }
 
+// The overdue cows that the gate's settings keep from being milked.
+pub fn Barn.cows_shut_out(self) -> List<CowId> {
+  var shut_out = List<CowId>()
+  for id, cow in @dairy.cows {
+    if cow.is_overdue(@now) and not @dairy.gate.admits(cow, @now) { shut_out.push(id) }
+  }
+
+  shut_out
+}
+
 fn Barn.is_available(self, cow: CowId) -> Bool {
   @animals[cow].is_roaming() and not @farmer.is_fetching(cow)
 }

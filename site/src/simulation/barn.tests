@@ -185,6 +185,28 @@ fn obey(edit barn: Barn, command: Command) {
   }
 }
 
+// An overdue cow is past the gate, free to go through it or shut out, and only one of those.
+fn expect_overdue_cows_accounted_for(barn: Barn) {
+  shut_out = barn.cows_shut_out()
+  expect shut_out.all(id => barn.dairy.cows[id].is_overdue(barn.now))
+  for id, cow in barn.dairy.cows {
+    if not cow.is_overdue(barn.now) { continue }
+    is_inside = barn.line.waiters.any(waiter => waiter.cow == id) or barn.dairy.is_in_robot(id)
+    expect shut_out.has(id) != (is_inside or barn.dairy.gate.admits(cow, barn.now))
+  }
+}
+
+test "whenever the gate is changed, each overdue cow is accounted for" (seed: u8, gate: Gate) {
+  set_time_limit(120s)
+  var barn = Barn(seed)
+  while not barn.is_over() {
+    var changed = copy barn
+    changed.set_gate(gate)
+    expect_overdue_cows_accounted_for(changed)
+    barn.run_until(barn.now + 30 * minute)
+  }
+}
+
 test "whatever the farmer does, no cow is mislaid and the list is right" (seed: u8, play: Play) {
   set_time_limit(120s)
   var barn = Barn(seed)
@@ -193,6 +215,7 @@ test "whatever the farmer does, no cow is mislaid and the list is right" (seed: 
     expect_everyone_in_place(barn)
     barn.run_until(barn.now + Int(ticks) * tick_length)
     expect_everyone_in_place(barn)
+    expect_overdue_cows_accounted_for(barn)
     expect barn.cows_to_fetch().map(entry => Int(entry.cow)) == plain_fetch_list(barn)
   }
 

@@ -9,8 +9,7 @@ pub view FetchPanel() {
   live dairy = morning.barn.dairy
   live now = morning.barn.now
   live admitted = @dairy.cows.count(cow => @dairy.gate.admits(cow, @now))
-  live shut_out =
-    @dairy.cows.count(cow => cow.is_overdue(@now) and not @dairy.gate.admits(cow, @now))
+  live shut_out = morning.barn.cows_shut_out().size
   live unnamed = morning.to_fetch.size - morning.short_list.size
 
   <section class="panel fetch-panel">
