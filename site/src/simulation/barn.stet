@@ -117,6 +117,7 @@ pub fn Barn.cows_to_fetch(self) -> List<Entry> {
 pub fn Barn.cows_shut_out(self) -> List<CowId> {
   var shut_out = List<CowId>()
   for id, cow in @dairy.cows {
+    if @animals[id].walk.to is :line(_) | :robot(_) { continue }
     if cow.is_overdue(@now) and not @dairy.gate.admits(cow, @now) { shut_out.push(id) }
   }
 

@@ -21,7 +21,7 @@ pub view FetchPanel() {
     <ol tabindex="-1">
       for place, entry in morning.short_list { <Row rank={place + 1} entry={entry}/> }
     </ol>
-    if morning.to_fetch.is_empty() {
+    if morning.to_fetch.is_empty() and @shut_out == 0 {
       <p class="note">"Nobody needs fetching. Time for koffie."</p>
     }
     if @unnamed > 0 {
