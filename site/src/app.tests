@@ -27,3 +27,16 @@ test "the whole herd is drawn, with a band on just the flagged cows" {
     expect (tab.count(css(".cow[data-number='{id + 1}'] .flag")) == 1) == (cow.flag is not none)
   }
 }
+
+test "canceling a start over loses none of the morning" {
+  tab = open_tab("/")
+  tab.set_frame_rate(4)
+  tab.click("600×")
+  tab.click("Play")
+  tab.click("Start over")
+  wait(10s)
+  tab.click("Cancel")
+  expect tab.texts(css(".clock")) == ["05:00"]
+  wait(2s)
+  expect tab.texts(css(".clock"))[0] >= "05:15"
+}
