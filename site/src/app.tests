@@ -40,3 +40,25 @@ test "canceling a start over loses none of the morning" {
   wait(2s)
   expect tab.texts(css(".clock"))[0] >= "05:15"
 }
+
+test "whichever control is pressed, the clock runs just when it can be paused" {
+  set_time_limit(120s)
+  control = each(
+    css(".controls > button:nth-of-type(1)"),
+    css(".controls > button:nth-of-type(2)"),
+    css(".controls > button:last-of-type"),
+    css(".fetch-panel li:first-child .cow-name"),
+    css(".fetch-panel li:first-child > button"),
+    css(".robot[data-number='1'] header button:first-of-type"),
+    css(".robot[data-number='1'] header button:last-of-type"),
+  )
+  tab = open_tab("/")
+  tab.set_frame_rate(4)
+  tab.click("120×")
+  tab.click("Play")
+  tab.click(control)
+  before = tab.texts(css(".clock"))
+  wait(1s)
+  can_pause = tab.count(css("dialog")) == 0 and tab.is_visible("Pause")
+  expect (tab.texts(css(".clock")) != before) == can_pause
+}
