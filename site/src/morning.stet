@@ -1,4 +1,5 @@
 // The page's state: the morning that's being played, and the clock that drives it.
+import widgets/dialog
 import ./rules/cow { CowId, Flag }
 import ./rules/dairy { RobotId }
 import ./rules/gate { Gate }
@@ -33,7 +34,7 @@ pub live to_fetch = @barn.cows_to_fetch()
 pub live short_list = copy @to_fetch[..min(@to_fetch.size, short_list_size)]
 
 task keep_time {
-  run while @is_running and not @barn.is_over()
+  run while @is_running and not @barn.is_over() and not ask_to_start_over.running
 
   var last_frame = await Window.next_frame()
   loop {
@@ -54,6 +55,12 @@ pub fn start_over(new_seed: Int) {
   @is_running = false
   @selected = none
   @wants_report = true
+}
+
+pub action ask_to_start_over() {
+  skip if running
+
+  if await dialog.confirm("Start this morning over?", accept: "Back to 05:00") { start_over(@seed) }
 }
 
 pub fn show_report(is_shown: Bool) { @wants_report = is_shown }

@@ -1,16 +1,7 @@
 // The title, the clock, and the buttons that move it.
 import icons { Icon }
-import widgets/dialog
 import ../morning { Speed }
 import ../rules/units { clock_text }
-
-action ask_to_start_over() {
-  skip if running
-
-  if await dialog.confirm("Start this morning over?", accept: "Back to 05:00") {
-    morning.start_over(morning.seed)
-  }
-}
 
 pub view TopBar() {
   live is_over = morning.barn.is_over()
@@ -47,7 +38,7 @@ pub view TopBar() {
         class="ghost icon"
         aria-label="Start over"
         data-tip="Start over"
-        on.click={ask_to_start_over()}
+        on.click={morning.ask_to_start_over()}
       >
         <Icon name={icons.rotate_ccw}/>
       </button>
