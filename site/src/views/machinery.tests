@@ -38,3 +38,12 @@ test "the gate's lamp follows the latest cow, goes out in between, and is red fo
   expect becomes_true(20s, () => tab.texts(css(".caption")).has("Line is full"))
   expect tab.count(css(".gate.open")) == 0 and tab.count(css(".gate.shut")) == 1
 }
+
+// At 05:00, robot 1 has drawn 6.0 L, and robot 2 is still attaching its cups.
+test "nothing runs through the pipe after a milking that drew nothing" {
+  tab = open_tab("/")
+  tab.click("Break robot 2")
+  expect tab.count(css(".running")) == 0
+  tab.click("Break robot 1")
+  expect tab.count(css(".running")) == 1
+}
