@@ -1,4 +1,5 @@
 import test_tabs { becomes_true, css, open_tab, wait }
+import ../helpers { skip_half_hours }
 
 with test_tabs
 
@@ -46,4 +47,17 @@ test "nothing runs through the pipe after a milking that drew nothing" {
   expect tab.count(css(".running")) == 0
   tab.click("Break robot 1")
   expect tab.count(css(".running")) == 1
+}
+
+test "when a milking is cut short, milk runs just to where the amount has gone up" {
+  tab = open_tab("/")
+  skip_half_hours(tab, each(0..5))
+  for (number, to_tank, to_drain) in [(1, "M 938", "M 950"), (2, "M 1018", "M 1030")] {
+    if not tab.texts(css(".doing"))[number - 1].starts_with("Milking") { continue }
+    before = tab.texts(css(".amount"))
+    tab.click("Break robot {number}")
+    after = tab.texts(css(".amount"))
+    expect (tab.count(css(".running[d^='{to_tank}']")) == 1) == (after[0] != before[0])
+    expect (tab.count(css(".running[d^='{to_drain}']")) == 1) == (after[1] != before[1])
+  }
 }
