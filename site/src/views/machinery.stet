@@ -51,7 +51,9 @@ view GateLamp() {
 view RunningMilk(robot: RobotId) {
   live latest = morning.barn.dairy.tank.log.last_where(milking => milking.robot == robot)
 
-  if @latest is some(milking) and morning.barn.now - milking.ended < pump_time {
+  if @latest is some(milking)
+      and milking.amount > 0
+      and morning.barn.now - milking.ended < pump_time {
     is_discarded = milking.flag is not none
     <path class="running" class.discarded={is_discarded} d={pipe(robot, to_drain: is_discarded)}/>
   }
