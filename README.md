@@ -33,8 +33,8 @@ These are proved, for every herd and every order of events. Each says where its 
   that milking goes to the drain, even if the flag is cleared or the robot breaks first. The
   simulation never changes a flag by itself.
 - **The robot rinses before the next cow.** Between a flagged milking and any later one, that robot
-  has washed for at least five unbroken minutes. That the robots are told the right time is only
-  tested.
+  has washed for at least five unbroken minutes. Each tick and command tells the robots the barn's
+  own time.
 - **A cow whose milking failed partway is readmitted without the wait.** A kick or a breakdown that
   ends a milking early marks her as unfinished until one succeeds. The gate then admits her under
   any settings, and she joins the line unless all twelve places are taken. That she walks back to

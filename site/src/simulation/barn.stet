@@ -4,6 +4,7 @@ import ../rules/cow { CowId, Flag, herd_size }
 import ../rules/dairy { Dairy, RobotId, robot_count }
 import ../rules/fetch_list { Entry, Sighting }
 import ../rules/gate { Gate, Verdict }
+import ../rules/robot { Robot }
 import ../rules/units { Time, hour, minute }
 import ./animal { Animal, Outcome }
 import ./farmer { Farmer, Trip }
@@ -36,6 +37,13 @@ pub type Barn {
   // These hold for each tick and each thing that the farmer does. run_until only repeats tick.
   claim every method except [run_until] { only_admitted_get_in(old self, self) }
   claim every method except [run_until] { places_are_kept(old self, self) }
+  claim every method except [run_until] {
+    every id in 0..robot_count {
+      goes_by_clock((old @dairy).robots[id], @dairy.robots[id], @now)
+    }
+  }
+  // Only a tick moves the clock, so no command cuts a wait or a rinse short.
+  claim every method except [run_until, tick] { @now == old @now }
   // The simulation never sets or clears a flag, and only time or a breakdown moves any milk.
   claim every pub method except [set_flag] {
     every cow in 0..herd_size { @dairy.cows[cow].flag == (old @dairy).cows[cow].flag }
@@ -62,6 +70,12 @@ spec fn places_are_kept(before: Barn, after: Barn) -> Bool {
   every waiter in before.line.waiters {
     can_be_pushed(waiter) or after.line.waiters.has(waiter) or after.dairy.is_in_robot(waiter.cow)
   }
+}
+
+// A job that has just ended or begun did so at this very time.
+spec fn goes_by_clock(before: Robot, after: Robot, now: Time) -> Bool {
+  (after.since == before.since or after.since == now)
+    and every at in before.history.size..after.history.size { after.history[at].to == now }
 }
 
 pub fn Barn.new(seed: Int) -> Barn {
@@ -152,6 +166,8 @@ fn Barn.milked_if_left(self, cow: CowId) -> Time? {
 pub fn Barn.call_off(edit self, cow: CowId) { @farmer.call_off(cow) }
 
 fn Barn.tick(edit self) {
+  claim @now == old @now + tick_length
+
   @now += tick_length
   for cow in 0..herd_size {
     invariant identical(@dairy, old @dairy) and @now == old @now + tick_length
