@@ -49,6 +49,9 @@ pub type Barn {
     every cow in 0..herd_size { @dairy.cows[cow].flag == (old @dairy).cows[cow].flag }
   }
   claim every pub method except [run_until, break_robot] { identical(@dairy.tank, old @dairy.tank) }
+  // However long it runs, it never loses or rewrites a milking, or changes the farmer's settings.
+  claim every method { @dairy.tank.log.starts_with((old @dairy).tank.log) }
+  claim every method except [set_gate] { @dairy.gate == (old @dairy).gate }
 
 spec fn Barn.is_past_gate(self, cow: CowId) -> Bool {
   @line.waiters.any(waiter => waiter.cow == cow) or @dairy.is_in_robot(cow)
