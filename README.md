@@ -49,7 +49,7 @@ These are proved, for every herd and every order of events. Each says where its 
   leave all three alone.
 - **Each milking is logged just once,** with its cow, robot, time and flag, and all the milk that
   was drawn. That's none before the cups are on, all she has if she's milked out, and never more.
-  The amount in between is only tested, and so is when a robot's job is over.
+  The amount in between is only tested. A working robot stops only when she's milked out or kicks.
 - **Only a timid cow loses her place in the line,** and never one that you fetched. After any tick
   or command, every other cow is still in the line or has gone into a robot. Letting the first cow
   in keeps the rest in order. Where a newcomer stands is only tested.

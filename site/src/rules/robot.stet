@@ -1,6 +1,6 @@
 // One milking robot: what it's doing, what it has done, and which washes it still has to do.
 import ./cow { CowId, Flag }
-import ./job { Job, Session, Spell, Wash }
+import ./job { Job, Session, Spell, Wash, attach_time }
 import ./units { Time, minute }
 
 spec fn is_flagged_milking(spell: Spell) -> Bool {
@@ -48,7 +48,16 @@ pub fn Robot.new(now: Time) -> Robot { Robot { since: now } }
 
 pub fn Robot.ends_at(self) -> Time? { @since + (try @job.length()) }
 
-pub fn Robot.is_done(self, now: Time) -> Bool { @ends_at() is some(end) and now >= end }
+pub fn Robot.is_done(self, now: Time) -> Bool {
+  // A robot lets a cow go just when she's milked out or has kicked, and a rinse takes five minutes.
+  claim if @job is :milking(session) {
+    result == (now - @since >= (session.kicks_after else (attach_time + session.flow_time)))
+  }
+
+  claim if @job == :washing(:rinse) { result == (now - @since >= 5 * minute) }
+
+  @ends_at() is some(end) and now >= end
+}
 
 pub fn Robot.current_spell(self, now: Time) -> Spell { Spell { job: @job, from: @since, to: now } }
 
