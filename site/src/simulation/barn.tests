@@ -26,6 +26,26 @@ test "a morning is the same however it's cut into steps" {
   expect whole.dairy.tank.log == pieces.dairy.tank.log and whole.news == pieces.news
 }
 
+// The claims about a tick leave out run_until, so this is what ties it to them.
+test "running the clock does nothing but tick" {
+  var run = Barn(each(1..4))
+  var ticked = copy run
+  run.run_until(end_time)
+  while ticked.now < end_time { ticked.tick() }
+  expect run.dairy == ticked.dairy and run.line == ticked.line and run.news == ticked.news
+}
+
+test "a cow whose milking failed comes back by herself, well before she usually would" {
+  var barn = Barn(each(1..9))
+  while barn.dairy.robots[0].job is not :milking(_) { barn.tick() }
+  cow = barn.dairy.robots[0].job.session()?.cow else panic("the robot is empty")
+  failed_at = barn.now
+  barn.break_robot(0)
+  while barn.now < failed_at + barn.animals[cow].usual_gap * 2 / 3 { barn.tick() }
+  visit = barn.news.first_where(news => news.cow == cow and news.time > failed_at)
+  expect visit?.happening == :admitted
+}
+
 test "no cow is mislaid while the robots keep breaking down" {
   var barn = Barn(2)
   while not barn.is_over() {
