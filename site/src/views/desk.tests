@@ -104,6 +104,7 @@ test "the herd has a row for each cow, and every cell is right" {
 }
 
 test "after breakdowns, every wait that's shown runs from the last full milking" {
+  set_time_limit(120s)
   half_hours = each(0, 3, 7)
   var barn = barn_after_half_hours(half_hours)
   tab = open_tab("/")

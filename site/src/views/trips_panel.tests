@@ -51,3 +51,11 @@ test "a walk whose milking fails isn't counted, even once another has her milked
   expect tab.texts(css(".trips .badge")) == ["Worth the walk"]
   expect tab.is_visible("1 of 1 worth the walk")
 }
+
+test "the rarer outcomes of a walk have their own words" {
+  trip = Trip { cow: 7, asked_at: 0, milked_if_left: none, stage: :delivered }
+  expect describe(trip, :not_milked_yet, true) == "Not milked by noon"
+  expect describe(trip, :came_herself, false) == "She set off before you got there"
+  expect describe(trip, :sooner_by(each(-600, 0)), false) == "Milked no sooner"
+  expect describe(trip, :sooner_by_over(34_500), false) == "Milked over 9 h 35 sooner"
+}
