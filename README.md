@@ -25,6 +25,28 @@ three of your walks worthwhile.
 At noon, a report compares your morning with the same one left alone. Nothing is saved, so a reload
 starts again with the first herd. The cows' habits and yields are made up to be plausible.
 
+## Questions for the owner
+
+The brief doesn't settle these. Each says what the page does today, and then the alternative.
+
+1. **Should a flag reach beyond the milking that's under way?** Clearing one takes effect at once,
+   with no question asked, so the next milking of a cow on antibiotics goes to the tank. And
+   flagging a cow says nothing of her milk that's already there. The page could ask, and warn.
+2. **May a half-milked cow be pushed out?** A timid one can be, unless you fetched her, and about
+   one in eleven of those who come back is. She returns to the top of the fetch list. She could be
+   protected as a fetched cow is.
+3. **Should a cow wait in line without limit?** If both robots stay broken she stands there until
+   noon, and fetched cows can pass her for over an hour. She's on no list meanwhile. She could give
+   up, or the page could warn you.
+4. **Should the list name the overdue cows that your settings shut out?** It only counts them, and
+   they can't be fetched. That can last until 16 hours after their milking.
+5. **Should a walk be judged against what you did afterward?** It's judged by the plans that stood
+   when you asked. So planning many cleanings, fetching and then canceling them makes a poor walk
+   look good. The page could replay your whole morning without that walk.
+6. **Should a morning outlast a reload?** It's lost without warning. It could be saved.
+7. **Should one cleaning cover another that falls due during it?** Both run, and a cleaning can't
+   be canceled once it's due.
+
 ## The rules, and how they're checked
 
 These are proved, for every herd and every order of events. Each says where its proof stops.
@@ -43,13 +65,15 @@ These are proved, for every herd and every order of events. Each says where its 
   can mark a cow as unfinished, or change when she was last milked.
 - **The gate admits any other cow** once she has waited the shortest wait, if she's expected to give
   enough or has waited the longest wait. No tick of the simulation, and no command of yours, lets a
-  cow that it refuses in from the barn. Working out her expected yield is only tested.
+  cow that it refuses in from the barn, and only you change its settings. Working out her expected
+  yield is only tested.
 - **The tank's total is the sum of the accepted milkings,** and the tank and the drain together hold
   all the milk in the log. Flagging, repairing, planning a cleaning, fetching and setting the gate
-  leave all three alone.
+  leave all three alone. No milking is ever taken out of the log, or changed there.
 - **Each milking is logged just once,** with its cow, robot, time and flag, and all the milk that
   was drawn. That's none before the cups are on, all she has if she's milked out, and never more.
-  The amount in between is only tested. A working robot stops only when she's milked out or kicks.
+  A working robot stops only when she's milked out or kicks. How much she has, and the amount in
+  between, are only tested.
 - **Only a timid cow loses her place in the line,** and never one that you fetched. After any tick
   or command, every other cow is still in the line or has gone into a robot. Letting the first cow
   in keeps the rest in order. Where a newcomer stands is only tested.
@@ -58,18 +82,19 @@ These are proved, for every herd and every order of events. Each says where its 
   first and then by urgency. The formula for urgency, who's available, and the count of pushes are
   only tested.
 - **A walk gains time only if she was milked out after it,** and the gain is counted from the end of
-  that milking. When she would have been milked out without it is only tested.
+  a full milking of hers. That it's her first one, that a good walk does get its credit, and when
+  she would have been milked out without it, are only tested.
 
-The claims about a tick leave out `Barn.run_until`, the loop that repeats it. No claim covers a call
-that panics, or says that any cow is ever milked.
+The claims about a tick leave out `Barn.run_until`, the loop that repeats it. That it does nothing
+else is only tested. No claim covers a call that panics, or says that any cow is ever milked.
 
 These are checked at run time: a milking starts only in an idle robot, for a cow who isn't in the
 other one, and no negative amount of milk is shown.
 
-Everything else is only tested: the cows' behavior, that no cow is in two places, the farmer's trips,
-cleaning schedules, repairs, the goals, what each control does, and what the page shows.
-One test follows the milk through the pipes with a model of its own, over random steps.
-Another plays random commands on random herds, and compares the fetch list with a plain version.
+Everything else is only tested: the cows' behavior, that no cow is in two places, the farmer's
+trips, cleaning schedules, repairs, the goals, what each control does, and what the page shows. One
+test follows the milk through the pipes with a model of its own, over random steps. Another plays
+random commands on random herds, and compares the fetch list with a plain version.
 
 ## Choices where the brief is silent
 
