@@ -186,6 +186,12 @@ fn Barn.tick(edit self) {
   for robot in 0..robot_count {
     invariant @now == old @now + tick_length and only_admitted_get_in(old self, self)
 
+    // Each robot has one turn in a tick, and is left alone during the other's.
+    invariant every id in robot..robot_count { @dairy.robots[id] == (old @dairy).robots[id] }
+    invariant every id in 0..robot {
+      goes_by_clock((old @dairy).robots[id], @dairy.robots[id], @now)
+    }
+
     // A cow who has left the line is in a robot that has had its turn, so she stays there.
     invariant every waiter in old @line.waiters {
       can_be_pushed(waiter)
