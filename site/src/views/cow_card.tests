@@ -63,3 +63,14 @@ test "a cow wears a band, on her card and on the map, only while she's flagged" 
   tab.click("Close")
   expect tab.count(css(".cow-card")) == 0
 }
+
+test "closing a card gives the focus back to her name in the fetch list" {
+  name = css(".fetch-panel .cow-name", text: "Ymkje 73")
+  tab = open_tab("/")
+  tab.press_in(name, "enter")
+  expect tab.is_focused(css(".cow-card"))
+  tab.press("escape")
+  expect tab.is_focused(name)
+  tab.press("tab")
+  expect tab.is_focused("Fetch Ymkje 73")
+}
