@@ -12,7 +12,7 @@ import ./views/totals_strip { TotalsStrip }
 import ./views/trips_panel { TripsPanel }
 
 view Page() {
-  <div class="console" on.keydown.escape={morning.select(none)}>
+  <div class="console" on.keydown.escape={morning.close_card()}>
     <TopBar/>
     <main>
       <div class="column">

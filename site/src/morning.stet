@@ -1,5 +1,6 @@
 // The page's state: the morning that's being played, and the clock that drives it.
 import widgets/dialog
+import ./focus { Bookmark }
 import ./rules/cow { CowId, Flag }
 import ./rules/dairy { RobotId }
 import ./rules/gate { Gate }
@@ -19,7 +20,12 @@ pub var seed = first_seed
 pub var barn = Barn(first_seed)
 pub var is_running = false
 pub var speed = Speed.stroll
-pub var selected: CowId? = none
+
+// The card that's open, and where the focus goes when it's closed.
+data Card { cow: CowId, opener: Bookmark }
+
+var card: Card? = none
+pub live selected = @card?.cow
 
 var wants_report = true
 pub live shows_report = @barn.is_over() and @wants_report
@@ -53,7 +59,7 @@ pub fn start_over(new_seed: Int) {
   @barn = Barn(new_seed)
   @drawn_time = F64(start_time)
   @is_running = false
-  @selected = none
+  @card = none
   @wants_report = true
 }
 
@@ -84,7 +90,11 @@ pub fn repair_robot(robot: RobotId) { @barn.repair_robot(robot) }
 
 pub fn toggle_cleaning(robot: RobotId, time: Time) { @barn.toggle_cleaning(robot, time) }
 
-pub fn select(cow: CowId?) { @selected = cow }
+pub fn open_card(cow: CowId, opener_id: Str) { @card = Card { cow, opener: Bookmark(opener_id) } }
+
+pub fn close_card() {
+  if @card.take() is some(closed) { closed.opener.go_back() }
+}
 
 pub fn set_flag(cow: CowId, flag: Flag?) { @barn.set_flag(cow, flag) }
 

@@ -10,7 +10,7 @@ import ./scenery { Scenery }
 
 pub view BarnMap() {
   <Zoomable label="The barn">
-    <svg viewBox="0 0 1200 530" role="img" aria-label="The barn from above">
+    <svg id="barn-map" viewBox="0 0 1200 530" role="img" aria-label="The barn from above">
       <Scenery/>
       <Machinery/>
       for cow in 0..herd_size { <PlacedCow cow={cow}/> }
@@ -43,7 +43,7 @@ view PlacedCow(cow: CowId) {
     role="presentation"
     data-number={cow + 1}
     transform={placement(@pose)}
-    on.click={morning.select(cow)}
+    on.click={morning.open_card(cow, "barn-map")}
   >
     if morning.selected == cow { <ellipse class="selected" rx="34" ry="22"/> }
     if @is_wanted { <ellipse class="wanted" rx="29" ry="17"/> }

@@ -6,9 +6,11 @@ import ../rules/units { clock_text, liters_text, span_text }
 import ./figures { CowFigure }
 import ./wording { habit_text, whereabouts }
 
-// A cow's name, as a button that opens her card.
-pub view CowName(id: CowId) {
-  <button class="link cow-name" on.click={morning.select(id)}>
+// A cow's name, as a button that opens her card. `place` tells it from her other names on the page.
+pub view CowName(id: CowId, place: Str) {
+  button_id: HtmlName = "name-{id}-{place}"
+
+  <button id={button_id} class="link cow-name" on.click={morning.open_card(id, button_id)}>
     {morning.barn.dairy.cows[id].name}
   </button>
 }
@@ -27,7 +29,7 @@ pub view CowCard(id: CowId) {
         <h2>{@cow.name}</h2>
         <p>"{@cow.temper.label} · {whereabouts(@walk.to, @walk.has_arrived(morning.barn.now))}"</p>
       </hgroup>
-      <button class="ghost icon" aria-label="Close" on.click={morning.select(none)}>
+      <button class="ghost icon" aria-label="Close" on.click={morning.close_card()}>
         <Icon name={icons.x}/>
       </button>
     </header>

@@ -18,7 +18,7 @@ pub view FetchPanel() {
       "The gate would admit {@admitted.with_noun("cow", "cows")}, and most will come by themselves. "
       "A cow's habit is your best clue to who won't."
     </p>
-    <ol tabindex="-1">
+    <ol id="fetch-list" tabindex="-1">
       for place, entry in morning.short_list { <Row rank={place + 1} entry={entry}/> }
     </ol>
     if morning.to_fetch.is_empty() and @shut_out == 0 {
@@ -43,7 +43,7 @@ view Row(rank: Int, entry: Entry) {
   <li>
     <span class="rank">{rank}</span>
     <div>
-      <CowName id={entry.cow}/>
+      <CowName id={entry.cow} place="fetch"/>
       match entry.reason {
         :unfinished => <span class="badge danger">"Failed partway"</span>
         :overdue => <span class="badge warning">"Overdue"</span>

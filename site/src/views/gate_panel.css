@@ -5,6 +5,7 @@ output { font-weight: 700 }
 figure { flex: 3 1 26rem; margin: 0 }
 figcaption { display: flex; flex-wrap: wrap; justify-content: center; gap: 0 1rem; font-size: 0.85rem }
 svg { display: block; width: 100% }
+svg:not(:focus-visible) { outline: none }
 text { fill: var(--muted-foreground); font-size: 12px }
 .rule { stroke: var(--border) }
 .open-region { fill: color-mix(in srgb, var(--admitted) 14%, transparent) }

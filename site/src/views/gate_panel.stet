@@ -73,6 +73,8 @@ view Settings() {
 
 view Chart() {
   <svg
+    id="gate-chart"
+    tabindex="-1"
     viewBox="0 0 620 292"
     role="img"
     aria-label="Each cow's expected yield, against the time since her last full milking"
@@ -113,6 +115,6 @@ view Dot(id: CowId) {
     cy={y_of(@cow.expected_yield(@now))}
     r="4.5"
     data-tip={@cow.name}
-    on.click={morning.select(id)}
+    on.click={morning.open_card(id, "gate-chart")}
   />
 }

@@ -48,10 +48,10 @@ pub view HerdTable() {
   ]
   live table = data_table.table(@rows, row => row.name, @columns, default_sort: "-waited")
 
-  <DataTable table={@table} label="The herd" style.max-height="26rem">
+  <DataTable id="herd" table={@table} label="The herd" style.max-height="26rem">
     view cell(row, field) {
       match field {
-        "name" => <CowName id={row.id}/>
+        "name" => <CowName id={row.id} place="herd"/>
         "waited" => "{span_text(row.waited)}"
         "expected" => "{liters_text(row.expected)}"
         "usual_gap" => "{habit_text(row.usual_gap)}"

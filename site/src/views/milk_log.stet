@@ -58,10 +58,10 @@ pub view MilkLog() {
     <strong>"{liters_text(@tank.total)} from {@accepted} accepted milkings"</strong>
     "."
   </p>
-  <DataTable table={@table} label="Milkings" style.max-height="26rem">
+  <DataTable id="milk-log" table={@table} label="Milkings" style.max-height="26rem">
     view cell(row, field) {
       match field {
-        "name" => <CowName id={row.cow}/>
+        "name" => <CowName id={row.cow} place="log-{row.index}"/>
         "ended" => "{clock_text(row.ended)}"
         "amount" => "{liters_text(row.amount)}"
         else => "{@table.cell_text(row, field)}"

@@ -24,12 +24,12 @@ pub view NewsPanel() {
   <section class="panel news">
     <h2>"In the barn"</h2>
     if @setbacks.is_empty() { <p class="muted">"All is quiet so far."</p> }
-    <ul tabindex="-1">
+    <ul id="news" tabindex="-1">
       for i in reverse max(0, @setbacks.size - listed)..@setbacks.size {
         news = @setbacks[i]
         <li>
           <time>"{clock_text(news.time)} "</time>
-          <CowName id={news.cow}/>
+          <CowName id={news.cow} place="news-{i}"/>
           " {describe(news.happening)}"
         </li>
       }

@@ -68,3 +68,10 @@ test "noon locks the flags and the gate, and the same herd can be played again" 
   tab.click("Same herd again")
   expect tab.texts(css(".clock")) == ["05:00"] and tab.texts(css(".fetch-panel li")) == first_list
 }
+
+test "closing the report gives the focus back to the button that skipped to noon" {
+  tab = open_tab("/")
+  skip_half_hours(tab, 14)
+  tab.press("escape")
+  expect tab.is_focused("See the report")
+}

@@ -29,11 +29,11 @@ pub view TopBar() {
           </button>
         }
       </div>
-      if @is_over {
-        <button on.click={morning.show_report(true)}>"See the report"</button>
-      } else {
-        <button on.click={morning.skip_ahead()}>"Skip 30 min"</button>
-      }
+
+      // This is one button, so that the report can give it the focus back after a skip to noon.
+      <button on.click={if @is_over { morning.show_report(true) } else { morning.skip_ahead() }}>
+        if @is_over { "See the report" } else { "Skip 30 min" }
+      </button>
       <button
         class="ghost icon"
         aria-label="Start over"

@@ -19,7 +19,7 @@ pub view TripsPanel() {
         "would have come by herself. Two hours makes it worth the walk."
       </p>
     }
-    <ul tabindex="-1">
+    <ul id="walks" tabindex="-1">
       for trip in reverse @farmer.trips key (trip.cow, trip.asked_at) { <Row trip={trip}/> }
     </ul>
   </section>
@@ -32,7 +32,7 @@ view Row(trip: Trip) {
 
   <li>
     <div>
-      <CowName id={trip.cow}/>
+      <CowName id={trip.cow} place="walk-{trip.asked_at}"/>
       <small>{describe(trip, @lesson, @is_over)}</small>
     </div>
     if trip.stage is :finding and not @is_over {
