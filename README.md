@@ -18,6 +18,7 @@ three of your walks worthwhile.
 - **Fetch** a cow from the ranked list. The page plays a copy of the morning without that walk, and
   later tells you how much sooner she was milked out. Two hours makes it worth the walk.
 - **Press any cow** or her name to see her record, fetch her, or flag her milk to be discarded.
+  Closing her card gives the focus back to that name, or if it has gone, to its list or table.
 - Under **Robots**, plan cleanings on the timeline, and break or repair a robot.
 - Under **Gate settings**, move the limits and see who would be admitted.
 - **Herd** and **Milk log** list every cow and every milking.
@@ -25,27 +26,30 @@ three of your walks worthwhile.
 At noon, a report compares your morning with the same one left alone. Nothing is saved, so a reload
 starts again with the first herd. The cows' habits and yields are made up to be plausible.
 
-## Questions for the owner
+## The owner's answers
 
-The brief doesn't settle these. Each says what the page does today, and then the alternative.
+The brief left seven questions open, and the owner has settled them.
 
-1. **Should a flag reach beyond the milking that's under way?** Clearing one takes effect at once,
-   with no question asked, so the next milking of a cow on antibiotics goes to the tank. And
-   flagging a cow says nothing of her milk that's already there. The page could ask, and warn.
-2. **May a half-milked cow be pushed out?** A timid one can be, unless you fetched her, and about
-   one in eleven of those who come back is. She returns to the top of the fetch list. She could be
-   protected as a fetched cow is.
-3. **Should a cow wait in line without limit?** If both robots stay broken she stands there until
-   noon, and fetched cows can pass her for over an hour. She's on no list meanwhile. She could give
-   up, or the page could warn you.
-4. **Should the list name the overdue cows that your settings shut out?** It only counts them, and
-   they can't be fetched. That can last until 16 hours after their milking.
-5. **Should a walk be judged against what you did afterward?** It's judged by the plans that stood
-   when you asked. So planning many cleanings, fetching and then canceling them makes a poor walk
-   look good. The page could replay your whole morning without that walk.
-6. **Should a morning outlast a reload?** It's lost without warning. It could be saved.
-7. **Should one cleaning cover another that falls due during it?** Both run, and a cleaning can't
-   be canceled once it's due.
+1. **Clearing a flag asks first, and a late flag warns of her milk in the tank.** The question names
+   the cow and her flag, and holds the clock. Setting or changing a flag asks nothing. While the
+   tank holds any milk of a flagged cow, her card says how much, and when those milkings ended.
+   Failed ones count, but not those that gave nothing or went to the drain. A warning by the totals
+   names all such cows in collar order, with their liters together, and the noon report repeats it.
+2. **A timid half-milked cow can be pushed out,** unless you fetched her. The gate still readmits
+   her.
+3. **A cow never gives up in line, but a long wait is shown.** From 60 minutes after the gate last
+   let her in, and until she leaves the line, a warning under the fetch list names her with that
+   wait. It also names any broken robot. She stays off the fetch list.
+4. **Overdue cows that your settings shut out are counted, and six are named:** those who were
+   milked out longest ago, each with that wait. They can't be fetched.
+5. **A walk is judged by the plans that stood when you asked for it.**
+6. **Nothing is saved.**
+7. **One cleaning covers another.** If it runs its full 25 minutes, it covers every cleaning of that
+   robot that's due by the moment it ends, that moment included, and those aren't announced as next.
+   One that a breakdown cuts short covers nothing. A cleaning can't be canceled once it's due.
+
+In 3 and 4 the longest wait comes first, and ties go by collar number. Each name in a warning opens
+her card, except in the noon report.
 
 ## The rules, and how they're checked
 
@@ -107,6 +111,8 @@ random commands on random herds, and compares the fetch list with a plain versio
 - A trip can be called off until you reach her. You turn round at once, and it isn't counted.
 - A cleaning waits for the cow in the robot, and counts as her rinse. A wash that a breakdown cuts
   short starts over after the repair. Leaving a robot uncleaned costs only that goal.
+- Cows on the map and dots on the chart don't take the focus, so closing their card gives it to the
+  map or the chart. If a whole list or table has gone, its panel gets it.
 - A walk counts neither way if her milking fails, or hasn't ended by noon.
 - The copy of the morning that judges a walk looks ten hours ahead, and repairs any broken robot at
   once. It knows nothing of what you do afterward.
