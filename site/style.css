@@ -24,6 +24,7 @@ html, body { background: var(--paper) }
 h1, h2, h3 { font-family: var(--font-heading); margin: 0 }
 h2 { font-size: 1.25rem }
 h3 { font-size: 1.1rem }
+dialog h2 + p { margin-top: 0.4rem }
 
 .panel {
   background: var(--card);

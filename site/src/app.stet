@@ -1,6 +1,7 @@
 import widgets/dialog
 import widgets/tooltips
 import ./morning
+import ./simulation/barn { Barn }
 import ./views/barn_map { BarnMap }
 import ./views/cow_card { CowCard }
 import ./views/desk { Desk }
@@ -10,6 +11,11 @@ import ./views/report { GoalList, NoonReport }
 import ./views/top_bar { TopBar }
 import ./views/totals_strip { TotalsStrip }
 import ./views/trips_panel { TripsPanel }
+
+// Nothing on the page clears a flag unless the farmer has just said yes for that very cow.
+claim before Barn.set_flag(_, cow, flag) {
+  flag is not none or morning.agrees_to_clear_flag(cow) returned true
+}
 
 view Page() {
   <div class="console" on.keydown.escape={morning.close_card()}>

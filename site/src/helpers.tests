@@ -1,10 +1,17 @@
-import test_tabs { BrowserTab }
+import test_tabs { BrowserTab, css }
 import ./morning { first_seed }
 import ./rules/units { minute }
 import ./simulation/barn { Barn, start_time }
 
 pub fn skip_half_hours(tab: BrowserTab, count: Int) {
   for _ in 0..count { tab.click("Skip 30 min") }
+}
+
+pub fn press_cow(tab: BrowserTab, collar: Int) { tab.click(css(".cow[data-number='{collar}']")) }
+
+pub fn clear_flag(tab: BrowserTab) {
+  tab.type("Her milk", "Not flagged")
+  tab.click("Clear the flag")
 }
 
 // The first morning as it goes with no page, for a test to work out what the page should show.

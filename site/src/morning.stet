@@ -39,8 +39,10 @@ const short_list_size = 6
 pub live to_fetch = @barn.cows_to_fetch()
 pub live short_list = copy @to_fetch[..min(@to_fetch.size, short_list_size)]
 
+live is_asking = ask_to_start_over.running or ask_to_clear_flag.running
+
 task keep_time {
-  run while @is_running and not @barn.is_over() and not ask_to_start_over.running
+  run while @is_running and not @barn.is_over() and not @is_asking
 
   var last_frame = await Window.next_frame()
   loop {
@@ -55,6 +57,7 @@ task keep_time {
 }
 
 pub fn start_over(new_seed: Int) {
+  ask_to_clear_flag.stop()  // A yes is only good for the morning in which it was asked.
   @seed = new_seed
   @barn = Barn(new_seed)
   @drawn_time = F64(start_time)
@@ -96,6 +99,26 @@ pub fn close_card() {
   if @card.take() is some(closed) { closed.opener.go_back() }
 }
 
-pub fn set_flag(cow: CowId, flag: Flag?) { @barn.set_flag(cow, flag) }
+pub fn set_flag(cow: CowId, flag: Flag) { @barn.set_flag(cow, flag) }
+
+pub action ask_to_clear_flag(cow: CowId) {
+  skip if running
+
+  if await agrees_to_clear_flag(cow) { @barn.set_flag(cow, none) }
+}
+
+fn agrees_to_clear_flag(id: CowId) -> Bool {
+  claim if result { dialog.confirm returned true }
+
+  cow = @barn.dairy.cows[id]
+  flag = cow.flag else return false
+  await dialog.confirm(
+    "Clear {cow.name}'s {flag.label.lower_ascii()} flag?",
+    detail: "Her milk will go to the tank from her next milking.",
+    accept: "Clear the flag",
+    decline: "Keep her flagged",
+    is_destructive: true,
+  )
+}
 
 pub fn set_gate(gate: Gate) { @barn.set_gate(gate) }

@@ -115,6 +115,7 @@ pub fn Barn.toggle_cleaning(edit self, robot: RobotId, time: Time) {
 
 pub fn Barn.set_flag(edit self, cow: CowId, flag: Flag?) {
   claim @dairy.cows[cow].flag == flag
+  claim every id in 0..herd_size { id == cow or @dairy.cows[id] == (old @dairy).cows[id] }
 
   @dairy.set_flag(cow, flag)
 }

@@ -68,7 +68,9 @@ view FlagPicker(id: CowId) {
     aria-label="Her milk"
     disabled={morning.barn.is_over()}
     value={morning.barn.dairy.cows[id].flag}
-    on.change={morning.set_flag(id, value)}
+    on.change={
+      if value is some(flag) { morning.set_flag(id, flag) } else { morning.ask_to_clear_flag(id) }
+    }
   >
     <option value="">"Not flagged"</option>
     for flag in Flag.all {
