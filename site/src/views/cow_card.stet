@@ -4,6 +4,7 @@ import ../morning
 import ../rules/cow { CowId, Flag }
 import ../rules/units { clock_text, liters_text, span_text }
 import ./figures { CowFigure }
+import ./tank_warning { ShareWarning }
 import ./wording { habit_text, whereabouts }
 
 // A cow's name, as a button that opens her card. `place` tells it from her other names on the page.
@@ -38,6 +39,7 @@ pub view CowCard(id: CowId) {
       if @verdict.admits { "The gate would admit her: " } else { "The gate would refuse her: " }
       "{@verdict.label}."
     </p>
+    <ShareWarning id={id}/>
     <footer>
       <FlagPicker id={id}/>
       <button disabled={not morning.barn.can_fetch(id)} on.click={morning.fetch(id)}>

@@ -5,6 +5,7 @@ import ../morning
 import ../rules/units { liters_text }
 import ../simulation/goals { Goals, most_overdue }
 import ../simulation/totals { Totals }
+import ./tank_warning { TankWarning }
 
 pub view GoalList() {
   live goals = Goals(morning.barn)
@@ -42,6 +43,9 @@ pub view NoonReport() {
 
   <dialog.AlertDialog class="report" aria-label="Noon report" on.close={morning.show_report(false)}>
     <h2 tabindex="-1" autofocus>"It's noon. Eet smakelijk!"</h2>
+    <TankWarning>
+      view name(cow) { <strong>{morning.barn.dairy.cows[cow].name}</strong> }
+    </TankWarning>
     <GoalList/>
     <h3>"Next to a morning in bed"</h3>
     <dl>

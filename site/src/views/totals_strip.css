@@ -1,3 +1,5 @@
+section { outline: none }
+
 .totals {
   display: grid;
   grid-template-columns: repeat(3, 1fr);

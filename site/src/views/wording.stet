@@ -27,6 +27,13 @@ pub fn activity_of(job: Job) -> Activity {
 
 pub fn habit_text(usual_gap: Seconds) -> Text { "every {(usual_gap + hour / 2) / hour} h" }
 
+// What goes before each item of a list such as "a, b and c".
+pub fn separator_before(index: Int, count: Int) -> Str {
+  if index == 0 { "" } else if index == count - 1 { " and " } else { ", " }
+}
+
+expect [0, 1, 2].map(i => "{separator_before(i, 3)}{i}").join("") == "0, 1 and 2"
+
 pub table whereabouts(heading_for: Spot, has_arrived: Bool) -> Str {
   :cubicle(_) | true => "Lying down"
   :feed(_)    | true => "Eating"
