@@ -228,10 +228,11 @@ fn Barn.wander(edit self, cow: CowId) {
 
 // The gate judges a fetched cow like any other, but the farmer waits with her if the line is full.
 fn Barn.try_gate(edit self, cow: CowId) {
-  // She waits with her own temper, and as a fetched cow if the farmer brought her.
+  // She waits from now, with her own temper, and as a fetched cow if the farmer brought her.
   spec arrival = Waiter {
     cow,
     temper: old @dairy.cows[cow].temper,
+    joined: old @now,
     is_fetched: old @farmer.is_fetching(cow),
   }
 
@@ -252,7 +253,7 @@ fn Barn.try_gate(edit self, cow: CowId) {
   verdict = @dairy.gate.judge(@dairy.cows[cow], @now)
   @farmer.close_trip(cow, if verdict.admits { :delivered } else { :refused })
   if not verdict.admits { return @turn_away(cow, :refused(verdict), :refused) }
-  newcomer = Waiter { cow, temper: @dairy.cows[cow].temper, is_fetched }
+  newcomer = Waiter { cow, temper: @dairy.cows[cow].temper, joined: @now, is_fetched }
   match @line.join(newcomer, is_unfinished: verdict == :unfinished) {
     :no_room => return @turn_away(cow, :crowded_out, :crowded_out)
     :pushed_out(victim) => @turn_away(victim, :pushed_out(cow), :pushed_out)

@@ -1,3 +1,5 @@
+import ./waits
+
 fn expect_everyone_in_place(barn: Barn) {
   for place, waiter in barn.line.waiters { expect barn.animals[waiter.cow].walk.to == :line(place) }
   expect barn.animals.count(animal => animal.walk.to is :line(_)) == barn.line.waiters.size
@@ -177,6 +179,40 @@ test "the fetch list agrees with a plain one all through a crowded morning" {
   expect barn.animals.any(animal => animal.pushes_since_milking > 1)
 }
 
+// Works out each long wait from the news of her latest admission.
+fn plain_long_waits(barn: Barn) -> List<waits.Wait> {
+  var found = List<(Time, CowId)>()
+  for cow, animal in barn.animals {
+    if animal.walk.to is not :line(_) { continue }
+    admission = barn.news.last_where(it => it.cow == cow and it.happening is :admitted)
+      else panic("she wasn't admitted")
+    if admission.time + hour <= barn.now { found.push((admission.time, cow)) }
+  }
+
+  found.sorted().map(((time, cow)) => waits.Wait { cow, span: barn.now - time })
+}
+
+test "the long waits agree with the news all through a crowded morning" {
+  var barn = Barn(each(1..4)), most = 0
+  barn.set_gate(Gate { shortest_wait_hours: 4, least_liters: 4 })
+  barn.break_robot(0)
+  while not barn.is_over() {
+    barn.tick()
+    expect barn.line.long_waits(barn.now) == plain_long_waits(barn)
+    most = max(most, plain_long_waits(barn).size)
+  }
+
+  expect most > 0
+}
+
+test "no cow waits long in the first morning if it's left alone" {
+  var barn = Barn(6)
+  while not barn.is_over() {
+    barn.tick()
+    expect barn.line.long_waits(barn.now).is_empty()
+  }
+}
+
 type Command =
   | fetch_listed(u8)
   | call_off_latest
@@ -236,6 +272,7 @@ test "whatever the farmer does, no cow is mislaid and the list is right" (seed: 
     barn.run_until(barn.now + Int(ticks) * tick_length)
     expect_everyone_in_place(barn)
     expect_overdue_cows_accounted_for(barn)
+    expect barn.line.long_waits(barn.now) == plain_long_waits(barn)
     expect barn.cows_to_fetch().map(entry => Int(entry.cow)) == plain_fetch_list(barn)
   }
 

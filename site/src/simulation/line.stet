@@ -1,11 +1,15 @@
 // The line between the gate and the robots, where bold cows push timid ones out.
 import ../rules/cow { CowId, Temper }
+import ../rules/units { Time, minute }
+import ./waits { Wait, longest_first }
 
 // The last four places are kept for cows that the farmer brings, and those whose milking failed.
 pub const open_places = 8
 pub const all_places = 12
 
-pub data Waiter { cow: CowId, temper: Temper, is_fetched: Bool = false }
+const long_wait = 60 * minute
+
+pub data Waiter { cow: CowId, temper: Temper, joined: Time, is_fetched: Bool = false }
 
 pub type Joining = joined | no_room | pushed_out(CowId)
 
@@ -35,7 +39,8 @@ pub fn Line.join(edit self, newcomer: Waiter, is_unfinished: Bool = false) -> Jo
   claim every waiter in @waiters { waiter == newcomer or (old @waiters).has(waiter) }
   claim every waiter in old @waiters { @waiters.has(waiter) or result == :pushed_out(waiter.cow) }
   claim if result is :pushed_out(cow) {
-    newcomer.temper == :bold and (old @waiters).has(Waiter { cow, temper: :timid })
+    newcomer.temper == :bold
+      and any it in old @waiters { it.cow == cow and it.temper == :timid and not it.is_fetched }
   }
 
   if newcomer.is_fetched {
@@ -61,4 +66,18 @@ pub fn Line.take_first(edit self) -> CowId? {
   claim if result is none { @waiters.is_empty() } else { @waiters == (old @waiters)[1..] }
 
   if @waiters.is_empty() { none } else { @waiters.remove(0).cow }
+}
+
+pub fn Line.long_waits(self, now: Time) -> List<Wait> {
+  // No cow stands here for an hour unnoticed, and each wait that's given is true.
+  claim every waiter in @waiters {
+    if now - waiter.joined >= 3600 { result.any(wait => wait.cow == waiter.cow) }
+  }
+
+  claim every wait in result {
+    wait.span >= 3600 and @waiters.any(it => it.cow == wait.cow and it.joined + wait.span == now)
+  }
+
+  all = @waiters.map(waiter => Wait { cow: waiter.cow, span: now - waiter.joined })
+  longest_first(all.filter(wait => wait.span >= long_wait))
 }

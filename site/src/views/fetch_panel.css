@@ -1,7 +1,12 @@
 p { margin: 0.3rem 0 0; font-size: 0.87rem }
-ol { list-style: none; margin: 0.5rem 0 0; padding: 0; outline: none }
+section, ol, ul { outline: none }
+ol, ul { list-style: none; margin: 0.5rem 0 0; padding: 0 }
 
-li {
+ul { display: grid; grid-template-columns: 1fr 1fr; gap: 0 1.5rem; margin-top: 0.2rem; font-size: 0.87rem }
+ul li { display: flex; align-items: baseline; justify-content: space-between; margin: 0; font-variant-numeric: tabular-nums }
+p.warning { margin-top: 0.6rem }
+
+ol li {
   display: grid;
   grid-template-columns: auto 1fr auto;
   align-items: center;

@@ -1,7 +1,8 @@
-// The ranked list of cows to fetch.
+// The ranked list of cows to fetch, and warnings about those that fetching can't help.
 import ../morning
 import ../rules/fetch_list { Entry }
 import ../rules/units { liters_text, span_text }
+import ../simulation/waits { Wait }
 import ./cow_card { CowName }
 import ./wording { habit_text }
 
@@ -12,7 +13,7 @@ pub view FetchPanel() {
   live shut_out = morning.barn.cows_shut_out().size
   live unnamed = morning.to_fetch.size - morning.short_list.size
 
-  <section class="panel fetch-panel">
+  <section id="fetch-panel" class="panel fetch-panel" tabindex="-1">
     <h2>"Cows to fetch"</h2>
     <p class="muted intro">
       "The gate would admit {@admitted.with_noun("cow", "cows")}, and most will come by themselves. "
@@ -32,7 +33,32 @@ pub view FetchPanel() {
         "Your gate settings shut out {@shut_out.with_noun("overdue cow", "overdue cows")}."
       </p>
     }
+    <LineWarning/>
   </section>
+}
+
+view LineWarning() {
+  live long_waits = morning.barn.line.long_waits(morning.barn.now)
+
+  if not @long_waits.is_empty() {
+    <div class="line-warning">
+      <p class="warning">
+        "{@long_waits.size.with_noun("cow has", "cows have")} been in line for an hour or more."
+        for id, robot in morning.barn.dairy.robots key id {
+          if robot.job is :broken { " Robot {id + 1} is broken." }
+        }
+      </p>
+      <WaitList place="line" rows={@long_waits}/>
+    </div>
+  }
+}
+
+view WaitList(place: Str, rows: [Wait]) {
+  <ul id="waits-{place}" tabindex="-1">
+    for wait in rows {
+      <li><CowName id={wait.cow} place={place}/>" {span_text(wait.span)}"</li>
+    }
+  </ul>
 }
 
 view Row(rank: Int, entry: Entry) {

@@ -60,3 +60,30 @@ test "a failed milking doesn't make an overdue cow's row look fresh" {
   skip_half_hours(tab, 1)
   expect tab.has_text(css(".fetch-panel li", showing: "Neeltje 51"), "after 13 h 14")
 }
+
+test "cows who have stood in line for an hour are named, and so is each broken robot" {
+  (warning, rows) = (css(".line-warning p"), css(".line-warning li"))
+  tab = open_tab("/")
+  for robot in 1..=2 { tab.press_in("Break robot {robot}", "enter") }
+  skip_half_hours(tab, 1)
+  expect tab.count(warning) == 0
+  skip_half_hours(tab, 1)
+  expect tab.texts(rows) == ["Aaltje 58 1 h 01", "Nel 31 1 h 01"]
+  expect tab.texts(warning)
+    == ["2 cows have been in line for an hour or more. Robot 1 is broken. Robot 2 is broken."]
+
+  // Antje 38 joined at 06:01.
+  skip_half_hours(tab, 1)
+  names = tab.texts(css(".line-warning .cow-name"))
+  expect names.size == 8 and names.has("Neeltje 14") and not names.has("Antje 38")
+  expect tab.texts(css("#fetch-list .cow-name")).all(listed => not names.has(listed))
+
+  tab.press_in("Repair robot 1", "enter")
+  expect tab.texts(warning) == ["8 cows have been in line for an hour or more. Robot 2 is broken."]
+  tab.click(css(".line-warning .cow-name", text: "Aaltje 58"))
+  expect tab.texts(css(".cow-card h2")) == ["Aaltje 58"]
+  skip_half_hours(tab, 1)
+  expect not tab.has_text(rows, "Aaltje 58")
+  tab.press("escape")
+  expect tab.is_focused(css(".line-warning ul"))
+}
