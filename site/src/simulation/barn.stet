@@ -11,6 +11,7 @@ import ./farmer { Farmer, Trip }
 import ./floor { Spot, feed_places }
 import ./herd
 import ./line { Line, Waiter }
+import ./waits { Wait, longest_first }
 
 pub const tick_length = 10
 
@@ -132,14 +133,16 @@ pub fn Barn.cows_to_fetch(self) -> List<Entry> {
 }
 
 // The overdue cows that the gate's settings keep from being milked.
-pub fn Barn.cows_shut_out(self) -> List<CowId> {
-  var shut_out = List<CowId>()
+pub fn Barn.cows_shut_out(self) -> List<Wait> {
+  var shut_out = List<Wait>()
   for id, cow in @dairy.cows {
     if @animals[id].walk.to is :line(_) | :robot(_) { continue }
-    if cow.is_overdue(@now) and not @dairy.gate.admits(cow, @now) { shut_out.push(id) }
+    if cow.is_overdue(@now) and not @dairy.gate.admits(cow, @now) {
+      shut_out.push(Wait { cow: id, span: cow.time_since_emptied(@now) })
+    }
   }
 
-  shut_out
+  longest_first(shut_out)
 }
 
 fn Barn.is_available(self, cow: CowId) -> Bool {

@@ -1,5 +1,3 @@
-import ./waits
-
 fn expect_everyone_in_place(barn: Barn) {
   for place, waiter in barn.line.waiters { expect barn.animals[waiter.cow].walk.to == :line(place) }
   expect barn.animals.count(animal => animal.walk.to is :line(_)) == barn.line.waiters.size
@@ -180,7 +178,7 @@ test "the fetch list agrees with a plain one all through a crowded morning" {
 }
 
 // Works out each long wait from the news of her latest admission.
-fn plain_long_waits(barn: Barn) -> List<waits.Wait> {
+fn plain_long_waits(barn: Barn) -> List<Wait> {
   var found = List<(Time, CowId)>()
   for cow, animal in barn.animals {
     if animal.walk.to is not :line(_) { continue }
@@ -189,7 +187,7 @@ fn plain_long_waits(barn: Barn) -> List<waits.Wait> {
     if admission.time + hour <= barn.now { found.push((admission.time, cow)) }
   }
 
-  found.sorted().map(((time, cow)) => waits.Wait { cow, span: barn.now - time })
+  found.sorted().map(((time, cow)) => Wait { cow, span: barn.now - time })
 }
 
 test "the long waits agree with the news all through a crowded morning" {
@@ -243,7 +241,8 @@ fn obey(edit barn: Barn, command: Command) {
 
 // An overdue cow is past the gate, free to go through it or shut out, and only one of those.
 fn expect_overdue_cows_accounted_for(barn: Barn) {
-  shut_out = barn.cows_shut_out()
+  shut_out = barn.cows_shut_out().map(wait => wait.cow)
+  expect shut_out == shut_out.sorted_by(id => (barn.dairy.cows[id].last_milked, id))
   expect shut_out.all(id => barn.dairy.cows[id].is_overdue(barn.now))
   for id, cow in barn.dairy.cows {
     if not cow.is_overdue(barn.now) { continue }

@@ -6,11 +6,13 @@ import ../simulation/waits { Wait }
 import ./cow_card { CowName }
 import ./wording { habit_text }
 
+const most_shut_out_named = 6
+
 pub view FetchPanel() {
   live dairy = morning.barn.dairy
   live now = morning.barn.now
   live admitted = @dairy.cows.count(cow => @dairy.gate.admits(cow, @now))
-  live shut_out = morning.barn.cows_shut_out().size
+  live shut_out = morning.barn.cows_shut_out()
   live unnamed = morning.to_fetch.size - morning.short_list.size
 
   <section id="fetch-panel" class="panel fetch-panel" tabindex="-1">
@@ -22,16 +24,17 @@ pub view FetchPanel() {
     <ol id="fetch-list" tabindex="-1">
       for place, entry in morning.short_list { <Row rank={place + 1} entry={entry}/> }
     </ol>
-    if morning.to_fetch.is_empty() and @shut_out == 0 {
+    if morning.to_fetch.is_empty() and @shut_out.is_empty() {
       <p class="note">"Nobody needs fetching. Time for koffie."</p>
     }
     if @unnamed > 0 {
       <p class="muted note">"And {@unnamed} more, less urgent."</p>
     }
-    if @shut_out > 0 {
+    if not @shut_out.is_empty() {
       <p class="warning note">
-        "Your gate settings shut out {@shut_out.with_noun("overdue cow", "overdue cows")}."
+        "Your gate settings shut out {@shut_out.size.with_noun("overdue cow", "overdue cows")}."
       </p>
+      <WaitList place="shut-out" rows={@shut_out[..min(@shut_out.size, most_shut_out_named)]}/>
     }
     <LineWarning/>
   </section>

@@ -65,7 +65,7 @@ test "a cow who's already through the gate isn't said to be shut out" {
 }
 
 fn fetch_everyone_listed(tab: BrowserTab) {
-  while tab.texts(css(".fetch-panel .cow-name")).first() is some(name) {
+  while tab.texts(css("#fetch-list .cow-name")).first() is some(name) {
     tab.press_in("Fetch {name}", "enter")
   }
 }
@@ -77,4 +77,36 @@ test "it's time for koffie only when no overdue cow is left in the barn" {
   tab.type("Longest wait", "11")
   fetch_everyone_listed(tab)
   expect tab.texts(css(".fetch-panel .note")) == ["Nobody needs fetching. Time for koffie."]
+}
+
+test "the shut-out cows are named with their waits, and still can't be fetched" {
+  tab = open_with_gate(6, 16, 16)
+  expect tab.texts(css("#waits-shut-out li"))
+    == ["Boukje 96 14 h 47", "Tetje 19 14 h 45", "Trijntje 108 13 h 03", "Marijke 13 12 h 14"]
+  name = css("#waits-shut-out .cow-name", text: "Tetje 19")
+  tab.click(name)
+  expect tab.texts(css(".cow-card h2")) == ["Tetje 19"] and tab.is_disabled("Fetch her")
+  tab.press("escape")
+  expect tab.is_focused(name)
+
+  // Once the whole warning has gone, the focus goes to its panel.
+  tab.press("enter")
+  tab.type("Longest wait", "11")
+  tab.press("escape")
+  expect tab.count(css("#waits-shut-out")) == 0 and tab.is_focused(css(".fetch-panel"))
+}
+
+test "all the shut-out cows are counted, but only the six who have waited longest are named" {
+  var barn = barn_after_half_hours(0)
+  barn.set_gate(Gate { least_liters: 16, longest_wait_hours: 16 })
+  barn.run_until(11 * hour)
+  shut_out = barn.dairy.cows
+    .filter(cow => cow.last_milked <= -hour and not barn.dairy.gate.admits(cow, 11 * hour))
+    .sorted_by(cow => cow.last_milked)
+  expect shut_out.size > 6
+
+  tab = open_with_gate(6, 16, 16)
+  skip_half_hours(tab, 12)
+  expect tab.is_visible("Your gate settings shut out {shut_out.size} overdue cows.")
+  expect tab.texts(css("#waits-shut-out .cow-name")) == shut_out[..6].map(cow => cow.name)
 }
