@@ -81,6 +81,11 @@ pub fn Robot.finish_job(edit self, now: Time) {
   // A job is followed by a cleaning just when the farmer was told that one is next.
   claim if old @is_done(now) { (@job == :washing(:cleaning)) == old @is_cleaning_next(now) }
 
+  // A full cleaning leaves none due, and the robot free for the next cow.
+  claim if old @job == :washing(:cleaning) and now - old @since >= 25 * minute {
+    @job == :idle and every planned in @planned_cleanings { planned > now }
+  }
+
   @switch_to(:idle, now)
 }
 
@@ -104,10 +109,9 @@ pub fn Robot.is_cleaning_due(self, now: Time) -> Bool {
   @planned_cleanings.any(planned => planned <= now)
 }
 
-// A cleaning covers those that were due when it began, and no later one.
+// A cleaning covers all those that are due by its end, so no other follows it.
 pub fn Robot.is_cleaning_next(self, now: Time) -> Bool {
-  if @job != :washing(:cleaning) { return @is_cleaning_due(now) }
-  @planned_cleanings.any(planned => @since < planned <= now)
+  @job != :washing(:cleaning) and @is_cleaning_due(now)
 }
 
 pub fn Robot.has_been_cleaned(self) -> Bool {
@@ -131,7 +135,7 @@ fn Robot.switch_to(edit self, next: Job, now: Time) {
     :milking(session) if session.flag is not none => @needs_rinse = true
     :washing(wash) if now - @since >= wash.seconds => {
       @needs_rinse = false
-      if wash == :cleaning { @planned_cleanings.retain(planned => planned > @since) }
+      if wash == :cleaning { @planned_cleanings.retain(planned => planned > now) }
     }
     else => {}
   }

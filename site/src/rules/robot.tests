@@ -88,3 +88,23 @@ test "cleanings that fall due during a breakdown are done once, after the repair
   robot.finish_job(3700)
   expect robot.job == :idle
 }
+
+test "a full cleaning covers those that are due by its last moment, and no later one" {
+  var robot = Robot(0)
+  for time in [0, 700, 1500, 1501] { robot.toggle_cleaning(time) }
+  robot.follow_schedule(0)
+  expect not robot.is_cleaning_next(700) and not robot.is_cleaning_next(1500)
+  robot.finish_job(1500)
+  expect robot.job == :idle and robot.planned_cleanings == [1501]
+}
+
+test "a cleaning that a breakdown cuts short covers nothing, and starts over" {
+  var robot = Robot(0)
+  for time in [0, 700] { robot.toggle_cleaning(time) }
+  robot.follow_schedule(0)
+  robot.break_down(1499)
+  expect robot.planned_cleanings == [0, 700] and robot.is_cleaning_next(1499)
+  robot.start_repair(1500)
+  robot.finish_job(2700)
+  expect robot.job == :washing(:cleaning) and robot.ends_at() == 4200
+}

@@ -57,7 +57,7 @@ test "the timeline has a rinse after every flagged cow" {
   expect flagged > 1 and tab.count(css("rect.job-discarding + rect.job-rinsing")) == flagged
 }
 
-test "a cleaning that falls due during another one is announced" {
+test "a cleaning that falls due during another one isn't announced, and doesn't run" {
   tab = open_tab("/")
   tab.set_frame_rate(4)
   tab.click("Clean robot 1 at 05:30")
@@ -67,7 +67,33 @@ test "a cleaning that falls due during another one is announced" {
   tab.click("Clean now, robot 1")
   wait(2s)
   tab.click("Pause")
-  expect tab.texts(css(".doing"))[0] == "Cleaning, 7 min left · cleaning is next"
+  expect tab.texts(css(".doing"))[0] == "Cleaning, 7 min left"
+  expect tab.is_disabled("Clean robot 1 at 05:30") and tab.is_disabled("Clean now, robot 1")
   skip_half_hours(tab, 1)
-  expect tab.texts(css(".doing"))[0] == "Cleaning, 2 min left"
+  expect time_spent(tab, 1, :cleaning) == ["Cleaning 25 min"]
+}
+
+// Reads the times of a robot's cleanings off its timeline.
+fn cleanings_drawn(tab: BrowserTab, robot: Int) -> List<Text> {
+  bars = ".robot[data-number='{robot}'] rect"
+  var found = List<Text>()
+  for place in 1..=tab.count(css(bars)) {
+    bar = css("{bars}.job-cleaning:nth-child({place})")
+    if tab.count(bar) == 0 { continue }
+    [from, length] = ["x", "width"].filter_map(name => tab.attribute(bar, name)?.to_int())
+      else panic("the bar has no place")
+    found.push("{clock_text(from)} to {clock_text(from + length)}")
+  }
+
+  found
+}
+
+test "Clean now covers a cleaning that's planned for 05:30 only if it lasts until then" {
+  set_time_limit(120s)
+  (robot, expected) = each((2, "05:05 to 05:30"), (1, "05:04 to 05:29, 05:40 to 06:05"))
+  tab = open_tab("/")
+  tab.click("Clean robot {robot} at 05:30")
+  tab.click("Clean now, robot {robot}")
+  skip_half_hours(tab, 14)
+  expect cleanings_drawn(tab, robot).join(", ") == expected
 }
