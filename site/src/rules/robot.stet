@@ -11,6 +11,15 @@ spec fn is_full_wash(spell: Spell) -> Bool {
   spell.job is :washing(_) and spell.to - spell.from >= 5 * minute
 }
 
+// A planned cleaning has gone only if a full one has just ended, at or after its time.
+pub spec fn plans_are_kept(before: Robot, after: Robot, now: Time) -> Bool {
+  ended_cleaning =
+    before.job == :washing(:cleaning) and now - before.since >= 25 * minute and after.since == now
+  every planned in before.planned_cleanings {
+    after.planned_cleanings.has(planned) or (ended_cleaning and planned <= now)
+  }
+}
+
 pub type Robot {
   pub readonly job: Job = :idle,
   pub readonly since: Time,
@@ -34,6 +43,8 @@ pub type Robot {
       any wash in flagged + 1..@history.size { is_full_wash(@history[wash]) }
     }
   }
+  // Only the farmer or a full cleaning takes a cleaning off the plan.
+  claim every method except [toggle_cleaning] { plans_are_kept(old self, self, @since) }
   // The history is true: each change of job adds the one that ended, and nothing is backdated.
   claim every method {
     if @history == old @history {

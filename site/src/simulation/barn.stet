@@ -4,7 +4,7 @@ import ../rules/cow { CowId, Flag, herd_size }
 import ../rules/dairy { Dairy, RobotId, robot_count }
 import ../rules/fetch_list { Entry, Sighting }
 import ../rules/gate { Gate, Verdict }
-import ../rules/robot { Robot }
+import ../rules/robot { Robot, plans_are_kept }
 import ../rules/units { Time, hour, minute }
 import ./animal { Animal, Outcome }
 import ./farmer { Farmer, Trip }
@@ -41,6 +41,11 @@ pub type Barn {
   claim every method except [run_until] {
     every id in 0..robot_count {
       goes_by_clock((old @dairy).robots[id], @dairy.robots[id], @now)
+    }
+  }
+  claim every method except [run_until, toggle_cleaning] {
+    every id in 0..robot_count {
+      plans_are_kept((old @dairy).robots[id], @dairy.robots[id], @now)
     }
   }
   // Only a tick moves the clock, so no command cuts a wait or a rinse short.
@@ -111,6 +116,15 @@ pub fn Barn.break_robot(edit self, robot: RobotId) {
 pub fn Barn.repair_robot(edit self, robot: RobotId) { @dairy.repair_robot(robot, @now) }
 
 pub fn Barn.toggle_cleaning(edit self, robot: RobotId, time: Time) {
+  // It plans or cancels that one cleaning, and no other.
+  claim every id in 0..robot_count {
+    every planned: Time {
+      was_planned = (old @dairy).robots[id].planned_cleanings.has(planned)
+      is_planned = @dairy.robots[id].planned_cleanings.has(planned)
+      (is_planned != was_planned) == (id == robot and planned == time)
+    }
+  }
+
   @dairy.toggle_cleaning(robot, time)
 }
 
