@@ -2,8 +2,16 @@ p { margin: 0.3rem 0 0; font-size: 0.87rem }
 section, ol, ul { outline: none }
 ol, ul { list-style: none; margin: 0.5rem 0 0; padding: 0 }
 
-ul { display: grid; grid-template-columns: 1fr 1fr; gap: 0 1.5rem; margin-top: 0.2rem; font-size: 0.87rem }
-ul li { display: flex; align-items: baseline; justify-content: space-between; margin: 0; font-variant-numeric: tabular-nums }
+ul {
+  display: grid;
+  grid-template-columns: repeat(auto-fill, minmax(10rem, 1fr));
+  gap: 0 1.5rem;
+  margin-top: 0.2rem;
+  font-size: 0.87rem;
+  font-variant-numeric: tabular-nums;
+}
+
+ul li { display: flex; align-items: baseline; justify-content: space-between; margin: 0 }
 p.warning { margin-top: 0.6rem }
 
 ol li {

@@ -18,5 +18,6 @@ dl { display: grid; grid-template-columns: 1fr 1fr; gap: 0.5rem; margin: 0 }
 dl div { padding: 0.6rem 0.8rem; border-radius: 10px; background: var(--muted) }
 dd { margin: 0 }
 .yours { font-size: 1.5rem; font-weight: 700; line-height: 1.2 }
+.name { white-space: nowrap }
 .luck { margin: 0.6rem 0 0 }
 footer { display: flex; flex-wrap: wrap; justify-content: end; gap: 0.5rem; margin-top: 1.2rem }
