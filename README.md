@@ -58,6 +58,16 @@ These are proved, for every herd and every order of events. Each says where its 
 - **Flagged milk never reaches the tank.** If a cow is flagged at any moment of her milking, all of
   that milking goes to the drain, even if the flag is cleared or the robot breaks first. The
   simulation never changes a flag by itself.
+- **A flag is cleared only after you've said yes for that cow.** Nothing on the page can clear one
+  without asking about her and getting a yes, and no other cow's flag changes with hers. The
+  question's wording is only tested. So is that the yes belongs to this morning: the question blocks
+  the rest of the page. Starting over would also withdraw it, which no test can reach.
+- **The liters in the tank's warning are the sum of the accepted milkings of the cows that are
+  flagged now.** It names just those who gave any, in collar order, and a card's liters are that
+  cow's part. The times on her card are only tested.
+- **A planned cleaning goes only when you cancel it,** or when that robot ends a cleaning of 25
+  unbroken minutes at or after its time. Such a cleaning leaves none due, and the robot free. That a
+  due cleaning starts, and can't be canceled, is only tested.
 - **The robot rinses before the next cow.** Between a flagged milking and any later one, that robot
   has washed for at least five unbroken minutes. Each tick and command tells the robots the barn's
   own time.
@@ -81,6 +91,8 @@ These are proved, for every herd and every order of events. Each says where its 
 - **Only a timid cow loses her place in the line,** and never one that you fetched. After any tick
   or command, every other cow is still in the line or has gone into a robot. Letting the first cow
   in keeps the rest in order. Where a newcomer stands is only tested.
+- **The line's warning has just the cows who have stood there for 60 minutes,** each with the time
+  since the gate let her in. Their order and the broken robots are only tested.
 - **The fetch list has exactly** the available cows that the gate would admit and that are
   unfinished, overdue or were pushed out. Each is named once, with a true reason, the unfinished
   first and then by urgency. The formula for urgency, who's available, and the count of pushes are
@@ -96,16 +108,19 @@ These are checked at run time: a milking starts only in an idle robot, for a cow
 other one, and no negative amount of milk is shown.
 
 Everything else is only tested: the cows' behavior, that no cow is in two places, the farmer's
-trips, cleaning schedules, repairs, the goals, what each control does, and what the page shows. One
-test follows the milk through the pipes with a model of its own, over random steps. Another plays
-random commands on random herds, and compares the fetch list with a plain version.
+trips, repairs, the shut-out cows, the goals, what each control does, where the focus goes, and what
+the page shows. One test follows the milk through the pipes with a model of its own, over random
+steps. Another plays random commands on random herds, and compares the fetch list and the long waits
+with plain versions.
 
 ## Choices where the brief is silent
 
 - Milk from an unflagged cow's failed milking is accepted, and the rest stays in her.
-- Every wait that's shown runs from a cow's last full milking, and she's overdue after 12 hours.
-  Urgency is her expected milk times that wait, plus a quarter for each push since she was last in
-  a robot. The page names the top six.
+- Apart from her time in line, every wait that's shown runs from a cow's last full milking, and
+  she's overdue after 12 hours. Urgency is her expected milk times that wait, plus a quarter for
+  each push since she was last in a robot. The page names the top six.
+- Waits are ranked to the second, so two that show the same minute needn't be a tie.
+- The line's warning stops naming a robot as broken once its repair has begun.
 - The line has twelve places. Once eight are taken, the rest are for fetched or unfinished cows.
 - A fetched cow goes ahead of those who came by themselves, but the gate still judges her.
 - A trip can be called off until you reach her. You turn round at once, and it isn't counted.
@@ -119,11 +134,13 @@ random commands on random herds, and compares the fetch list with a plain versio
 
 ## The code
 
-- site/src/rules has the gate, the robots, the tank and the fetch list. `Dairy` joins the first
-  three, and is the only way to change them.
+- site/src/rules has the gate, the robots, the tank, its warning and the fetch list. `Dairy` joins
+  the first three, and is the only way to change them.
 - site/src/simulation moves the cows and the farmer. Its `Barn` holds the dairy, and is the page's
   only way to change it. Neither folder has any vars or views.
 - site/src/morning.stet has the page's state, and site/src/views draws it.
+- site/src/focus.stet finds the way back to a card's opener. A list of names needs an `id` and a
+  `tabindex`, to get the focus when that name has gone.
 
 The page uses Stet's look, data tables, zoom frame, dialogs, tabs, tooltips and icons. It leaves out
 three parts that might have fitted. A cow's card isn't a dialog's sheet, which would block the map
