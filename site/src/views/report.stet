@@ -44,7 +44,9 @@ pub view NoonReport() {
   <dialog.AlertDialog class="report" aria-label="Noon report" on.close={morning.show_report(false)}>
     <h2 tabindex="-1" autofocus>"It's noon. Eet smakelijk!"</h2>
     <TankWarning>
-      view name(cow) { <strong class="name">{morning.barn.dairy.cows[cow].name}</strong> }
+      view name(cow) {
+        <strong class="name">{morning.barn.dairy.cows[cow].name}</strong>
+      }
     </TankWarning>
     <GoalList/>
     <h3>"Next to a morning in bed"</h3>
