@@ -12,11 +12,13 @@ been tried only in Chromium.
 
 ## How to use it
 
-Press **Play**. By noon, try to have at most five cows overdue, both robots cleaned, and two in
-three of your walks worthwhile.
+Press **Play**. By noon, try to have at most five cows overdue, both robots cleaned, two in three of
+your walks worthwhile, and at most two hours on foot.
 
 - **Fetch** a cow from the ranked list. The page plays a copy of the morning without that walk, and
   later tells you how much sooner she was milked out. Two hours makes it worth the walk.
+- **Fetch a round** takes the cows marked "Won't come soon", in the order of the whole list, and as
+  many as fit in the round that the first of them joins.
 - **Press any cow** or her name to see her record, fetch her, or flag her milk to be discarded.
   Closing her card gives the focus back to that name, or if it has gone, to its list or table.
 - Under **Robots**, plan cleanings on the timeline, and break or repair a robot.
@@ -25,6 +27,34 @@ three of your walks worthwhile.
 
 At noon, a report compares your morning with the same one left alone. Nothing is saved, so a reload
 starts again with the first herd. The cows' habits and yields are made up to be plausible.
+
+## When a cow is due
+
+Each row of the fetch list says when she's due at the gate by herself. So does her card, unless
+she's on her way to the gate or past it. It goes by her usual gap, and what happened to her last:
+
+| After | She's due in |
+|-|-|
+| a full milking | one whole gap |
+| a failed milking, or a push | a third of it |
+| a refusal, or finding the line full | a tenth of it |
+
+From then on it reads "any moment". A listed cow who's due in three hours or more is marked "Won't
+come soon". It's a forecast, and she may come sooner or later.
+
+## Rounds
+
+- A cow that you fetch joins the newest round, unless it has four cows, you've got one of them up,
+  or it has ended. You walk the rounds in order, and don't go home between them.
+- You go lane by lane from the feed fence, and in each lane from the end farthest from the gate. A
+  walking cow counts where she's heading, and ties go by collar number.
+- Each cow that you get up walks to the gate while you go on, and you follow when none is left. If
+  the line is full, they wait at the gate, and go in lowest collar first. The round ends when none
+  of its cows is waiting for you or being brought.
+- You can call a cow off until you get her up, which frees her place. A round with no cows left
+  disappears, but its time on foot counts. A cow who sets off by herself keeps her place.
+- Each cow is judged as a walk of her own. The goal for time on foot goes by whole minutes, so
+  2 h 00 meets it, and it never stops you fetching.
 
 ## The owner's answers
 
@@ -118,12 +148,22 @@ with plain versions.
 - Milk from an unflagged cow's failed milking is accepted, and the rest stays in her.
 - Apart from her time in line, every wait that's shown runs from a cow's last full milking, and
   she's overdue after 12 hours. Urgency is her expected milk times that wait, plus a quarter for
-  each push since she was last in a robot. The page names the top six.
+  each push since she was last in a robot. The page names the top six until you open the whole
+  list, and the map pins just those six either way.
+- A due time is worked out to the whole second. A time on another day says "yesterday" or
+  "tomorrow".
 - Waits are ranked to the second, so two that show the same minute needn't be a tie.
 - The line's warning stops naming a robot as broken once its repair has begun.
 - The line has twelve places. Once eight are taken, the rest are for fetched or unfinished cows.
 - A fetched cow goes ahead of those who came by themselves, but the gate still judges her.
-- A trip can be called off until you reach her. You turn round at once, and it isn't counted.
+- When you call off the cow that you're heading for, or fetch one who comes before her in the round,
+  you turn at once. A walk that's called off isn't judged.
+- If a round's cows are through the gate while you're still far behind, you don't go on to it.
+- The feed fence and the first row of cubicles share a lane.
+- Rounds are numbered as they stand, so when one disappears, the later ones move down. Each lists
+  its cows in the order that you asked for them.
+- If a cow sets off by herself, is turned away and is fetched again, that's a new walk, which takes
+  a place of its own, even in the same round.
 - A cleaning waits for the cow in the robot, and counts as her rinse. A wash that a breakdown cuts
   short starts over after the repair. Leaving a robot uncleaned costs only that goal.
 - Cows on the map and dots on the chart don't take the focus, so closing their card gives it to the
