@@ -9,9 +9,11 @@ pub const minute = 60
 pub const hour = 3600
 pub const liter = 10
 
+// No time on the page is more than a day from today.
 pub fn clock_text(time: Time) -> Text {
   minutes = time.floor_mod(24 * hour) / minute
-  "{(minutes / 60).zero_pad(2)}:{(minutes % 60).zero_pad(2)}"
+  day = if time < 0 { " yesterday" } else if time >= 24 * hour { " tomorrow" } else { "" }
+  "{(minutes / 60).zero_pad(2)}:{(minutes % 60).zero_pad(2)}{day}"
 }
 
 pub fn span_text(span: Seconds) -> Text {
@@ -26,7 +28,9 @@ pub fn liters_text(amount: Deciliters) -> Text {
 }
 
 expect clock_text(5 * hour + 7 * minute + 59) == "05:07"
-expect clock_text(-90 * minute) == "22:30"
+expect clock_text(-90 * minute) == "22:30 yesterday"
+expect clock_text(-1) == "23:59 yesterday" and clock_text(0) == "00:00"
+expect clock_text(24 * hour - 1) == "23:59" and clock_text(24 * hour) == "00:00 tomorrow"
 expect span_text(59 * minute + 59) == "59 min"
 expect span_text(13 * hour + 5 * minute) == "13 h 05"
 expect liters_text(0) == "0.0 L"

@@ -23,6 +23,12 @@ test "a click on a cow opens her card, and Escape closes it" {
   expect tab.count(css(".cow-card")) == 0
 }
 
+test "a card says that a milking was yesterday" {
+  tab = open_tab("/")
+  press_cow(tab, 73)
+  expect tab.texts(css(".cow-card dd"))[0] == "14:38 yesterday, 14 h 21 ago"
+}
+
 test "a cow that the gate would refuse can't be fetched, and the card says why" {
   just_milked = barn_after_half_hours(0).dairy.tank.log[0].cow
   tab = open_tab("/")
