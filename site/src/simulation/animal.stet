@@ -13,6 +13,8 @@ pub type Animal {
   // How long she likes to leave it between milkings.
   pub usual_gap: Seconds,
   pub flow_a_minute: Deciliters,
+  pub last_visit: Visit,
+  // When she'll really set off, which the farmer can't know.
   pub next_visit: Time,
   // When she'll have had enough of eating, or of lying down.
   pub restless_at: Time,
@@ -20,16 +22,30 @@ pub type Animal {
 }
 
 // What came of a visit to the gate, and how long she then stays away, as percentages of her usual
-// gap.
-pub table Outcome | least: Int | most: Int {
-  milked          | 80         | 120
-  failed          | 15         | 60
-  refused         | 8          | 25
-  crowded_out     | 4          | 12
-  pushed_out      | 20         | 45
+// gap. The farmer expects her back after that gap divided by `due_divisor`.
+pub table Outcome | least: Int | most: Int | due_divisor: Int {
+  milked          | 80         | 120       | 1
+  failed          | 15         | 60        | 3
+  refused         | 8          | 25        | 10
+  crowded_out     | 4          | 12        | 10
+  pushed_out      | 20         | 45        | 3
+}
+
+pub data Visit { outcome: Outcome, ended: Time }
+
+// When the farmer can expect her at the gate by herself.
+pub fn Animal.due_at(self) -> Time {
+  claim result - @last_visit.ended == match @last_visit.outcome {
+    :milked => @usual_gap
+    :failed | :pushed_out => @usual_gap / 3
+    :refused | :crowded_out => @usual_gap / 10
+  }
+
+  @last_visit.ended + @usual_gap / @last_visit.outcome.due_divisor
 }
 
 pub fn Animal.plan_visit(edit self, outcome: Outcome, now: Time) {
+  @last_visit = Visit { outcome, ended: now }
   @next_visit = now + @usual_gap * @rng.between(outcome.least, outcome.most) / 100
   match outcome {
     :milked | :failed => @pushes_since_milking = 0

@@ -211,6 +211,33 @@ test "no cow waits long in the first morning if it's left alone" {
   }
 }
 
+// Works out when she's due from the news and her record, as README.md describes it.
+fn plain_due_time(barn: Barn, cow: CowId) -> Time {
+  gap = barn.animals[cow].usual_gap
+  emptied = barn.dairy.cows[cow].last_emptied()
+  setback = barn.news.last_where(it => it.cow == cow and it.happening is not :admitted)
+    else return emptied + gap
+  if setback.time < emptied { return emptied + gap }
+  setback.time + (if setback.happening is :failed | :pushed_out(_) { gap / 3 } else { gap / 10 })
+}
+
+fn expect_plain_due_times(barn: Barn) {
+  for cow, animal in barn.animals { expect animal.due_at() == plain_due_time(barn, cow) }
+}
+
+test "the due times agree with the news all through a crowded morning" {
+  var barn = Barn(each(1..4)), seen = Set<Outcome>()
+  while barn.dairy.robots[0].job is not :milking(_) { barn.tick() }
+  barn.break_robot(0)
+  while not barn.is_over() {
+    expect_plain_due_times(barn)
+    for animal in barn.animals { _ = seen.add(animal.last_visit.outcome) }
+    barn.run_until(barn.now + 5 * minute)
+  }
+
+  expect seen.size == Outcome.all.size
+}
+
 type Command =
   | fetch_listed(u8)
   | call_off_latest
@@ -271,6 +298,7 @@ test "whatever the farmer does, no cow is mislaid and the list is right" (seed: 
     barn.run_until(barn.now + Int(ticks) * tick_length)
     expect_everyone_in_place(barn)
     expect_overdue_cows_accounted_for(barn)
+    expect_plain_due_times(barn)
     expect barn.line.long_waits(barn.now) == plain_long_waits(barn)
     expect barn.cows_to_fetch().map(entry => Int(entry.cow)) == plain_fetch_list(barn)
   }

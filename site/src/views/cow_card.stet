@@ -5,7 +5,7 @@ import ../rules/cow { CowId, Flag }
 import ../rules/units { clock_text, liters_text, span_text }
 import ./figures { CowFigure }
 import ./tank_warning { ShareWarning }
-import ./wording { habit_text, whereabouts }
+import ./wording { due_text, habit_text, whereabouts }
 
 // A cow's name, as a button that opens her card. `place` tells it from her other names on the page.
 pub view CowName(id: CowId, place: Str) {
@@ -51,6 +51,7 @@ pub view CowCard(id: CowId) {
 
 view Facts(id: CowId) {
   live cow = morning.barn.dairy.cows[id]
+  live animal = morning.barn.animals[id]
   live now = morning.barn.now
 
   <dl>
@@ -61,7 +62,11 @@ view Facts(id: CowId) {
     <dt>"Gives in a day"</dt>
     <dd>{liters_text(@cow.daily_yield)}</dd>
     <dt>"Comes by herself"</dt>
-    <dd>{habit_text(morning.barn.animals[id].usual_gap)}</dd>
+    <dd>{habit_text(@animal.usual_gap)}</dd>
+    if @animal.is_roaming() {
+      <dt>"Due"</dt>
+      <dd class="due">{due_text(@animal.due_at(), @now)}</dd>
+    }
   </dl>
 }
 

@@ -16,6 +16,7 @@ test "a click on a cow opens her card, and Escape closes it" {
     liters_text(cow.expected_yield(18_000)),
     liters_text(cow.daily_yield),
     "every 16 h",
+    "at 08:38",
   ]
   tab.click("Fetch her")
   expect tab.is_disabled("Being fetched")
@@ -27,6 +28,34 @@ test "a card says that a milking was yesterday" {
   tab = open_tab("/")
   press_cow(tab, 73)
   expect tab.texts(css(".cow-card dd"))[0] == "14:38 yesterday, 14 h 21 ago"
+}
+
+// Ietje 120 was refused at 04:42, and Antje 112 is in a robot.
+test "a card says when she's due, unless she's on her way to the gate or past it" {
+  due = css(".cow-card .due")
+  barn = barn_after_half_hours(0)
+  tab = open_tab("/")
+  press_cow(tab, 120)
+  expect tab.texts(due) == ["at 05:23"]
+  press_cow(tab, 13)
+  expect tab.texts(due) == ["any moment"]
+
+  on_her_way = barn.animals.find_where(it => it.walk.to is :gate) else panic("nobody is coming")
+  for collar in [on_her_way + 1, barn.line.waiters[0].cow + 1, 112] {
+    press_cow(tab, collar)
+    expect tab.count(css(".cow-card")) == 1 and tab.count(due) == 0
+  }
+}
+
+test "a cow who's fetched alone is milked out at 05:22, and is next due tomorrow" {
+  tab = open_tab("/")
+  tab.click("Fetch Ymkje 73")
+  press_cow(tab, 73)
+  expect tab.texts(css(".cow-card .due")) == ["at 10:03"]
+  skip_half_hours(tab, 1)
+  expect tab.texts(css(".cow-card dd"))[0].starts_with("05:22, ")
+  expect tab.is_visible("11 min on foot")
+  expect tab.texts(css(".cow-card .due")) == ["at 00:46 tomorrow"]
 }
 
 test "a cow that the gate would refuse can't be fetched, and the card says why" {

@@ -1,6 +1,6 @@
 // The words that several views use for the same thing.
 import ../rules/job { Job }
-import ../rules/units { Seconds, hour }
+import ../rules/units { Seconds, Time, clock_text, hour }
 import ../simulation/floor { Spot }
 
 // What a robot's job is called. A case's name is also the class that gives it its color.
@@ -26,6 +26,12 @@ pub fn activity_of(job: Job) -> Activity {
 }
 
 pub fn habit_text(usual_gap: Seconds) -> Text { "every {(usual_gap + hour / 2) / hour} h" }
+
+pub fn due_text(due_at: Time, now: Time) -> Text {
+  if now >= due_at { "any moment" } else { "at {clock_text(due_at)}" }
+}
+
+expect due_text(hour, hour - 1) == "at 01:00" and due_text(hour, hour) == "any moment"
 
 // What goes before each item of a list such as "a, b and c".
 pub fn separator_before(index: Int, count: Int) -> Str {
