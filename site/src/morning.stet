@@ -33,7 +33,7 @@ pub live shows_report = @barn.is_over() and @wants_report
 // The time that's drawn. It runs ahead of the barn's by less than a tick, so that walks are smooth.
 pub var drawn_time = F64(start_time)
 
-// The page names only the top of the fetch list, since the farmer has time for just a few.
+// At first the page names only the top of the fetch list, since the farmer has time for just a few.
 const short_list_size = 6
 
 pub live to_fetch = @barn.cows_to_fetch()

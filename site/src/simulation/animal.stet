@@ -2,10 +2,11 @@
 import random { Rng }
 import ../rules/cow { CowId }
 import ../rules/job { Session, attach_time }
-import ../rules/units { Deciliters, Seconds, Time, minute }
+import ../rules/units { Deciliters, Seconds, Time, hour, minute }
 import ./walk { Walk }
 
 const kick_chance = 0.04
+const soon = 3 * hour
 
 pub type Animal {
   pub rng: Rng,
@@ -43,6 +44,8 @@ pub fn Animal.due_at(self) -> Time {
 
   @last_visit.ended + @usual_gap / @last_visit.outcome.due_divisor
 }
+
+pub fn Animal.wont_come_soon(self, now: Time) -> Bool { @due_at() - now >= soon }
 
 pub fn Animal.plan_visit(edit self, outcome: Outcome, now: Time) {
   @last_visit = Visit { outcome, ended: now }

@@ -20,12 +20,13 @@ ol li {
   align-items: center;
   gap: 0 0.6rem;
   margin: 0;
-  padding: 0.4rem 0;
+  padding: 0.3rem 0;
+  line-height: 1.35;
   border-top: 1px solid var(--border);
 }
 
 .rank {
-  grid-row: 1 / 3;
+  grid-row: 1 / 4;
   width: 1.6rem;
   line-height: 1.6rem;
   border-radius: 50%;
@@ -35,11 +36,15 @@ ol li {
   text-align: center;
 }
 
-.badge { margin-left: 0.45rem }
-li > button { grid-area: 1 / 3 / 3 }
+.who, .forecast, .more { display: flex; flex-wrap: wrap; align-items: baseline; gap: 0 0.45rem }
+.flagged { background: var(--flagged); color: white }
+.forecast { grid-area: 3 / 2; font-size: 0.87rem; font-variant-numeric: tabular-nums }
+.not-soon { color: light-dark(#9a4a00, var(--fetch)) }
+.more button { margin: 0.3rem 0 0 auto; font-size: 0.87rem }
+li > button { grid-area: 1 / 3 / 4 }
 small { grid-area: 2 / 2; color: var(--muted-foreground); font-variant-numeric: tabular-nums }
 
 @media (max-width: 450px) {
   li > button { grid-row: 1 }
-  small { grid-column: 2 / 4 }
+  small, .forecast { grid-column: 2 / 4 }
 }

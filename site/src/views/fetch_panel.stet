@@ -4,31 +4,41 @@ import ../rules/fetch_list { Entry }
 import ../rules/units { liters_text, span_text }
 import ../simulation/waits { Wait }
 import ./cow_card { CowName }
-import ./wording { habit_text }
+import ./wording { due_text, habit_text }
 
 const most_shut_out_named = 6
 
 pub view FetchPanel() {
+  var shows_all = false
+
   live dairy = morning.barn.dairy
   live now = morning.barn.now
   live admitted = @dairy.cows.count(cow => @dairy.gate.admits(cow, @now))
   live shut_out = morning.barn.cows_shut_out()
-  live unnamed = morning.to_fetch.size - morning.short_list.size
+  live listed = if @shows_all { morning.to_fetch } else { morning.short_list }
+  live beyond_top = morning.to_fetch.size - morning.short_list.size
 
   <section id="fetch-panel" class="panel fetch-panel" tabindex="-1">
     <h2>"Cows to fetch"</h2>
     <p class="muted intro">
       "The gate would admit {@admitted.with_noun("cow", "cows")}, and most will come by themselves. "
-      "A cow's habit is your best clue to who won't."
+      "Their due times are your best clue to who won't."
     </p>
     <ol id="fetch-list" tabindex="-1">
-      for place, entry in morning.short_list { <Row rank={place + 1} entry={entry}/> }
+      for place, entry in @listed { <Row rank={place + 1} entry={entry}/> }
     </ol>
     if morning.to_fetch.is_empty() and @shut_out.is_empty() {
       <p class="note">"Nobody needs fetching. Time for koffie."</p>
     }
-    if @unnamed > 0 {
-      <p class="muted note">"And {@unnamed} more, less urgent."</p>
+    if @beyond_top > 0 {
+      <div class="more">
+        if not @shows_all {
+          <p class="muted note">"And {@beyond_top} more, less urgent."</p>
+        }
+        <button class="link" on.click={@shows_all = not @shows_all}>
+          if @shows_all { "Show just the top six" } else { "Show the whole list" }
+        </button>
+      </div>
     }
     if not @shut_out.is_empty() {
       <p class="warning note">
@@ -71,18 +81,23 @@ view Row(rank: Int, entry: Entry) {
 
   <li>
     <span class="rank">{rank}</span>
-    <div>
+    <div class="who">
       <CowName id={entry.cow} place="fetch"/>
       match entry.reason {
         :unfinished => <span class="badge danger">"Failed partway"</span>
         :overdue => <span class="badge warning">"Overdue"</span>
         :pushed_out => <span class="badge primary">"Pushed out"</span>
       }
+      if @cow.flag is not none { <span class="badge flagged">"Flagged"</span> }
     </div>
     <small>
       "{liters_text(@cow.expected_yield(@now))} after {span_text(@cow.time_since_emptied(@now))}"
       " · comes {habit_text(@animal.usual_gap)}"
     </small>
+    <div class="forecast">
+      <span class="due">"Due {due_text(@animal.due_at(), @now)}"</span>
+      if @animal.wont_come_soon(@now) { <strong class="not-soon">"Won't come soon"</strong> }
+    </div>
     <button
       class="small"
       aria-label="Fetch {@cow.name}"

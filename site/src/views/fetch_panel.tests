@@ -1,5 +1,5 @@
-import test_tabs { css, open_tab }
-import ../helpers { barn_after_half_hours, skip_half_hours }
+import test_tabs { BrowserTab, css, open_tab }
+import ../helpers { barn_after_half_hours, clear_flag, press_cow, skip_half_hours }
 
 with test_tabs
 
@@ -27,6 +27,59 @@ test "each pin is on the cow of that rank, and has a ring only if she's flagged"
   tab.click(css(".fetch-panel .cow-name", text: "Ymkje 73"))
   tab.type("Her milk", "Discard: colostrum")
   expect tab.texts(css(".pin.flagged")) == ["3"]
+}
+
+fn names_with(tab: BrowserTab, part: Str) -> List<Text> {
+  tab.texts(css("#fetch-list li:has({part}) .cow-name"))
+}
+
+test "the whole list says when each cow is due, and marks those who won't come soon" {
+  tab = open_tab("/")
+  tab.click("Show the whole list")
+  names = tab.texts(css("#fetch-list .cow-name"))
+  expect names.join(", ")
+    == "Antje 38, Neeltje 51, Ymkje 73, Tetje 19, Bertha 39, Trijntje 108, Boukje 96, Marijke 13"
+  times = ["07:36", "08:38", "10:03", "09:45", "10:02", "09:57", "09:15"]
+  expect tab.texts(css("#fetch-list .due")) == times.map(it => "Due at {it}") + ["Due any moment"]
+  expect names_with(tab, ".not-soon") == names[1..7]
+  expect tab.texts(css(".not-soon")).all(mark => mark == "Won't come soon")
+}
+
+// Femke 43 was pushed out at 06:49.
+test "by 07:00 just four cows are marked, and two of them are beyond the top six" {
+  tab = open_tab("/")
+  skip_half_hours(tab, 4)
+  tab.click("Show the whole list")
+  names = tab.texts(css("#fetch-list .cow-name"))
+  expect names.size == 13 and names[8] == "Roosje 17" and names[10] == "Femke 43"
+  expect names_with(tab, ".not-soon") == ["Ymkje 73", "Bertha 39", "Roosje 17", "Femke 43"]
+  expect tab.has_text(css("#fetch-list li", showing: "Femke 43"), "Due at 10:09")
+  expect tab.has_text(css("#fetch-list li", showing: "Trijntje 108"), "Due at 09:57")
+}
+
+test "any row of the whole list can be fetched, and the list can be closed again" {
+  tab = open_tab("/")
+  tab.press_in("Show the whole list", "enter")
+  expect tab.is_focused("Show just the top six") and tab.count(css(".more .note")) == 0
+  expect tab.texts(css(".rank")).last() == "8" and tab.count(css(".pin")) == 6
+  tab.press_in("Fetch Marijke 13", "enter")
+  expect tab.texts(css(".trips .cow-name")) == ["Marijke 13"]
+  tab.press_in("Show just the top six", "enter")
+  expect tab.count(css(".rank")) == 6
+  expect tab.texts(css(".more .note")) == ["And 1 more, less urgent."]
+  tab.press_in("Fetch Antje 38", "enter")
+  expect tab.count(css(".rank")) == 6 and tab.count(css(".more")) == 0
+}
+
+test "a row shows a flag for just as long as she has one" {
+  tab = open_tab("/")
+  tab.click("Show the whole list")
+  expect names_with(tab, ".flagged") == ["Boukje 96"] and tab.is_visible("Flagged")
+  press_cow(tab, 73)
+  tab.type("Her milk", "Discard: colostrum")
+  expect names_with(tab, ".flagged") == ["Ymkje 73", "Boukje 96"]
+  clear_flag(tab)
+  expect names_with(tab, ".flagged") == ["Boukje 96"]
 }
 
 test "a cow leaves the list while she's being fetched, and returns if that's called off" {
