@@ -7,10 +7,11 @@ import ../rules/gate { Gate, Verdict }
 import ../rules/robot { Robot, plans_are_kept }
 import ../rules/units { Time, hour, minute }
 import ./animal { Animal, Outcome }
-import ./farmer { Farmer, Trip }
+import ./farmer { Farmer }
 import ./floor { Spot, feed_places }
 import ./herd
 import ./line { Line, Waiter }
+import ./round { Trip }
 import ./waits { Wait, longest_first }
 
 pub const tick_length = 10
@@ -227,7 +228,7 @@ fn Barn.move_cow(edit self, cow: CowId) {
   if not @animals[cow].is_roaming() { return }
   if @now >= @animals[cow].next_visit {
     @animals[cow].walk.go_to(:gate, @now)
-    @farmer.close_trip(cow, :came_herself)
+    @farmer.skip(cow)
   } else if @now >= @animals[cow].restless_at and not @farmer.is_fetching(cow) {
     @wander(cow)
   }
@@ -243,7 +244,7 @@ fn Barn.wander(edit self, cow: CowId) {
   animal.restless_at = @now + minutes * minute
 }
 
-// The gate judges a fetched cow like any other, but the farmer waits with her if the line is full.
+// The gate judges a fetched cow like any other, but she waits there if the line is full.
 fn Barn.try_gate(edit self, cow: CowId) {
   // She waits from now, with her own temper, and as a fetched cow if the farmer brought her.
   spec arrival = Waiter {
@@ -268,7 +269,7 @@ fn Barn.try_gate(edit self, cow: CowId) {
   is_fetched = @farmer.is_fetching(cow)
   if is_fetched and @line.is_full() { return }
   verdict = @dairy.gate.judge(@dairy.cows[cow], @now)
-  @farmer.close_trip(cow, if verdict.admits { :delivered } else { :refused })
+  @farmer.hand_over(cow, verdict.admits)
   if not verdict.admits { return @turn_away(cow, :refused(verdict), :refused) }
   newcomer = Waiter { cow, temper: @dairy.cows[cow].temper, joined: @now, is_fetched }
   match @line.join(newcomer, is_unfinished: verdict == :unfinished) {

@@ -75,7 +75,7 @@ test "each milking follows one admission by the gate" {
   expect_one_admission_each(barn)
 }
 
-fn stages(barn: Barn) -> List<farmer.Stage> { barn.farmer.trips.map(trip => trip.stage) }
+fn stages(barn: Barn) -> List<round.Stage> { barn.farmer.trips().map(trip => trip.stage) }
 
 test "a cow that's asked for twice is fetched once, and the farmer goes home" {
   var barn = Barn(6)
@@ -107,7 +107,7 @@ test "calling off one trip leaves the others, which are made in order" {
   cows = barn.cows_to_fetch()[..3].map(entry => entry.cow)
   for cow in cows { barn.fetch(cow) }
   barn.call_off(cows[1])
-  expect barn.farmer.trips.map(trip => trip.cow) == [cows[0], cows[2]]
+  expect barn.farmer.trips().map(trip => trip.cow) == [cows[0], cows[2]]
   while stages(barn) == [:finding, :finding] { barn.tick() }
   expect stages(barn) == [:driving, :finding]
 }
@@ -148,7 +148,7 @@ fn plain_fetch_list(barn: Barn) -> List<Int> {
   var ranked = List<(Bool, Int, Int)>()
   for id, cow in barn.dairy.cows {
     if barn.animals[id].walk.to is :gate | :line(_) | :robot(_) { continue }
-    if barn.farmer.trips.any(it => it.cow == id and it.stage is :finding | :driving) { continue }
+    if barn.farmer.trips().any(it => it.cow == id and it.stage is :finding | :driving) { continue }
     if not barn.dairy.gate.admits(cow, barn.now) { continue }
 
     pushes = barn.news.count(
@@ -255,7 +255,7 @@ fn obey(edit barn: Barn, command: Command) {
     :fetch_listed(place) => if barn.cows_to_fetch().get(place % 6) is some(entry) {
       barn.fetch(entry.cow)
     }
-    :call_off_latest => if barn.farmer.trips.last()?.cow is some(cow) { barn.call_off(cow) }
+    :call_off_latest => if barn.farmer.trips().last()?.cow is some(cow) { barn.call_off(cow) }
     :flag_in(robot, flag) => if barn.dairy.robots[robot].job.session()?.cow is some(cow) {
       barn.set_flag(cow, flag)
     }

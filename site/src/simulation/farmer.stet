@@ -1,67 +1,75 @@
-// The farmer, who fetches one cow at a time, in the order that they were asked for.
+// The farmer, who walks one round at a time, in the order that they were started.
 import ../rules/cow { CowId }
 import ../rules/units { Seconds, Time }
 import ./animal { Animal }
 import ./floor { Spot }
+import ./round { Round, Stage, Trip }
 import ./walk { Walk }
 
-// The farmer sets off this many seconds after the cow, so as to walk behind her.
+// The farmer sets off this many seconds after the last cow, so as to walk behind her.
 const head_start = 12
-
-pub type Stage = finding | driving | delivered | refused | came_herself
-
-pub data Trip {
-  cow: CowId,
-  asked_at: Time,
-  // When she would have been milked out without this trip, if that's within `barn.foresight`.
-  milked_if_left: Time?,
-  stage: Stage = :finding,
-}
-
-pub fn Trip.is_open(self) -> Bool { @stage is :finding | :driving }
 
 pub type Farmer {
   pub readonly walk: Walk,
-  pub readonly trips: List<Trip> = [],
+  pub readonly rounds: List<Round> = [],
   pub readonly time_on_foot: Seconds = 0,
 }
 
 pub fn Farmer.new(now: Time) -> Farmer { Farmer { walk: Walk.standing(:farmhouse, now) } }
 
+pub fn Farmer.trips(self) -> List<Trip> { @rounds.flat_map(round => round.trips) }
+
 pub fn Farmer.is_fetching(self, cow: CowId) -> Bool {
-  @trips.any(trip => trip.cow == cow and trip.is_open())
+  @rounds.any(round => round.trips.any(trip => trip.cow == cow and trip.is_open()))
 }
 
 pub fn Farmer.is_home(self, now: Time) -> Bool { @walk.to is :farmhouse and @walk.has_arrived(now) }
 
-pub fn Farmer.add_trip(edit self, trip: Trip) { @trips.push(trip) }
+pub fn Farmer.add_trip(edit self, trip: Trip) {
+  if @rounds.last() is some(newest) and newest.room() > 0 {
+    @rounds[@rounds.size - 1].trips.push(trip)
+  } else {
+    @rounds.push(Round { trips: [trip] })
+  }
+}
 
 // Once she's on her feet, it's too late to call it off.
 pub fn Farmer.call_off(edit self, cow: CowId) {
-  @trips.retain(trip => trip.cow != cow or trip.stage != :finding)
+  for edit round in @rounds {
+    round.trips.retain(trip => trip.cow != cow or trip.stage != :finding)
+  }
+
+  @rounds.retain(round => not round.trips.is_empty())
 }
 
-pub fn Farmer.close_trip(edit self, cow: CowId, ending: Stage) {
-  for edit trip in @trips {
-    if trip.cow == cow and trip.is_open() { trip.stage = ending }
-  }
+// She has set off by herself.
+pub fn Farmer.skip(edit self, cow: CowId) {
+  for edit round in @rounds { round.move_on(cow, :finding, :came_herself) }
+}
+
+// The gate has judged her.
+pub fn Farmer.hand_over(edit self, cow: CowId, is_admitted: Bool) {
+  ending: Stage = if is_admitted { :delivered } else { :refused }
+  for edit round in @rounds { round.move_on(cow, :driving, ending) }
 }
 
 pub fn Farmer.work(edit self, edit animals: List<Animal>, now: Time, elapsed: Seconds) {
   if not @is_home(now) { @time_on_foot += elapsed }
-  current = @trips.find_where(trip => trip.is_open()) else return @head_for(:farmhouse, now)
-  if @trips[current].stage is :driving { return }
+  current = @rounds.find_where(round => round.is_open()) else return @head_for(:farmhouse, now)
+  cow = @rounds[current].next_cow(animals) else return @head_for(:gate, now)
+  @head_for(animals[cow].walk.to, now)
+  if not @walk.has_arrived(now) or not animals[cow].walk.has_arrived(now) { return }
 
-  edit animal = animals[@trips[current].cow]
-  @head_for(animal.walk.to, now)
-  if @walk.has_arrived(now) and animal.walk.has_arrived(now) {
-    animal.walk.go_to(:gate, now)
-    @walk.go_to(:gate, now + head_start)
-    @trips[current].stage = :driving
+  animals[cow].walk.go_to(:gate, now)
+  @rounds[current].move_on(cow, :finding, :driving)
+  match @rounds[current].next_cow(animals) {
+    some(next) => @walk.go_to(animals[next].walk.to, now)
+    none => @walk.go_to(:gate, now + head_start)
   }
 }
 
-// The farmer sees a cow all the way to the gate, but drops any other walk at once.
+// The farmer takes the last few steps to the gate, but drops any other walk at once.
 fn Farmer.head_for(edit self, spot: Spot, now: Time) {
-  if @walk.to is :gate { @walk.go_to(spot, now) } else { @walk.turn_to(spot, now) }
+  is_by_gate = @walk.to is :gate and @walk.has_arrived(now + head_start)
+  if is_by_gate { @walk.go_to(spot, now) } else { @walk.turn_to(spot, now) }
 }

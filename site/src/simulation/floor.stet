@@ -44,18 +44,24 @@ pub fn Spot.facing(self) -> F64 {
   }
 }
 
-// The corners on the way from a spot to the cross alley.
-fn Spot.way_out(self) -> List<Point> {
-  start = @point()
-  lane_y = match self {
+// The lane from which a spot is reached.
+fn Spot.lane_y(self) -> F64 {
+  match self {
     :cubicle(cow) => lane_ys[(cow / cubicles_in_row + 1) / 2]
     :feed(_) => lane_ys[0]
     :line(_) => 281.0
     :robot(_) => 68.0
-    :gate | :farmhouse => start.y
+    :gate | :farmhouse => @point().y
   }
+}
 
-  [start, at(start.x, lane_y), at(cross_alley_x, lane_y)]
+// A round goes lane by lane from the feed fence, and in each from the end farthest from the gate.
+pub fn Spot.place_in_round(self) -> (F64, F64) { (@lane_y(), @point().x) }
+
+// The corners on the way from a spot to the cross alley.
+fn Spot.way_out(self) -> List<Point> {
+  start = @point()
+  [start, at(start.x, @lane_y()), at(cross_alley_x, @lane_y())]
 }
 
 pub fn route(from: Spot, to: Spot) -> List<Point> {

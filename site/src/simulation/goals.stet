@@ -8,7 +8,7 @@ pub const most_overdue = 5
 pub data Goals { overdue: Int, robots_cleaned: Int, good_walks: Int, wasted_walks: Int }
 
 pub fn Goals.new(barn: Barn) -> Goals {
-  lessons = barn.farmer.trips.map(trip => lesson_of(trip, barn.dairy.tank.log))
+  lessons = barn.farmer.trips().map(trip => lesson_of(trip, barn.dairy.tank.log))
   Goals {
     overdue: barn.overdue_count(),
     robots_cleaned: barn.dairy.robots.count(robot => robot.has_been_cleaned()),

@@ -2,7 +2,7 @@
 import ../rules/tank { Milking }
 import ../rules/units { Seconds, hour }
 import ./barn { foresight }
-import ./farmer { Trip }
+import ./round { Trip }
 
 pub const worthwhile_gain = 2 * hour
 

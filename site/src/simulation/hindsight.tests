@@ -25,7 +25,7 @@ test "what a trip says would have happened is what does happen without it" {
   left_alone.run_until(end_time)
   milking = left_alone.dairy.tank.log.first_where(it => it.cow == cow and it.ended > start_time)
   expect milking is not none
-  expect fetched.farmer.trips[0].milked_if_left == milking?.ended
+  expect fetched.farmer.trips()[0].milked_if_left == milking?.ended
 }
 
 test "a trip is judged as if the broken robots were repaired at once, but they stay broken" {
@@ -40,7 +40,7 @@ test "a trip is judged as if the broken robots were repaired at once, but they s
   repaired.run_until(end_time)
   milking = repaired.dairy.tank.log.first_where(it => it.cow == cow and it.ended > start_time)
   expect milking is not none
-  expect fetched.farmer.trips[0].milked_if_left == milking?.ended
+  expect fetched.farmer.trips()[0].milked_if_left == milking?.ended
 }
 
 test "a walk isn't worth it if the robot breaks before she gives a drop" {
@@ -49,14 +49,14 @@ test "a walk isn't worth it if the robot breaks before she gives a drop" {
   while not barn.dairy.is_in_robot(50) { barn.run_until(barn.now + tick_length) }
   for robot in 0..2 { barn.break_robot(robot) }
   expect barn.dairy.cows[50].is_overdue(barn.now)
-  expect not lesson_of(barn.farmer.trips[0], barn.dairy.tank.log).was_worth_it()
+  expect not lesson_of(barn.farmer.trips()[0], barn.dairy.tank.log).was_worth_it()
 }
 
 // Left alone, Els 79 kicks the cups off at 05:54, and doesn't come back until 07:30.
 test "a kick in the copy of the morning doesn't count as her milking" {
   var barn = Barn(6)
   barn.fetch(78)
-  expect barn.farmer.trips[0].milked_if_left is some(time) and time > 7 * hour
+  expect barn.farmer.trips()[0].milked_if_left is some(time) and time > 7 * hour
 }
 
 test "the copy gives the time at which she's really milked out" (seed: u8, any_cow: CowId) {
@@ -70,7 +70,7 @@ test "the copy gives the time at which she's really milked out" (seed: u8, any_c
     if not at_start.can_fetch(cow) { continue }
     var fetched = copy at_start
     fetched.fetch(cow)
-    foreseen = fetched.farmer.trips[0].milked_if_left
+    foreseen = fetched.farmer.trips()[0].milked_if_left
     if log.first_where(it => it.cow == cow and it.is_complete) is some(milking) {
       expect foreseen == milking.ended
     } else if foreseen is some(time) {

@@ -1,8 +1,8 @@
 // The farmer's trips, newest first, and whether each turned out to be worth the walk.
 import ../morning
 import ../rules/units { span_text }
-import ../simulation/farmer { Trip }
 import ../simulation/hindsight { Lesson, lesson_of }
+import ../simulation/round { Trip }
 import ./cow_card { CowName }
 
 pub view TripsPanel() {
@@ -13,14 +13,14 @@ pub view TripsPanel() {
       <h2>"Your walks"</h2>
       <span class="muted on-foot">"{span_text(@farmer.time_on_foot)} on foot"</span>
     </header>
-    if @farmer.trips.is_empty() {
+    if @farmer.trips().is_empty() {
       <p class="muted">
         "Pick a cow to fetch, and press Play. Once she's milked, you'll learn how much later she "
         "would have come by herself. Two hours makes it worth the walk."
       </p>
     }
     <ul id="walks" tabindex="-1">
-      for trip in reverse @farmer.trips key (trip.cow, trip.asked_at) { <Row trip={trip}/> }
+      for trip in reverse @farmer.trips() key (trip.cow, trip.asked_at) { <Row trip={trip}/> }
     </ul>
   </section>
 }

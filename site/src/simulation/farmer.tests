@@ -1,0 +1,177 @@
+import ../rules/gate { Gate }
+import ../rules/units { hour, minute }
+import ./barn { Barn, start_time, tick_length }
+import ./hindsight { lesson_of }
+
+// These tests go by collar numbers, as the page does.
+fn fetch(edit barn: Barn, collars: [Int]) {
+  for collar in collars { barn.fetch(collar - 1) }
+}
+
+fn call_off(edit barn: Barn, collar: Int) { barn.call_off(collar - 1) }
+
+fn rounds(barn: Barn) -> Text {
+  barn.farmer.rounds.map(it => it.trips.map(trip => "{trip.cow + 1}").join(" ")).join(" | ")
+}
+
+fn stages(barn: Barn) -> List<Stage> { barn.farmer.trips().map(trip => trip.stage) }
+
+fn tick(edit barn: Barn) { barn.run_until(barn.now + tick_length) }
+
+// Plays on, and returns the cows that are brought meanwhile, in the order that they got up.
+fn brought_until(edit barn: Barn, time: Time) -> List<Int> {
+  var collars = List<Int>()
+  while barn.now < time {
+    tick(edit barn)
+    for trip in barn.farmer.trips() {
+      if trip.stage is :driving and not collars.has(trip.cow + 1) { collars.push(trip.cow + 1) }
+    }
+  }
+
+  collars
+}
+
+fn is_about(seconds: Seconds, minutes: Int) -> Bool { (seconds - minutes * minute).abs() <= minute }
+
+fn with_first_round() -> Barn {
+  var barn = Barn(6)
+  fetch(edit barn, [51, 73, 19, 39])
+  barn
+}
+
+test "four cows are got up lane by lane, in one round of 20 minutes" {
+  var barn = with_first_round()
+  expect rounds(barn) == "51 73 19 39"
+  expect brought_until(edit barn, 6 * hour) == [19, 39, 73, 51]
+  expect barn.farmer.is_home(barn.now) and is_about(barn.farmer.time_on_foot, 20)
+}
+
+test "a fifth cow starts a round, and the farmer doesn't go home before it" {
+  var barn = with_first_round()
+  fetch(edit barn, [108, 96])
+  expect rounds(barn) == "51 73 19 39 | 108 96"
+  while stages(barn).has(:finding) {
+    tick(edit barn)
+    expect barn.farmer.walk.to != :farmhouse
+  }
+
+  barn.run_until(6 * hour)
+  expect is_about(barn.farmer.time_on_foot, 30)
+}
+
+test "calling a cow off frees her place, and an empty round disappears" {
+  var barn = with_first_round()
+  call_off(edit barn, 51)
+  fetch(edit barn, [108, 96])
+  expect rounds(barn) == "73 19 39 108 | 96"
+  call_off(edit barn, 96)
+  expect rounds(barn) == "73 19 39 108"
+  barn.run_until(6 * hour + 30 * minute)
+  expect is_about(barn.farmer.time_on_foot, 24)
+  expect barn.farmer.trips().all(trip => lesson_of(trip, barn.dairy.tank.log).was_worth_it())
+}
+
+test "only the newest round takes a cow, and one that disappears keeps its time on foot" {
+  var barn = with_first_round()
+  fetch(edit barn, [108])
+  call_off(edit barn, 51)
+  fetch(edit barn, [96])
+  expect rounds(barn) == "73 19 39 | 108 96"
+  barn.run_until(start_time + 2 * minute)
+  for collar in [73, 19, 39] { call_off(edit barn, collar) }
+  expect rounds(barn) == "108 96" and barn.farmer.time_on_foot == 2 * minute - tick_length
+}
+
+test "a round takes cows until one is got up, and none once it has ended" {
+  var barn = Barn(6)
+  fetch(edit barn, [73])
+  barn.run_until(start_time + 2 * minute)
+  fetch(edit barn, [19])
+  while not stages(barn).has(:driving) { tick(edit barn) }
+  fetch(edit barn, [39])
+  expect rounds(barn) == "73 19 | 39" and stages(barn) == [:finding, :driving, :finding]
+  barn.run_until(6 * hour)
+  fetch(edit barn, [108])
+  expect rounds(barn) == "73 19 | 39 | 108"
+}
+
+test "if the last cow is called off, the others are still seen through before the next round" {
+  var barn = with_first_round()
+  barn.run_until(start_time + 15 * minute)
+  expect stages(barn) == [:finding, :driving, :delivered, :driving]
+  for collar in [51, 73, 19, 39] { call_off(edit barn, collar) }
+  fetch(edit barn, [108])
+  expect rounds(barn) == "73 19 39 | 108"
+  tick(edit barn)
+  expect barn.farmer.walk.to == :gate
+  while stages(barn)[3] == :finding { tick(edit barn) }
+  expect stages(barn) == [:delivered, :delivered, :delivered, :driving]
+}
+
+// Plays until Marijke 13 is just about to set off by herself.
+fn before_marijke_sets_off() -> Barn {
+  var barn = Barn(6)
+  barn.run_until(barn.animals[12].next_visit - tick_length)
+  barn
+}
+
+test "a cow who sets off by herself keeps her place, and is skipped" {
+  var barn = before_marijke_sets_off()
+  fetch(edit barn, [13, 73])
+  while stages(barn)[0] == :finding { tick(edit barn) }
+  fetch(edit barn, [39, 51, 108])
+  expect rounds(barn) == "13 73 39 51 | 108" and stages(barn)[0] == :came_herself
+  expect brought_until(edit barn, barn.now + hour).sorted() == [39, 51, 73, 108]
+}
+
+test "a round ends if its only cow sets off by herself" {
+  var barn = before_marijke_sets_off()
+  fetch(edit barn, [13])
+  while stages(barn)[0] == :finding { tick(edit barn) }
+  fetch(edit barn, [73])
+  expect rounds(barn) == "13 | 73" and stages(barn) == [:came_herself, :finding]
+}
+
+test "of two cows who lie across a lane from each other, the lower collar is got up first" {
+  var animals = Barn(6).animals
+  for cow in [40, 70] { animals[cow].walk = Walk.standing(:cubicle(cow), 0) }
+  cows: List<CowId> = each([40, 70], [70, 40])
+  trips = cows.map(cow => Trip { cow, asked_at: 0, milked_if_left: none })
+  expect Round { trips }.next_cow(animals) == 40
+
+  // Once the other is walking to the feed fence, she counts as being there.
+  animals[70].walk.go_to(:feed(35), 0)
+  expect Round { trips }.next_cow(animals) == 70
+}
+
+fn with_nine_in_line() -> Barn {
+  var barn = Barn(6)
+  for robot in 0..2 { barn.break_robot(robot) }
+  barn.run_until(6 * hour + 30 * minute)
+  expect barn.line.waiters.size == 9
+  barn
+}
+
+test "a full line keeps a cow at the gate with the farmer, and holds up the next round" {
+  var barn = with_nine_in_line()
+  fetch(edit barn, [73, 19, 39, 108, 96])
+  expect brought_until(edit barn, 9 * hour) == [19, 108, 39, 73]
+  expect rounds(barn) == "73 19 39 108 | 96" and barn.line.is_full()
+  expect stages(barn) == [:driving, :delivered, :delivered, :delivered, :finding]
+  for walk in [barn.farmer.walk, barn.animals[72].walk] {
+    expect walk.to == :gate and walk.has_arrived(barn.now)
+  }
+}
+
+test "cows who wait at a full line go in lowest collar first, whoever came first" {
+  var barn = with_nine_in_line()
+  fetch(edit barn, [19, 108, 96])
+  barn.run_until(7 * hour)
+  fetch(edit barn, [73, 51, 39])
+  expect brought_until(edit barn, 8 * hour) == [39, 73, 51]
+  barn.repair_robot(0)
+  barn.run_until(10 * hour)
+  visits = barn.news.filter(it => it.time > 7 * hour and [39, 51, 73].has(it.cow + 1))
+  expect visits[..3].map(it => it.cow + 1) == [39, 51, 73]
+  expect visits[..3].all(it => it.happening is :admitted)
+}

@@ -1,0 +1,43 @@
+// A round is the few cows that the farmer gets up on one walk through the barn.
+import ../rules/cow { CowId }
+import ../rules/units { Time }
+import ./animal { Animal }
+
+pub const most_in_round = 4
+
+pub type Stage = finding | driving | delivered | refused | came_herself
+
+// One cow's part of a round, which is judged as a walk of her own.
+pub data Trip {
+  cow: CowId,
+  asked_at: Time,
+  // When she would have been milked out without this trip, if that's within `barn.foresight`.
+  milked_if_left: Time?,
+  stage: Stage = :finding,
+}
+
+pub fn Trip.is_open(self) -> Bool { @stage is :finding | :driving }
+
+fn Trip.was_got_up(self) -> Bool { @stage is :driving | :delivered | :refused }
+
+// Its trips are in the order that they were asked for.
+pub data Round { trips: List<Trip> }
+
+pub fn Round.is_open(self) -> Bool { @trips.any(trip => trip.is_open()) }
+
+// How many more cows may join it.
+pub fn Round.room(self) -> Int {
+  is_closed = not @is_open() or @trips.any(trip => trip.was_got_up())
+  if is_closed { 0 } else { most_in_round - @trips.size }
+}
+
+pub fn Round.next_cow(self, animals: [Animal]) -> CowId? {
+  waiting = @trips.filter(trip => trip.stage is :finding)
+  waiting.min_by(trip => (animals[trip.cow].walk.to.place_in_round(), trip.cow))?.cow
+}
+
+pub fn Round.move_on(edit self, cow: CowId, from: Stage, to: Stage) {
+  for edit trip in @trips {
+    if trip.cow == cow and trip.stage == from { trip.stage = to }
+  }
+}
