@@ -1,10 +1,26 @@
-import test_tabs { BrowserTab, css }
+import test_tabs { BrowserTab, becomes_true, css }
 import ./morning { first_seed }
 import ./rules/units { minute }
 import ./simulation/barn { Barn, start_time }
 
 pub fn skip_half_hours(tab: BrowserTab, count: Int) {
   for _ in 0..count { tab.click("Skip 30 min") }
+}
+
+pub fn play_to(tab: BrowserTab, time: Str) {
+  tab.set_frame_rate(4)
+  tab.click("120×")
+  tab.click("Play")
+  expect becomes_true(60s, () => tab.texts(css(".clock"))[0] == time)
+  tab.click("Pause")
+}
+
+// Each round in "Your walks", as in "Round 1, Ymkje 73, Tetje 19".
+pub fn rounds_shown(tab: BrowserTab) -> List<Text> {
+  List.filled_by(
+    tab.count(css(".round")),
+    i => tab.texts(css(".round:nth-child({i + 1}) :is(h3, .cow-name)")).join(", "),
+  )
 }
 
 pub fn press_cow(tab: BrowserTab, collar: Int) { tab.click(css(".cow[data-number='{collar}']")) }

@@ -1,5 +1,6 @@
-// The farmer's trips, newest first, and whether each turned out to be worth the walk.
+// The farmer's rounds, newest first, and whether each cow turned out to be worth the walk.
 import ../morning
+import ../rules/cow { CowId }
 import ../rules/units { span_text }
 import ../simulation/hindsight { Lesson, lesson_of }
 import ../simulation/round { Trip }
@@ -13,14 +14,21 @@ pub view TripsPanel() {
       <h2>"Your walks"</h2>
       <span class="muted on-foot">"{span_text(@farmer.time_on_foot)} on foot"</span>
     </header>
-    if @farmer.trips().is_empty() {
+    if @farmer.rounds.is_empty() {
       <p class="muted">
         "Pick a cow to fetch, and press Play. Once she's milked, you'll learn how much later she "
         "would have come by herself. Two hours makes it worth the walk."
       </p>
     }
     <ul id="walks" tabindex="-1">
-      for trip in reverse @farmer.trips() key (trip.cow, trip.asked_at) { <Row trip={trip}/> }
+      for index, round in reverse @farmer.rounds key index {
+        <li class="round">
+          <h3>"Round {index + 1}"</h3>
+          <ol>
+            for trip in round.trips key (trip.cow, trip.asked_at) { <Row trip={trip}/> }
+          </ol>
+        </li>
+      }
     </ul>
   </section>
 }
@@ -55,7 +63,7 @@ fn describe(trip: Trip, lesson: Lesson, is_over: Bool) -> Text {
   match lesson {
     :not_milked_yet if is_over => "Not milked by noon"
     :not_milked_yet if trip.stage is :finding => "Waiting for you"
-    :not_milked_yet if trip.stage is :driving => "Going to the gate with you"
+    :not_milked_yet if trip.stage is :driving => describe_way(trip.cow)
     :not_milked_yet => "Through the gate"
     :refused => "The gate refused her"
     :came_herself => "She set off before you got there"
@@ -63,5 +71,15 @@ fn describe(trip: Trip, lesson: Lesson, is_over: Bool) -> Text {
     :sooner_by(gain) if gain <= 0 => "Milked no sooner"
     :sooner_by(gain) => "Milked {span_text(gain)} sooner"
     :sooner_by_over(gain) => "Milked over {span_text(gain)} sooner"
+  }
+}
+
+fn describe_way(cow: CowId) -> Text {
+  if morning.barn.animals[cow].walk.has_arrived(morning.barn.now) {
+    "At the gate, waiting for a place in line"
+  } else if morning.barn.farmer.walk.to is :gate {
+    "Going to the gate with you"
+  } else {
+    "On her way to the gate"
   }
 }

@@ -1,5 +1,5 @@
 import test_tabs { becomes_true, css, open_tab }
-import ../helpers { barn_after_half_hours, skip_half_hours }
+import ../helpers { barn_after_half_hours, play_to, rounds_shown, skip_half_hours }
 import ../simulation/barn { Barn, start_time }
 
 fn next_milked(barn: Barn, cow: Int) -> Int {
@@ -58,4 +58,34 @@ test "the rarer outcomes of a walk have their own words" {
   expect describe(trip, :came_herself, false) == "She set off before you got there"
   expect describe(trip, :sooner_by(each(-600, 0)), false) == "Milked no sooner"
   expect describe(trip, :sooner_by_over(34_500), false) == "Milked over 9 h 35 sooner"
+}
+
+test "the walks are grouped by round, newest first, and numbered as they stand" with test_tabs {
+  first = ["Neeltje 51", "Ymkje 73", "Tetje 19", "Bertha 39"]
+  tab = open_tab("/")
+  for name in first { tab.press_in("Fetch {name}", "enter") }
+  tab.press_in("Fetch Boukje 96", "enter")
+  expect rounds_shown(tab) == ["Round 2, Boukje 96", "Round 1, {first.join(", ")}"]
+  play_to(tab, "05:02")
+  for name in first { tab.press_in("Call off {name}", "enter") }
+  expect rounds_shown(tab) == ["Round 1, Boukje 96"]
+  tab.press_in("Call off Boukje 96", "enter")
+  expect rounds_shown(tab).is_empty() and tab.is_visible("1 min on foot")
+}
+
+test "a cow who waits at a full line says so, and the next round waits for her" with test_tabs {
+  tab = open_tab("/")
+  for robot in 1..=2 { tab.press_in("Break robot {robot}", "enter") }
+  skip_half_hours(tab, 3)
+  tab.click("Show the whole list")
+  for name in ["Ymkje 73", "Tetje 19", "Bertha 39", "Trijntje 108", "Boukje 96"] {
+    tab.press_in("Fetch {name}", "enter")
+  }
+
+  skip_half_hours(tab, 5)
+  expect rounds_shown(tab)
+    == ["Round 2, Boukje 96", "Round 1, Ymkje 73, Tetje 19, Bertha 39, Trijntje 108"]
+  states = tab.texts(css(".trips small"))
+  expect states[..2] == ["Waiting for you", "At the gate, waiting for a place in line"]
+  expect states[2..].all(state => state == "Through the gate")
 }
