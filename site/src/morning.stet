@@ -85,6 +85,8 @@ pub fn skip_ahead() {
 
 pub fn fetch(cow: CowId) { @barn.fetch(cow) }
 
+pub fn fetch_round() { @barn.fetch_round() }
+
 pub fn call_off(cow: CowId) { @barn.call_off(cow) }
 
 pub fn break_robot(robot: RobotId) { @barn.break_robot(robot) }

@@ -173,6 +173,17 @@ pub fn Barn.fetch(edit self, cow: CowId) {
   @farmer.add_trip(Trip { cow, asked_at: @now, milked_if_left: @milked_if_left(cow) })
 }
 
+// The cows on the fetch list who won't come soon, in its order.
+pub fn Barn.marked_cows(self) -> List<CowId> {
+  @cows_to_fetch().map(entry => entry.cow).filter(cow => @animals[cow].wont_come_soon(@now))
+}
+
+pub fn Barn.fetch_round(edit self) {
+  marked = @marked_cows()
+  count = min(marked.size, @farmer.room_in_round())
+  for cow in marked[..count] { @fetch(cow) }
+}
+
 // Plays a copy of the morning on, in which broken robots are repaired and nothing else is changed.
 fn Barn.milked_if_left(self, cow: CowId) -> Time? {
   var other = copy self

@@ -3,7 +3,7 @@ import ../rules/cow { CowId }
 import ../rules/units { Seconds, Time }
 import ./animal { Animal }
 import ./floor { Spot }
-import ./round { Round, Stage, Trip }
+import ./round { Round, Stage, Trip, most_in_round }
 import ./walk { Walk }
 
 // The farmer sets off this many seconds after the last cow, so as to walk behind her.
@@ -24,6 +24,11 @@ pub fn Farmer.is_fetching(self, cow: CowId) -> Bool {
 }
 
 pub fn Farmer.is_home(self, now: Time) -> Bool { @walk.to is :farmhouse and @walk.has_arrived(now) }
+
+// How many cows fit in the round that the next one would join.
+pub fn Farmer.room_in_round(self) -> Int {
+  if @rounds.last() is some(newest) and newest.room() > 0 { newest.room() } else { most_in_round }
+}
 
 pub fn Farmer.add_trip(edit self, trip: Trip) {
   if @rounds.last() is some(newest) and newest.room() > 0 {

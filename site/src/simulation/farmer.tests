@@ -35,7 +35,7 @@ fn is_about(seconds: Seconds, minutes: Int) -> Bool { (seconds - minutes * minut
 
 fn with_first_round() -> Barn {
   var barn = Barn(6)
-  fetch(edit barn, [51, 73, 19, 39])
+  barn.fetch_round()
   barn
 }
 
@@ -106,6 +106,14 @@ test "if the last cow is called off, the others are still seen through before th
   expect barn.farmer.walk.to == :gate
   while stages(barn)[3] == :finding { tick(edit barn) }
   expect stages(barn) == [:delivered, :delivered, :delivered, :driving]
+}
+
+test "a tightened gate refuses one cow of a round, and admits the others" {
+  var barn = with_first_round()
+  barn.set_gate(Gate { least_liters: 16, longest_wait_hours: 16 })
+  barn.run_until(start_time + 30 * minute)
+  expect stages(barn) == [:delivered, :delivered, :refused, :delivered]
+  expect barn.news.any(it => it.cow == 18 and is_about(it.time - start_time, 10))
 }
 
 // Plays until Marijke 13 is just about to set off by herself.

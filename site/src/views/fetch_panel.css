@@ -1,4 +1,5 @@
 p { margin: 0.3rem 0 0; font-size: 0.87rem }
+header { display: flex; align-items: center; justify-content: space-between; gap: 0.5rem }
 section, ol, ul { outline: none }
 ol, ul { list-style: none; margin: 0.5rem 0 0; padding: 0 }
 

@@ -19,7 +19,16 @@ pub view FetchPanel() {
   live beyond_top = morning.to_fetch.size - morning.short_list.size
 
   <section id="fetch-panel" class="panel fetch-panel" tabindex="-1">
-    <h2>"Cows to fetch"</h2>
+    <header>
+      <h2>"Cows to fetch"</h2>
+      <button
+        class="small"
+        disabled={morning.barn.is_over() or morning.barn.marked_cows().is_empty()}
+        on.click={morning.fetch_round()}
+      >
+        "Fetch a round"
+      </button>
+    </header>
     <p class="muted intro">
       "The gate would admit {@admitted.with_noun("cow", "cows")}, and most will come by themselves. "
       "Their due times are your best clue to who won't."

@@ -1,5 +1,5 @@
 import test_tabs { BrowserTab, css, open_tab }
-import ../helpers { barn_after_half_hours, clear_flag, press_cow, skip_half_hours }
+import ../helpers { barn_after_half_hours, clear_flag, press_cow, rounds_shown, skip_half_hours }
 
 with test_tabs
 
@@ -55,6 +55,35 @@ test "by 07:00 just four cows are marked, and two of them are beyond the top six
   expect names_with(tab, ".not-soon") == ["Ymkje 73", "Bertha 39", "Roosje 17", "Femke 43"]
   expect tab.has_text(css("#fetch-list li", showing: "Femke 43"), "Due at 10:09")
   expect tab.has_text(css("#fetch-list li", showing: "Trijntje 108"), "Due at 09:57")
+}
+
+test "each press of Fetch a round takes the next four marked cows, until none is left" {
+  first = "Round 1, Neeltje 51, Ymkje 73, Tetje 19, Bertha 39"
+  tab = open_tab("/")
+  tab.click("Fetch a round")
+  expect rounds_shown(tab) == [first]
+  tab.click("Fetch a round")
+  expect rounds_shown(tab) == ["Round 2, Trijntje 108, Boukje 96", first]
+  expect tab.is_disabled("Fetch a round")
+  expect tab.texts(css("#fetch-list .cow-name")) == ["Antje 38", "Marijke 13"]
+}
+
+test "Fetch a round only fills up an open round, from the whole list" {
+  tab = open_tab("/")
+  skip_half_hours(tab, 4)
+  tab.click("Fetch Els 79")
+  tab.click("Fetch a round")
+  expect rounds_shown(tab) == ["Round 1, Els 79, Ymkje 73, Bertha 39, Roosje 17"]
+  tab.click("Show the whole list")
+  expect names_with(tab, ".not-soon") == ["Femke 43"]
+}
+
+test "no round can be fetched at noon, though a cow is marked" {
+  tab = open_tab("/")
+  tab.click("Show the whole list")
+  skip_half_hours(tab, 14)
+  tab.click("Look around")
+  expect tab.count(css(".not-soon")) > 0 and tab.is_disabled("Fetch a round")
 }
 
 test "any row of the whole list can be fetched, and the list can be closed again" {

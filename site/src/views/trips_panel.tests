@@ -1,5 +1,5 @@
 import test_tabs { becomes_true, css, open_tab }
-import ../helpers { barn_after_half_hours, play_to, rounds_shown, skip_half_hours }
+import ../helpers { barn_after_half_hours, play_to, press_cow, rounds_shown, skip_half_hours }
 import ../simulation/barn { Barn, start_time }
 
 fn next_milked(barn: Barn, cow: Int) -> Int {
@@ -88,4 +88,44 @@ test "a cow who waits at a full line says so, and the next round waits for her" 
   states = tab.texts(css(".trips small"))
   expect states[..2] == ["Waiting for you", "At the gate, waiting for a place in line"]
   expect states[2..].all(state => state == "Through the gate")
+}
+
+test "a place that's freed goes to the next cow, and each cow is judged by herself" with test_tabs {
+  first = "Round 1, Ymkje 73, Tetje 19, Bertha 39, Trijntje 108"
+  tab = open_tab("/")
+  for button in ["Fetch a round", "Call off Neeltje 51", "Fetch Trijntje 108", "Fetch Boukje 96"] {
+    tab.press_in(button, "enter")
+  }
+
+  expect rounds_shown(tab) == ["Round 2, Boukje 96", first]
+  tab.click("Call off Boukje 96")
+  expect rounds_shown(tab) == [first]
+  skip_half_hours(tab, 3)
+  expect tab.count(css(".trips .badge.success")) == 4 and tab.is_visible("4 of 4 worth the walk")
+  expect tab.texts(css(".on-foot")) == ["24 min on foot"]
+}
+
+test "partway through a round, only a cow who's still lying can be called off" with test_tabs {
+  (states, on_her_way) = (css(".trips small"), "On her way to the gate")
+  tab = open_tab("/")
+  tab.click("Fetch a round")
+  play_to(tab, "05:15")
+  expect tab.texts(states) == ["Waiting for you", on_her_way, "Through the gate", on_her_way]
+  expect tab.count(css(".trips li > button")) == 1
+  tab.click("Call off Neeltje 51")
+  tab.click("Fetch Trijntje 108")
+  expect rounds_shown(tab) == ["Round 2, Trijntje 108", "Round 1, Ymkje 73, Tetje 19, Bertha 39"]
+}
+
+test "the gate judges each cow of a round, and one that it refuses is due anew" with test_tabs {
+  tab = open_tab("/")
+  tab.click("Fetch a round")
+  tab.click("Gate settings")
+  tab.type("Least expected yield", "16")
+  tab.type("Longest wait", "16")
+  skip_half_hours(tab, 1)
+  expect tab.texts(css(".trips ol li", showing: "The gate refused her"))
+    == ["Tetje 19 The gate refused her Not worth it"]
+  press_cow(tab, 19)
+  expect tab.texts(css(".cow-card .due")) == ["at 07:06"]
 }
