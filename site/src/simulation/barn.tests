@@ -240,6 +240,7 @@ test "the due times agree with the news all through a crowded morning" {
 
 type Command =
   | fetch_listed(u8)
+  | fetch_round
   | call_off_latest
   | flag_in(RobotId, Flag?)
   | smash(RobotId)
@@ -255,6 +256,7 @@ fn obey(edit barn: Barn, command: Command) {
     :fetch_listed(place) => if barn.cows_to_fetch().get(place % 6) is some(entry) {
       barn.fetch(entry.cow)
     }
+    :fetch_round => barn.fetch_round()
     :call_off_latest => if barn.farmer.trips().last()?.cow is some(cow) { barn.call_off(cow) }
     :flag_in(robot, flag) => if barn.dairy.robots[robot].job.session()?.cow is some(cow) {
       barn.set_flag(cow, flag)

@@ -1,0 +1,127 @@
+import ../rules/gate { Gate }
+import ../rules/units { hour, minute }
+import ./barn { Barn, tick_length }
+import ./floor { Spot }
+
+type Errand = fetch_listed(u8) | fetch_round | call_off(u8) | repair | adjust(Gate)
+
+// Each errand is followed by up to ten minutes.
+type Errands = List<(Errand, u8)> where it.size <= 20
+
+fn has_ended(round: Round) -> Bool {
+  round.trips.all(it => it.stage is :delivered | :refused | :came_herself)
+}
+
+fn cows_by_round(barn: Barn) -> List<List<CowId>> {
+  barn.farmer.rounds.map(round => round.trips.map(it => it.cow))
+}
+
+// The rounds as README.md describes them, once as many of these cows as fit have joined one.
+fn plain_rounds_with(barn: Barn, cows: [CowId]) -> List<List<CowId>> {
+  var rounds = cows_by_round(barn)
+  if cows.is_empty() { return rounds }
+  can_join = barn.farmer.rounds.last() is some(newest)
+    and newest.trips.size < 4
+    and newest.trips.all(it => it.stage is :finding | :came_herself)
+    and not has_ended(newest)
+  if not can_join { rounds.push([]) }
+  for cow in cows {
+    if rounds[rounds.size - 1].size < 4 { rounds[rounds.size - 1].push(cow) }
+  }
+
+  rounds
+}
+
+fn run_errand(edit barn: Barn, errand: Errand) {
+  listed = barn.cows_to_fetch().map(entry => entry.cow)
+  var expected = cows_by_round(barn)
+  match errand {
+    :fetch_listed(place) => if listed.get(place % 8) is some(cow) {
+      expected = plain_rounds_with(barn, [cow])
+      barn.fetch(cow)
+    }
+    :fetch_round => {
+      marked = listed.filter(cow => barn.animals[cow].due_at() >= barn.now + 3 * hour)
+      expected = plain_rounds_with(barn, marked)
+      barn.fetch_round()
+    }
+    :call_off(place) => {
+      cow = barn.farmer.trips().filter(it => it.is_open()).get(place % 4)?.cow else return
+      expected = barn.farmer.rounds
+        .map(round => round.trips.filter(it => it.cow != cow or it.stage is not :finding))
+        .filter(trips => trips.size > 0)
+        .map(trips => trips.map(it => it.cow))
+      barn.call_off(cow)
+    }
+    :repair => barn.repair_robot(0)
+    :adjust(gate) => barn.set_gate(gate)
+  }
+
+  expect cows_by_round(barn) == expected
+}
+
+fn plain_place(spot: Spot) -> (Int, F64) {
+  :cubicle(cow) = spot else return (0, spot.point().x)
+  (if cow < 30 { 0 } else if cow < 90 { 1 } else { 2 }, spot.point().x)
+}
+
+fn tick_and_check(edit barn: Barn) {
+  before = copy barn.farmer.rounds
+  barn.run_until(barn.now + tick_length)
+  for index, round in barn.farmer.rounds {
+    for place, trip in round.trips {
+      was = before[index].trips[place].stage
+      if trip.stage is :driving { expect barn.animals[trip.cow].walk.to == :gate }
+      if was is :driving and trip.stage is not :driving | :refused {
+        expect barn.animals[trip.cow].walk.to is :line(_) | :robot(_)
+      }
+
+      if was is :finding and trip.stage is :driving {
+        expect barn.farmer.rounds[..index].all(earlier => has_ended(earlier))
+        here = barn.farmer.walk.pose_at(F64(barn.now)).point
+        expect barn.animals[trip.cow].walk.pose_at(F64(barn.now)).point == here
+      }
+    }
+  }
+
+  expect barn.farmer.walk.to == plain_destination(barn)
+}
+
+fn plain_destination(barn: Barn) -> Spot {
+  current = barn.farmer.rounds.first_where(round => not has_ended(round)) else return :farmhouse
+  by_collar = current.trips.filter(it => it.stage is :finding).map(it => it.cow).sorted()
+  spots = by_collar.map(cow => barn.animals[cow].walk.to)
+  spots.sorted_by(spot => plain_place(spot)).first() else :gate
+}
+
+test "whatever is asked, rounds are made up and walked by the rules" (seed: u8, errands: Errands) {
+  set_time_limit(120s)
+  var barn = Barn(seed)
+
+  // On half the herds, the line is about to fill up.
+  if seed % 2 == 0 {
+    for robot in 0..2 { barn.break_robot(robot) }
+    barn.run_until(6 * hour)
+  }
+
+  for (errand, ticks) in errands {
+    run_errand(edit barn, errand)
+    for _ in 0..ticks % 60 { tick_and_check(edit barn) }
+  }
+}
+
+// These figures come from the program as it was before it had rounds.
+test "a morning whose rounds each have one cow plays out as it always has" {
+  (seed, figures) = each((6, (44, 23430, 12287)), (7, (25, 13930, 13391)))
+  var barn = Barn(seed)
+  while not barn.is_over() {
+    if barn.farmer.trips().last()?.stage != :finding and barn.cows_to_fetch().first() is some(top) {
+      barn.fetch(top.cow)
+    }
+
+    barn.run_until(barn.now + 7 * minute)
+  }
+
+  expect barn.farmer.rounds.all(round => round.trips.size == 1)
+  expect (barn.farmer.rounds.size, barn.farmer.time_on_foot, barn.dairy.tank.total) == figures
+}
