@@ -1,11 +1,19 @@
-// The three things that make a good morning.
+// The four things that make a good morning.
 import ../rules/dairy { robot_count }
+import ../rules/units { Seconds, minute }
 import ./barn { Barn }
 import ./hindsight { lesson_of }
 
 pub const most_overdue = 5
+pub const most_hours_on_foot = 2
 
-pub data Goals { overdue: Int, robots_cleaned: Int, good_walks: Int, wasted_walks: Int }
+pub data Goals {
+  overdue: Int,
+  robots_cleaned: Int,
+  good_walks: Int,
+  wasted_walks: Int,
+  on_foot: Seconds,
+}
 
 pub fn Goals.new(barn: Barn) -> Goals {
   lessons = barn.farmer.trips().map(trip => lesson_of(trip, barn.dairy.tank.log))
@@ -14,6 +22,7 @@ pub fn Goals.new(barn: Barn) -> Goals {
     robots_cleaned: barn.dairy.robots.count(robot => robot.has_been_cleaned()),
     good_walks: lessons.count(lesson => lesson.was_worth_it()),
     wasted_walks: lessons.count(lesson => lesson.was_wasted()),
+    on_foot: barn.farmer.time_on_foot,
   }
 }
 
@@ -22,3 +31,6 @@ pub fn Goals.is_herd_milked(self) -> Bool { @overdue <= most_overdue }
 pub fn Goals.are_robots_clean(self) -> Bool { @robots_cleaned == robot_count }
 
 pub fn Goals.were_walks_wise(self) -> Bool { @good_walks > 0 and @good_walks >= 2 * @wasted_walks }
+
+// This goes by whole minutes, as the page shows them.
+pub fn Goals.were_walks_short(self) -> Bool { @on_foot / minute <= most_hours_on_foot * 60 }

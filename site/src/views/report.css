@@ -7,6 +7,15 @@
   list-style: none;
 }
 
+/* Above the map, the goals go two by two, or in one row if they fit. */
+@container (min-width: 33rem) {
+  .goals { grid-template-columns: 1fr 1fr }
+}
+
+@container (min-width: 59rem) {
+  .goals { grid-template-columns: repeat(4, auto) }
+}
+
 li { display: flex; align-items: center; gap: 0.6rem; margin: 0; line-height: 1.3 }
 .mark { display: flex; font-size: 1.4rem; color: var(--muted-foreground) }
 .met .mark { color: var(--admitted) }

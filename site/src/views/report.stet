@@ -2,8 +2,8 @@
 import icons { Icon }
 import widgets/dialog
 import ../morning
-import ../rules/units { liters_text }
-import ../simulation/goals { Goals, most_overdue }
+import ../rules/units { liters_text, span_text }
+import ../simulation/goals { Goals, most_hours_on_foot, most_overdue }
 import ../simulation/totals { Totals }
 import ./tank_warning { TankWarning }
 
@@ -24,6 +24,9 @@ pub view GoalList() {
       } else {
         "{@goals.good_walks} of {@walks} worth the walk"
       }
+    </Goal>
+    <Goal title="At most {most_hours_on_foot} hours on foot" is_met={@goals.were_walks_short()}>
+      "You've been out for {span_text(@goals.on_foot)}"
     </Goal>
   </ul>
 }

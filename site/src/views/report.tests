@@ -10,9 +10,14 @@ test "the report compares the morning with one that was left alone" {
   tab.click("Clean now, robot 1")
   skip_half_hours(tab, 14)
   totals = tab.texts(css(".totals dd"))
-  expect tab.texts(css(".report .goals small"))
-    == ["{totals[5]} not milked out for 12 hours", "1 of 2 cleaned", "1 of 2 worth the walk"]
-  expect tab.count(css(".report .met")) == 0
+  on_foot = tab.texts(css(".on-foot"))[0].replace(" on foot", "")
+  expect tab.texts(css(".report .goals small")) == [
+    "{totals[5]} not milked out for 12 hours",
+    "1 of 2 cleaned",
+    "1 of 2 worth the walk",
+    "You've been out for {on_foot}",
+  ]
+  expect tab.texts(css(".report .met strong")) == ["At most 2 hours on foot"]
   expect tab.texts(css(".yours")) == [totals[0], totals[2], totals[5], totals[4]]
   expect tab.texts(css(".in-bed")) == ["1,168.8 L", "102", "10", "18"].map(it => "{it} without you")
 }
@@ -22,7 +27,26 @@ test "a goal is ticked as soon as it's met" {
   tab.click("Fetch Ymkje 73")
   for robot in 1..=2 { tab.click("Clean now, robot {robot}") }
   skip_half_hours(tab, 2)
-  expect tab.texts(css(".met strong")) == ["Clean both robots", "Make two walks in three count"]
+  expect tab.texts(css(".met strong"))
+    == ["Clean both robots", "Make two walks in three count", "At most 2 hours on foot"]
+}
+
+test "waiting at a full line uses up the two hours on foot, which doesn't stop a fetch" {
+  met = css(".met strong", text: "At most 2 hours on foot")
+  tab = open_tab("/")
+  for robot in 1..=2 { tab.press_in("Break robot {robot}", "enter") }
+  skip_half_hours(tab, 3)
+  tab.click("Show the whole list")
+  for name in ["Ymkje 73", "Tetje 19", "Bertha 39", "Trijntje 108", "Boukje 96"] {
+    tab.press_in("Fetch {name}", "enter")
+  }
+
+  skip_half_hours(tab, 4)
+  expect tab.count(met) == 1
+  skip_half_hours(tab, 1)
+  expect tab.count(met) == 0 and tab.is_visible("You've been out for 2 h 29")
+  tab.click(css("#fetch-list li:first-child > button"))
+  expect tab.count(css(".trips .cow-name")) == 6
 }
 
 test "the clock stops at noon, nothing can be changed, and a new herd starts paused" {
