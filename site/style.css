@@ -54,3 +54,8 @@ dialog h2 + p { margin-top: 0.4rem }
   border-radius: 50%;
   background: var(--job);
 }
+
+/* This lets all of the desk, and whatever has the focus, scroll out from behind a cow's card. */
+@media (min-width: 1250px) {
+  html:has(.cow-card) { padding-bottom: 10rem; scroll-padding-bottom: 11rem }
+}

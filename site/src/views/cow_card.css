@@ -21,3 +21,23 @@ dl { display: grid; grid-template-columns: auto auto; align-items: baseline; gap
 dt { color: var(--muted-foreground) }
 dd { margin: 0; text-align: right; font-variant-numeric: tabular-nums }
 .verdict { margin: 0 0 0.7rem; font-size: 0.9rem }
+
+/* Where there's room, the card is a low strip under the map, as wide as the map's column. */
+@media (min-width: 1250px) {
+  .cow-card {
+    inset: auto calc(max(0px, 50% - 820px) + 26.75rem) 0.4rem calc(max(0px, 50% - 820px) + 1rem);
+    display: grid;
+    grid-template-columns: 18.5rem 19.5rem minmax(0, 1fr);
+    gap: 0 1rem;
+    width: auto;
+    padding: 0.5rem 2.4rem 0.5rem 1rem;
+    box-shadow: 0 2px 10px rgb(0 0 0 / 0.3);
+  }
+
+  header button { position: absolute; inset: 0.1rem 0.1rem auto auto }
+  footer > * { font-size: 0.87rem }
+  dl { grid-area: 1 / 2 / 3; align-content: center; margin: 0; row-gap: 0; font-size: 0.87rem }
+  .remarks { grid-area: 1 / 3 / 3; align-self: center }
+  .remarks :global(.alert) { margin: 0.3rem 0 0; padding: 0.3rem 0.6rem; font-size: 0.87rem }
+  .verdict { margin: 0; font-size: 0.87rem }
+}

@@ -35,11 +35,13 @@ pub view CowCard(id: CowId) {
       </button>
     </header>
     <Facts id={id}/>
-    <p class="verdict" class.success={@verdict.admits}>
-      if @verdict.admits { "The gate would admit her: " } else { "The gate would refuse her: " }
-      "{@verdict.label}."
-    </p>
-    <ShareWarning id={id}/>
+    <div class="remarks">
+      <p class="verdict" class.success={@verdict.admits}>
+        if @verdict.admits { "The gate would admit her: " } else { "The gate would refuse her: " }
+        "{@verdict.label}."
+      </p>
+      <ShareWarning id={id}/>
+    </div>
     <footer>
       <FlagPicker id={id}/>
       <button disabled={not morning.barn.can_fetch(id)} on.click={morning.fetch(id)}>

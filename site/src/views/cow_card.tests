@@ -170,6 +170,25 @@ test "the clock holds while the page asks about a flag" {
   expect tab.texts(css(".clock"))[0] >= "05:15"
 }
 
+// The flag puts a warning on her card, and another by the totals.
+test "at 1440 by 900, a card is below the map and the totals, and beside the list and the walks" {
+  set_time_limit(120s)
+  tab = open_tab("/")
+  tab.resize(1440, 900)
+  tab.click("Fetch a round")
+  press_cow(tab, 113)
+  tab.type("Her milk", "Discard: mastitis")
+  card = tab.bounding_box(css(".cow-card"))
+  expect tab.count(css(".share-warning")) == 1 and card.y + card.height <= 900.0
+  for above in [".map", "#totals"].map(it => tab.bounding_box(css(it))) {
+    expect above.y + above.height <= card.y
+  }
+
+  for beside in [".fetch-panel", ".trips"].map(it => tab.bounding_box(css(it))) {
+    expect card.x + card.width <= beside.x
+  }
+}
+
 test "closing a card gives the focus back to her name in the fetch list" {
   name = css(".fetch-panel .cow-name", text: "Ymkje 73")
   tab = open_tab("/")

@@ -31,7 +31,7 @@ pub view FetchPanel() {
     </header>
     <p class="muted intro">
       "The gate would admit {@admitted.with_noun("cow", "cows")}, and most will come by themselves. "
-      "Their due times are your best clue to who won't."
+      "The due times tell you who won't."
     </p>
     <ol id="fetch-list" tabindex="-1">
       for place, entry in @listed { <Row rank={place + 1} entry={entry}/> }
