@@ -39,6 +39,7 @@ pub type Barn {
   // These hold for each tick and each thing that the farmer does. run_until only repeats tick.
   claim every method except [run_until] { only_admitted_get_in(old self, self) }
   claim every method except [run_until] { places_are_kept(old self, self) }
+  claim every method except [run_until] { brought_cows_get_in(old self, self) }
   claim every method except [run_until] {
     every id in 0..robot_count {
       goes_by_clock((old @dairy).robots[id], @dairy.robots[id], @now)
@@ -79,6 +80,22 @@ spec fn can_be_pushed(waiter: Waiter) -> Bool { waiter.temper == :timid and not 
 spec fn places_are_kept(before: Barn, after: Barn) -> Bool {
   every waiter in before.line.waiters {
     can_be_pushed(waiter) or after.line.waiters.has(waiter) or after.dairy.is_in_robot(waiter.cow)
+  }
+}
+
+spec fn Barn.owes_place(self, cow: CowId, now: Time) -> Bool {
+  @farmer.is_bringing(cow) and @dairy.gate.admits(@dairy.cows[cow], now)
+}
+
+spec fn Barn.holds_place(self, cow: CowId) -> Bool {
+  @farmer.is_bringing(cow) or @line.waiters.any(waiter => waiter.cow == cow and waiter.is_fetched)
+}
+
+// A cow who has been got up, and whom the gate would admit, is brought until she has a place from
+// which she can't be pushed.
+spec fn brought_cows_get_in(before: Barn, after: Barn) -> Bool {
+  every cow in 0..herd_size {
+    if before.owes_place(cow, after.now) { after.holds_place(cow) or after.dairy.is_in_robot(cow) }
   }
 }
 
@@ -209,12 +226,20 @@ fn Barn.tick(edit self) {
       can_be_pushed(waiter) or @line.waiters.has(waiter)
     }
 
+    invariant every id in 0..herd_size {
+      if (old self).owes_place(id, @now) { @holds_place(id) }
+    }
+
     @move_cow(cow)
   }
 
   @farmer.work(edit @animals, @now, tick_length)
+  @run_robots()
+}
+
+fn Barn.run_robots(edit self) {
   for robot in 0..robot_count {
-    invariant @now == old @now + tick_length and only_admitted_get_in(old self, self)
+    invariant @now == old @now and only_admitted_get_in(old self, self)
 
     // Each robot has one turn in a tick, and is left alone during the other's.
     invariant every id in robot..robot_count { @dairy.robots[id] == (old @dairy).robots[id] }
@@ -234,6 +259,10 @@ fn Barn.tick(edit self) {
 }
 
 fn Barn.move_cow(edit self, cow: CowId) {
+  claim every id in 0..herd_size {
+    if (old self).owes_place(id, @now) { @holds_place(id) }
+  }
+
   if not @animals[cow].walk.has_arrived(@now) { return }
   if @animals[cow].walk.to is :gate { return @try_gate(cow) }
   if not @animals[cow].is_roaming() { return }
@@ -270,6 +299,15 @@ fn Barn.try_gate(edit self, cow: CowId) {
   // If the gate admits her, only a full line keeps her out.
   claim if @dairy.gate.admits(@dairy.cows[cow], @now) {
     @line.waiters.has(arrival) or @line.waiters.size >= (if arrival.is_fetched { 12 } else { 8 })
+  }
+
+  // Nothing happens to a cow who's brought to a full line, so she stays at the gate.
+  claim if old @farmer.is_bringing(cow) and old @line.waiters.size == 12 {
+    identical(self, old self)
+  }
+
+  claim every id in 0..herd_size {
+    if (old self).owes_place(id, @now) { @holds_place(id) }
   }
 
   // A half-milked cow is never sent away while there's a place for her to stand.

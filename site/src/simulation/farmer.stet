@@ -14,6 +14,33 @@ pub type Farmer {
   pub readonly rounds: List<Round> = [],
   pub readonly time_on_foot: Seconds = 0,
 }
+  claim every round in @rounds { 1 <= round.trips.size <= 4 }
+  // No cow is got up while an earlier round is unfinished.
+  claim every later in 0..@rounds.size {
+    every earlier in 0..later {
+      has_ended(@rounds[earlier]) or is_undisturbed(@rounds[later])
+    }
+  }
+  // Once a cow is up, only the gate's verdict ends her trip, wherever the farmer goes.
+  claim every method except [hand_over] {
+    every cow: CowId {
+      if (old self).is_bringing(cow) { @is_bringing(cow) }
+    }
+  }
+
+spec fn has_ended(round: Round) -> Bool {
+  every trip in round.trips { trip.stage is :delivered | :refused | :came_herself }
+}
+
+spec fn is_undisturbed(round: Round) -> Bool {
+  every trip in round.trips { trip.stage is :finding | :came_herself }
+}
+
+pub spec fn Farmer.is_bringing(self, cow: CowId) -> Bool {
+  any round in @rounds {
+    any trip in round.trips { trip.cow == cow and trip.stage is :driving }
+  }
+}
 
 pub fn Farmer.new(now: Time) -> Farmer { Farmer { walk: Walk.standing(:farmhouse, now) } }
 
@@ -31,6 +58,8 @@ pub fn Farmer.room_in_round(self) -> Int {
 }
 
 pub fn Farmer.add_trip(edit self, trip: Trip) {
+  proved require trip.stage is :finding
+
   if @rounds.last() is some(newest) and newest.room() > 0 {
     @rounds[@rounds.size - 1].trips.push(trip)
   } else {
@@ -54,11 +83,25 @@ pub fn Farmer.skip(edit self, cow: CowId) {
 
 // The gate has judged her.
 pub fn Farmer.hand_over(edit self, cow: CowId, is_admitted: Bool) {
+  claim every other: CowId {
+    if other != cow and (old self).is_bringing(other) { @is_bringing(other) }
+  }
+
   ending: Stage = if is_admitted { :delivered } else { :refused }
   for edit round in @rounds { round.move_on(cow, :driving, ending) }
 }
 
 pub fn Farmer.work(edit self, edit animals: List<Animal>, now: Time, elapsed: Seconds) {
+  // All that the farmer does to a cow is send her to the gate, as one who's being brought.
+  claim animals.size == old animals.size
+  claim every cow: CowId {
+    if cow < animals.size and not identical(animals[cow], (old animals)[cow]) {
+      identical(animals[cow], Animal { ..(old animals)[cow], walk: animals[cow].walk })
+        and animals[cow].walk.to is :gate
+        and @is_bringing(cow)
+    }
+  }
+
   if not @is_home(now) { @time_on_foot += elapsed }
   current = @rounds.find_where(round => round.is_open()) else return @head_for(:farmhouse, now)
   cow = @rounds[current].next_cow(animals) else return @head_for(:gate, now)
