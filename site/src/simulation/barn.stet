@@ -60,6 +60,14 @@ pub type Barn {
   // However long it runs, it never loses or rewrites a milking, or changes the farmer's settings.
   claim every method { @dairy.tank.log.starts_with((old @dairy).tank.log) }
   claim every method except [set_gate] { @dairy.gate == (old @dairy).gate }
+  // A due time goes by her habit, which never changes, and by what has really happened to her.
+  claim @animals.size == herd_size
+  claim every method {
+    every cow in 0..herd_size { @animals[cow].usual_gap == (old @animals)[cow].usual_gap }
+  }
+  claim every pub method except [run_until, break_robot] { identical(@animals, old @animals) }
+  claim every method except [run_until] { visits_are_true(old self, self) }
+  claim every method { @news.starts_with(old @news) }
 
 spec fn Barn.is_past_gate(self, cow: CowId) -> Bool {
   @line.waiters.any(waiter => waiter.cow == cow) or @dairy.is_in_robot(cow)
@@ -96,6 +104,29 @@ spec fn Barn.holds_place(self, cow: CowId) -> Bool {
 spec fn brought_cows_get_in(before: Barn, after: Barn) -> Bool {
   every cow in 0..herd_size {
     if before.owes_place(cow, after.now) { after.holds_place(cow) or after.dairy.is_in_robot(cow) }
+  }
+}
+
+spec fn tells_of(happening: Happening, outcome: Outcome) -> Bool {
+  match happening {
+    :admitted => false
+    :refused(_) => outcome is :refused
+    :crowded_out => outcome is :crowded_out
+    :pushed_out(_) => outcome is :pushed_out
+    :failed => outcome is :failed
+  }
+}
+
+// Her last visit gives way only to one that ends now, and any setback in it is in the news.
+spec fn visits_are_true(before: Barn, after: Barn) -> Bool {
+  every cow in 0..herd_size {
+    visit = after.animals[cow].last_visit
+    is_told = any news in after.news {
+      news.cow == cow and news.time == after.now and tells_of(news.happening, visit.outcome)
+    }
+
+    visit == before.animals[cow].last_visit
+      or (visit.ended == after.now and (visit.outcome is :milked or is_told))
   }
 }
 
@@ -221,7 +252,7 @@ fn Barn.tick(edit self) {
   @now += tick_length
   for cow in 0..herd_size {
     invariant identical(@dairy, old @dairy) and @now == old @now + tick_length
-    invariant only_admitted_get_in(old self, self)
+    invariant only_admitted_get_in(old self, self) and visits_are_true(old self, self)
     invariant every waiter in old @line.waiters {
       can_be_pushed(waiter) or @line.waiters.has(waiter)
     }
@@ -332,6 +363,8 @@ fn Barn.try_gate(edit self, cow: CowId) {
 }
 
 fn Barn.turn_away(edit self, cow: CowId, happening: Happening, outcome: Outcome) {
+  proved require tells_of(happening, outcome)
+
   @news.push(News { time: @now, cow, happening })
   @animals[cow].plan_visit(outcome, @now)
   @wander(cow)
@@ -350,10 +383,18 @@ fn Barn.run_robot(edit self, robot: RobotId) {
   session = @dairy.robots[robot].job.session()
   @dairy.run_robot(robot, @now)
   if session is some(ended) and not @dairy.is_in_robot(ended.cow) { @let_out(ended.cow) }
+  prove every id in 0..robot_count {
+    goes_by_clock((old @dairy).robots[id], @dairy.robots[id], @now)
+  }
+
   if @dairy.robots[robot].job is :idle { @let_in(robot) }
 }
 
 fn Barn.let_in(edit self, robot: RobotId) {
+  claim every id in 0..robot_count {
+    @dairy.robots[id].history.starts_with((old @dairy).robots[id].history)
+  }
+
   cow = @line.take_first() else return
   session = @animals[cow].next_session(cow, @dairy.cows[cow].expected_yield(@now))
   @dairy.start_milking(robot, session, @now)
