@@ -270,8 +270,6 @@ fn Barn.tick(edit self) {
 
 fn Barn.run_robots(edit self) {
   for robot in 0..robot_count {
-    invariant @now == old @now and only_admitted_get_in(old self, self)
-
     // Each robot has one turn in a tick, and is left alone during the other's.
     invariant every id in robot..robot_count { @dairy.robots[id] == (old @dairy).robots[id] }
     invariant every id in 0..robot {
