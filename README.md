@@ -121,6 +121,17 @@ These are proved, for every herd and every order of events. Each says where its 
 - **Only a timid cow loses her place in the line,** and never one that you fetched. After any tick
   or command, every other cow is still in the line or has gone into a robot. Letting the first cow
   in keeps the rest in order. Where a newcomer stands is only tested.
+- **A round has one to four cows, and no cow is got up while an earlier round is unfinished.** Which
+  round a cow joins, the order within it, and that you ever reach her, are only tested.
+- **A cow that you've got up is never sent away from a full line,** wherever you are. The gate does
+  nothing with her while all twelve places are taken. Unless it would refuse her, she counts as
+  being brought until she's in a robot, or in line as a fetched cow, who can't be pushed out. That
+  she keeps heading for the gate meanwhile, and who goes in first, are only tested.
+- **A due time follows from her habit and her last visit,** as the table above says. Her habit never
+  changes, and no command but a breakdown moves a due time. Her last visit gives way only to one
+  that ends at that moment, and if that's a failure, a push, a refusal or a full line, the news says
+  the same. That no visit is missed, that one recorded as a full milking was one, and who's marked,
+  are only tested.
 - **The line's warning has just the cows who have stood there for 60 minutes,** each with the time
   since the gate let her in. Their order and the broken robots are only tested.
 - **The fetch list has exactly** the available cows that the gate would admit and that are
@@ -140,8 +151,9 @@ other one, and no negative amount of milk is shown.
 Everything else is only tested: the cows' behavior, that no cow is in two places, the farmer's
 trips, repairs, the shut-out cows, the goals, what each control does, where the focus goes, and what
 the page shows. One test follows the milk through the pipes with a model of its own, over random
-steps. Another plays random commands on random herds, and compares the fetch list and the long waits
-with plain versions.
+steps. Another plays random commands on random herds, and compares the fetch list, the due times and
+the long waits with plain versions. A third does that for the rounds, tick by tick. Two mornings of
+one-cow rounds are compared with figures from before there were rounds.
 
 ## Choices where the brief is silent
 
@@ -158,7 +170,7 @@ with plain versions.
 - A fetched cow goes ahead of those who came by themselves, but the gate still judges her.
 - When you call off the cow that you're heading for, or fetch one who comes before her in the round,
   you turn at once. A walk that's called off isn't judged.
-- If a round's cows are through the gate while you're still far behind, you don't go on to it.
+- If a round ends while you're still far from the gate, you turn for the next round, or for home.
 - The feed fence and the first row of cubicles share a lane.
 - Rounds are numbered as they stand, so when one disappears, the later ones move down. Each lists
   its cows in the order that you asked for them.
@@ -166,6 +178,8 @@ with plain versions.
   a place of its own, even in the same round.
 - A cleaning waits for the cow in the robot, and counts as her rinse. A wash that a breakdown cuts
   short starts over after the repair. Leaving a robot uncleaned costs only that goal.
+- In a window at least 1,250 pixels wide, a card is a strip along the bottom, under the map. It lies
+  over the tabs' panel, which can be scrolled clear of it. In a narrower one it's in the corner.
 - Cows on the map and dots on the chart don't take the focus, so closing their card gives it to the
   map or the chart. If a whole list or table has gone, its panel gets it.
 - A walk counts neither way if her milking fails, or hasn't ended by noon.
