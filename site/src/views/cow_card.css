@@ -20,7 +20,8 @@ svg { width: 5rem; border-radius: 8px; background: #e5cf98 }
 dl { display: grid; grid-template-columns: auto auto; align-items: baseline; gap: 0.1rem 1rem; margin: 0.7rem 0 }
 dt { color: var(--muted-foreground) }
 dd { margin: 0; text-align: right; font-variant-numeric: tabular-nums }
-.verdict { margin: 0 0 0.7rem; font-size: 0.9rem }
+.remarks { margin-bottom: 0.7rem }
+.verdict { margin: 0; font-size: 0.9rem }
 
 /* Where there's room, the card is a low strip under the map, as wide as the map's column. */
 @media (min-width: 1250px) {
@@ -37,7 +38,7 @@ dd { margin: 0; text-align: right; font-variant-numeric: tabular-nums }
   header button { position: absolute; inset: 0.1rem 0.1rem auto auto }
   footer > * { font-size: 0.87rem }
   dl { grid-area: 1 / 2 / 3; align-content: center; margin: 0; row-gap: 0; font-size: 0.87rem }
-  .remarks { grid-area: 1 / 3 / 3; align-self: center }
+  .remarks { grid-area: 1 / 3 / 3; align-self: center; margin: 0 }
   .remarks :global(.alert) { margin: 0.3rem 0 0; padding: 0.3rem 0.6rem; font-size: 0.87rem }
-  .verdict { margin: 0; font-size: 0.87rem }
+  .verdict { font-size: 0.87rem }
 }
