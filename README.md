@@ -21,7 +21,7 @@ your walks worthwhile, and at most two hours on foot.
   many as fit in the round that the first of them joins.
 - **Press any cow** or her name to see her record, fetch her, or flag her milk to be discarded.
   Closing her card gives the focus back to that name, or if it has gone, to its list or table.
-- Under **Robots**, plan cleanings on the timeline, and break or repair a robot.
+- Under **Robots**, plan cleanings on the timeline, stop one, and break or repair a robot.
 - Under **Gate settings**, move the limits and see who would be admitted.
 - **Herd** and **Milk log** list every cow and every milking.
 
@@ -49,12 +49,24 @@ come soon". It's a forecast, and she may come sooner or later.
 - You go lane by lane from the feed fence, and in each lane from the end farthest from the gate. A
   walking cow counts where she's heading, and ties go by collar number.
 - Each cow that you get up walks to the gate while you go on, and you follow when none is left. If
-  the line is full, they wait at the gate, and go in lowest collar first. The round ends when none
-  of its cows is waiting for you or being brought.
+  the line is full, they're shown as "Waiting at the gate", and go in lowest collar first. The round
+  ends when none of its cows is waiting for you or being brought.
 - You can call a cow off until you get her up, which frees her place. A round with no cows left
   disappears, but its time on foot counts. A cow who sets off by herself keeps her place.
 - Each cow is judged as a walk of her own. The goal for time on foot goes by whole minutes, so
   2 h 00 meets it, and it never stops you fetching.
+
+## Stopping a cleaning
+
+- While a robot is cleaning, its **Clean now** button reads **Stop cleaning**. That asks nothing, and
+  ends the cleaning at once. The robot takes the first cow in line as soon as the clock moves.
+- **The rinse after a flagged cow still comes first.** If the robot hasn't washed for five unbroken
+  minutes since she left, it does a whole rinse before the next cow. That can't be stopped.
+- Stopping cancels every cleaning of that robot that's due by then, that moment included, so it never
+  starts again by itself. Later ones stay, and the other robot is left alone.
+- The minutes spent show as cleaning, but a stopped cleaning never counts toward the goal, and two
+  short ones don't add up. An earlier full one still counts.
+- A cleaning that hasn't begun can't be stopped, and nor can one that's waiting for a repair.
 
 ## The owner's answers
 
@@ -76,7 +88,8 @@ The brief left seven questions open, and the owner has settled them.
 6. **Nothing is saved.**
 7. **One cleaning covers another.** If it runs its full 25 minutes, it covers every cleaning of that
    robot that's due by the moment it ends, that moment included, and those aren't announced as next.
-   One that a breakdown cuts short covers nothing. A cleaning can't be canceled once it's due.
+   One that a breakdown cuts short covers nothing. A cleaning can't be canceled once it's due,
+   but it can be stopped once it has begun.
 
 In 3 and 4 the longest wait comes first, and ties go by collar number. Each name in a warning opens
 her card, except in the noon report.
