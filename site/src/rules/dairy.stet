@@ -143,6 +143,10 @@ pub fn Dairy.toggle_cleaning(edit self, robot: RobotId, time: Time) {
   @robots[robot].toggle_cleaning(time)
 }
 
+pub fn Dairy.stop_cleaning(edit self, robot: RobotId, now: Time) {
+  @robots[robot].stop_cleaning(now)
+}
+
 spec fn is_her_latest(log: [Milking], at: Int) -> Bool {
   0 <= at < log.size and every later in at + 1..log.size { log[later].cow != log[at].cow }
 }

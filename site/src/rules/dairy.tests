@@ -97,6 +97,7 @@ type Step =
   | smash(RobotId)
   | mend(RobotId)
   | clean(RobotId)
+  | stop(RobotId)
   | pass(u8)
 
 // Follows the milk through the pipes from outside, without looking at a session's flag.
@@ -113,6 +114,10 @@ test "no flagged milk reaches the tank, even by way of a dirty pipe" (steps: Lis
       :smash(robot) => dairy.break_robot(robot, now)
       :mend(robot) => dairy.repair_robot(robot, now)
       :clean(robot) => dairy.toggle_cleaning(robot, now)
+      :stop(robot) => if dairy.robots[robot].job == :washing(:cleaning) {
+        dairy.stop_cleaning(robot, now)
+        expect dairy.robots[robot].job == (if is_dirty[robot] { :washing(:rinse) } else { :idle })
+      }
       :milk(_, _) | :pass(_) => {}
     }
 

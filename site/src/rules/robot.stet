@@ -24,7 +24,7 @@ pub type Robot {
   pub readonly job: Job = :idle,
   pub readonly since: Time,
   pub readonly history: List<Spell> = [],
-  // A wash stays in these two until it has run to its end, so one that's cut short starts over.
+  // A wash stays in these two until it has run for long enough, so a breakdown makes it start over.
   pub readonly needs_rinse: Bool = false,
   pub readonly planned_cleanings: List<Time> = [],
 }
@@ -44,7 +44,9 @@ pub type Robot {
     }
   }
   // Only the farmer or a full cleaning takes a cleaning off the plan.
-  claim every method except [toggle_cleaning] { plans_are_kept(old self, self, @since) }
+  claim every method except [toggle_cleaning, stop_cleaning] {
+    plans_are_kept(old self, self, @since)
+  }
   // The history is true: each change of job adds the one that ended, and nothing is backdated.
   claim every method {
     if @history == old @history {
@@ -116,6 +118,18 @@ pub fn Robot.toggle_cleaning(edit self, time: Time) {
   }
 }
 
+// A cleaning that has had its 25 minutes is done, so there's nothing left of it to stop.
+pub fn Robot.can_stop_cleaning(self, now: Time) -> Bool {
+  @job == :washing(:cleaning) and not @is_done(now)
+}
+
+// If the cleaning was too short to stand in for a flagged cow's rinse, that rinse comes next.
+pub fn Robot.stop_cleaning(edit self, now: Time) {
+  if not @can_stop_cleaning(now) { return }
+  @planned_cleanings.retain(planned => planned > now)
+  @switch_to(:idle, now)
+}
+
 pub fn Robot.is_cleaning_due(self, now: Time) -> Bool {
   @planned_cleanings.any(planned => planned <= now)
 }
@@ -144,9 +158,11 @@ fn Robot.switch_to(edit self, next: Job, now: Time) {
 
   match @job {
     :milking(session) if session.flag is not none => @needs_rinse = true
-    :washing(wash) if now - @since >= wash.seconds => {
+    :washing(wash) if now - @since >= Wash.rinse.seconds => {
       @needs_rinse = false
-      if wash == :cleaning { @planned_cleanings.retain(planned => planned > now) }
+      if wash == :cleaning and now - @since >= wash.seconds {
+        @planned_cleanings.retain(planned => planned > now)
+      }
     }
     else => {}
   }

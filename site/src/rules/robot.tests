@@ -108,3 +108,74 @@ test "a cleaning that a breakdown cuts short covers nothing, and starts over" {
   robot.finish_job(2700)
   expect robot.job == :washing(:cleaning) and robot.ends_at() == 4200
 }
+
+test "stopping a cleaning cancels those that are due by that moment, and no later one" {
+  var robot = Robot(0)
+  for time in [701, 0, 700, 300] { robot.toggle_cleaning(time) }
+  robot.follow_schedule(0)
+  robot.stop_cleaning(700)
+  robot.follow_schedule(700)
+  expect robot.job == :idle and robot.planned_cleanings == [701]
+  expect robot.history.last() == Spell { job: :washing(:cleaning), from: 0, to: 700 }
+}
+
+fn start_cleaning(edit robot: Robot, now: Time) {
+  robot.toggle_cleaning(now)
+  robot.follow_schedule(now)
+}
+
+test "stopped cleanings don't add up, and don't undo a full one" {
+  var robot = Robot(0)
+  for start in [0, 1499] {
+    start_cleaning(edit robot, start)
+    robot.stop_cleaning(start + 1499)
+  }
+
+  expect not robot.has_been_cleaned()
+  start_cleaning(edit robot, 3000)
+  robot.finish_job(4500)
+  start_cleaning(edit robot, 4500)
+  robot.stop_cleaning(4500)
+  expect robot.job == :idle and robot.has_been_cleaned()
+}
+
+test "only a cleaning that's under way can be stopped" {
+  var robot = milking_robot(flag: :mastitis)
+  robot.finish_job(450)
+  robot.toggle_cleaning(500)
+  rinsing = copy robot
+  robot.finish_job(750)
+  robot.break_down(760)
+  broken = copy robot
+  robot.start_repair(770)
+  var milking = milking_robot()
+  milking.toggle_cleaning(0)
+
+  for before in [Robot(0), milking, rinsing, broken, robot] {
+    var after = copy before
+    after.stop_cleaning(780)
+    expect after == before
+  }
+}
+
+test "a stopped cleaning stands in for a flagged cow's rinse only after five minutes" {
+  (lasted, next) = each((0, Job.washing(:rinse)), (299, Job.washing(:rinse)), (300, Job.idle))
+  var robot = milking_robot(flag: :antibiotics)
+  robot.toggle_cleaning(100)
+  robot.finish_job(450)
+  robot.stop_cleaning(450 + lasted)
+  expect robot.job == next and robot.since == 450 + lasted and robot.planned_cleanings.is_empty()
+}
+
+test "washes on either side of a breakdown don't add up to a rinse" {
+  (before_breakdown, next) = each((299, Job.washing(:rinse)), (300, Job.idle))
+  var robot = milking_robot(flag: :antibiotics)
+  robot.toggle_cleaning(100)
+  robot.finish_job(450)
+  robot.break_down(450 + before_breakdown)
+  robot.start_repair(800)
+  robot.finish_job(2000)
+  expect robot.job == :washing(:cleaning)
+  robot.stop_cleaning(2299)
+  expect robot.job == next
+}

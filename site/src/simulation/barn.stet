@@ -45,7 +45,7 @@ pub type Barn {
       goes_by_clock((old @dairy).robots[id], @dairy.robots[id], @now)
     }
   }
-  claim every method except [run_until, toggle_cleaning] {
+  claim every method except [run_until, toggle_cleaning, stop_cleaning] {
     every id in 0..robot_count {
       plans_are_kept((old @dairy).robots[id], @dairy.robots[id], @now)
     }
@@ -176,6 +176,8 @@ pub fn Barn.toggle_cleaning(edit self, robot: RobotId, time: Time) {
 
   @dairy.toggle_cleaning(robot, time)
 }
+
+pub fn Barn.stop_cleaning(edit self, robot: RobotId) { @dairy.stop_cleaning(robot, @now) }
 
 pub fn Barn.set_flag(edit self, cow: CowId, flag: Flag?) {
   claim @dairy.cows[cow].flag == flag

@@ -246,6 +246,7 @@ type Command =
   | smash(RobotId)
   | mend(RobotId)
   | clean(RobotId)
+  | stop(RobotId)
   | adjust(Gate)
 
 // Each command is followed by that many ticks.
@@ -264,6 +265,7 @@ fn obey(edit barn: Barn, command: Command) {
     :smash(robot) => barn.break_robot(robot)
     :mend(robot) => barn.repair_robot(robot)
     :clean(robot) => barn.toggle_cleaning(robot, barn.now)
+    :stop(robot) => barn.stop_cleaning(robot)
     :adjust(gate) => barn.set_gate(gate)
   }
 }
@@ -353,4 +355,25 @@ test "whatever is asked or called off, the farmer makes no detour and no jump" (
       expect F64(walk.arrives - barn.now) <= (longest_way(here, walk.to.point()) / 3.0).ceil()
     }
   }
+}
+
+test "at any tick of a cleaning, stopping it frees the robot for the first cow in line" {
+  robot: RobotId = each(0, 1)
+  var barn = Barn(6), stops = 0
+  for id in 0..robot_count { barn.toggle_cleaning(id, barn.now) }
+  while barn.dairy.robots[robot].job != :washing(:cleaning) { barn.tick() }
+  while barn.dairy.robots[robot].job == :washing(:cleaning) {
+    var stopped = copy barn
+    stopped.stop_cleaning(robot)
+    expect stopped.dairy.robots[1 - robot] == barn.dairy.robots[1 - robot]
+    expect stopped.dairy.robots[robot].job is :idle
+    stopped.tick()
+    expect stopped.dairy.is_in_robot(barn.line.waiters[0].cow)
+    expect stopped.dairy.robots[robot].job is :milking(_)
+    expect not stopped.dairy.robots[robot].has_been_cleaned()
+    stops += 1
+    barn.tick()
+  }
+
+  expect stops == 150
 }
