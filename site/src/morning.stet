@@ -95,6 +95,8 @@ pub fn repair_robot(robot: RobotId) { @barn.repair_robot(robot) }
 
 pub fn toggle_cleaning(robot: RobotId, time: Time) { @barn.toggle_cleaning(robot, time) }
 
+pub fn stop_cleaning(robot: RobotId) { @barn.stop_cleaning(robot) }
+
 pub fn open_card(cow: CowId, opener_id: Str) { @card = Card { cow, opener: Bookmark(opener_id) } }
 
 pub fn close_card() {

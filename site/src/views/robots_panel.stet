@@ -57,17 +57,25 @@ fn describe(robot: Robot, now: Time) -> Text {
 
 view Buttons(id: RobotId) {
   live robot = morning.barn.dairy.robots[id]
+  live now = morning.barn.now
   live is_over = morning.barn.is_over()
+  live can_stop = @robot.can_stop_cleaning(@now)
+  live cleaning_label = if @can_stop { "Stop cleaning" } else { "Clean now" }
   live is_broken = @robot.job is :broken
   live verb = if @is_broken { "Repair" } else { "Break" }
 
+  // This is one button, so that it keeps the focus when a cleaning is stopped.
   <button
     class="small"
-    aria-label="Clean now, robot {id + 1}"
-    disabled={@is_over or @robot.is_cleaning_due(morning.barn.now)}
-    on.click={morning.toggle_cleaning(id, morning.barn.now)}
+    aria-label="{@cleaning_label}, robot {id + 1}"
+    disabled={@is_over or @robot.is_cleaning_next(@now)}
+    on.click={
+      // Otherwise a double click would stop a cleaning and start another.
+      if event.click_count > 1 { return }
+      if @can_stop { morning.stop_cleaning(id) } else { morning.toggle_cleaning(id, @now) }
+    }
   >
-    "Clean now"
+    {@cleaning_label}
   </button>
   <button
     class="small"

@@ -1,5 +1,5 @@
 import test_tabs { BrowserTab, css, open_tab, wait }
-import ../helpers { barn_after_half_hours, skip_half_hours }
+import ../helpers { barn_after_half_hours, play_to, press_cow, skip_half_hours }
 
 with test_tabs
 
@@ -68,7 +68,7 @@ test "a cleaning that falls due during another one isn't announced, and doesn't 
   wait(2s)
   tab.click("Pause")
   expect tab.texts(css(".doing"))[0] == "Cleaning, 7 min left"
-  expect tab.is_disabled("Clean robot 1 at 05:30") and tab.is_disabled("Clean now, robot 1")
+  expect tab.is_disabled("Clean robot 1 at 05:30") and tab.is_visible("Stop cleaning, robot 1")
   skip_half_hours(tab, 1)
   expect time_spent(tab, 1, :cleaning) == ["Cleaning 25 min"]
 }
@@ -96,4 +96,149 @@ test "Clean now covers a cleaning that's planned for 05:30 only if it lasts unti
   tab.click("Clean now, robot {robot}")
   skip_half_hours(tab, 14)
   expect cleanings_drawn(tab, robot).join(", ") == expected
+}
+
+// The cow that's being milked, and when her bar on the timeline begins.
+fn stepped_in(tab: BrowserTab, robot: Int) -> Text {
+  (doing, _) = tab.texts(css(".doing"))[robot - 1].cut(':')
+  bar = css(".robot[data-number='{robot}'] rect:last-child")
+  since = tab.attribute(bar, "x")?.to_int() else panic("the bar has no place")
+  "{doing} since {clock_text(since)}"
+}
+
+fn is_planned(tab: BrowserTab, robot: Int, time: Str) -> Bool {
+  tab.texts(css("[aria-label='Clean robot {robot} at {time}']")) == ["✓"]
+}
+
+// Robot 2 has been cleaning for ten minutes when this returns.
+fn clean_until_quarter_past(tab: BrowserTab) {
+  tab.click("Clean now, robot 2")
+  play_to(tab, "05:15")
+}
+
+test "a stopped cleaning shows its minutes but doesn't count, and the first cow steps in" {
+  tab = open_tab("/")
+  tab.click("Clean now, robot 2")
+  expect stepped_in(tab, 2).starts_with("Milking Zwaantje 74")
+  expect not tab.is_visible("Stop cleaning") and tab.is_disabled("Clean now, robot 2")
+  play_to(tab, "05:15")
+  expect tab.is_visible("Stop cleaning")
+
+  tab.click("Stop cleaning, robot 2")
+  expect tab.count(css("dialog")) == 0 and tab.texts(css(".doing"))[1] == "Waiting for a cow"
+  expect tab.is_focused("Clean now, robot 2") and not tab.is_disabled("Clean now, robot 2")
+  play_to(tab, "05:16")
+  expect stepped_in(tab, 2) == "Milking Neeltje 14 since 05:15"
+  play_to(tab, "05:45")
+  expect cleanings_drawn(tab, 2) == ["05:05 to 05:15"]
+  expect time_spent(tab, 2, :cleaning) == ["Cleaning 10 min"] and tab.is_visible("0 of 2 cleaned")
+}
+
+test "a double click stops one robot's cleaning for good, and the other cleans on" {
+  set_time_limit(120s)
+  tab = open_tab("/")
+  tab.click("Clean now, robot 1")
+  clean_until_quarter_past(tab)
+  tab.double_click("Stop cleaning, robot 1")
+  expect tab.is_focused("Clean now, robot 1")
+  play_to(tab, "05:16")
+  expect stepped_in(tab, 1) == "Milking Aaltje 58 since 05:15"
+  play_to(tab, "05:31")
+  expect stepped_in(tab, 2) == "Milking Neeltje 14 since 05:30"
+  skip_half_hours(tab, 13)
+  tab.press("escape")
+  expect tab.texts(css(".clock")) == ["12:00"] and tab.is_visible("1 of 2 cleaned")
+  expect cleanings_drawn(tab, 1) == ["05:04 to 05:15"]
+  expect cleanings_drawn(tab, 2) == ["05:05 to 05:30"]
+}
+
+test "a cleaning that's planned for later outlasts a stop" {
+  tab = open_tab("/")
+  tab.click("Clean robot 2 at 06:00")
+  clean_until_quarter_past(tab)
+  tab.click("Stop cleaning, robot 2")
+  expect is_planned(tab, 2, "06:00")
+  skip_half_hours(tab, 3)
+  expect cleanings_drawn(tab, 2) == ["05:05 to 05:15", "06:08 to 06:33"]
+  expect tab.is_visible("1 of 2 cleaned")
+}
+
+test "a stop cancels a cleaning that falls due at that very moment" {
+  set_time_limit(120s)
+  tab = open_tab("/")
+  tab.click("Clean robot 1 at 05:30")
+  play_to(tab, "05:10")
+  tab.click("Clean now, robot 1")
+  play_to(tab, "05:30")
+  expect is_planned(tab, 1, "05:30")
+  tab.click("Stop cleaning, robot 1")
+  expect tab.attribute(css(".robot[data-number='1'] rect:last-child"), "x") == "{330 * minute}"
+  expect not is_planned(tab, 1, "05:30")
+  play_to(tab, "05:31")
+  expect stepped_in(tab, 1) == "Milking Clara 114 since 05:30"
+  skip_half_hours(tab, 13)
+  expect cleanings_drawn(tab, 1) == ["05:12 to 05:30"]
+}
+
+test "Clean now straight after a stop takes a fresh 25 minutes" {
+  tab = open_tab("/")
+  clean_until_quarter_past(tab)
+  tab.click("Stop cleaning, robot 2")
+  tab.click("Clean now, robot 2")
+  play_to(tab, "05:35")
+  expect tab.is_visible("0 of 2 cleaned")
+  play_to(tab, "05:41")
+  expect stepped_in(tab, 2) == "Milking Clara 114 since 05:40"
+  play_to(tab, "05:45")
+  expect cleanings_drawn(tab, 2) == ["05:05 to 05:15", "05:15 to 05:40"]
+  expect time_spent(tab, 2, :cleaning) == ["Cleaning 35 min"] and tab.is_visible("1 of 2 cleaned")
+}
+
+test "a cleaning can't be stopped during a repair, but can once it has started over" {
+  tab = open_tab("/")
+  clean_until_quarter_past(tab)
+  for control in ["Break robot 2", "Repair robot 2"] {
+    tab.click(control)
+    expect not tab.is_visible("Stop cleaning") and tab.is_disabled("Clean now, robot 2")
+  }
+
+  play_to(tab, "05:40")
+  tab.click("Stop cleaning, robot 2")
+  play_to(tab, "05:41")
+  expect stepped_in(tab, 2) == "Milking Clara 114 since 05:40" and tab.is_visible("0 of 2 cleaned")
+  expect cleanings_drawn(tab, 2) == ["05:05 to 05:15", "05:35 to 05:40"]
+}
+
+test "an earlier full cleaning still counts after a stop" {
+  tab = open_tab("/")
+  tab.click("Clean robot 2 at 08:00")
+  tab.click("Clean now, robot 2")
+  skip_half_hours(tab, 6)
+  play_to(tab, "08:10")
+  tab.click("Stop cleaning, robot 2")
+  play_to(tab, "08:11")
+  expect stepped_in(tab, 2) == "Milking Corrie 23 since 08:10" and tab.is_visible("1 of 2 cleaned")
+  expect cleanings_drawn(tab, 2) == ["05:05 to 05:30", "08:02 to 08:10"]
+}
+
+test "a stop doesn't skip the rinse after a flagged cow" {
+  (time, doing) = each(("05:09", "Rinsing, 5 min left"), ("05:10", "Waiting for a cow"))
+  tab = open_tab("/")
+  press_cow(tab, 74)
+  tab.type("Her milk", "Discard: antibiotics")
+  tab.click("Clean now, robot 2")
+  play_to(tab, time)
+  tab.press_in("Stop cleaning, robot 2", "enter")
+  expect tab.texts(css(".doing"))[1] == doing and tab.is_focused("Clean now, robot 2")
+}
+
+test "a cleaning can't be stopped at noon" {
+  set_time_limit(120s)
+  tab = open_tab("/")
+  skip_half_hours(tab, 13)
+  play_to(tab, "11:40")
+  tab.click("Clean now, robot 1")
+  skip_half_hours(tab, 1)
+  tab.press("escape")
+  expect tab.is_disabled("Stop cleaning, robot 1")
 }
