@@ -377,3 +377,20 @@ test "at any tick of a cleaning, stopping it frees the robot for the first cow i
 
   expect stops == 150
 }
+
+// The page says that a cow is waiting at the gate whenever she has got there.
+test "a cow stands at the gate only if she was fetched to a full line" {
+  var barn = Barn(6), seen = 0
+  for robot in 0..robot_count { barn.break_robot(robot) }
+  while not barn.is_over() {
+    if barn.now % hour == 0 { barn.fetch_round() }
+    barn.tick()
+    for cow, animal in barn.animals {
+      if animal.walk.to is not :gate or not animal.walk.has_arrived(barn.now) { continue }
+      expect barn.line.is_full() and barn.farmer.is_fetching(cow)
+      seen += 1
+    }
+  }
+
+  expect seen > 0
+}

@@ -189,6 +189,30 @@ test "at 1440 by 900, a card is below the map and the totals, and beside the lis
   }
 }
 
+// With both robots broken, the line is full before the farmer has brought Ymkje 73 to the gate.
+fn fetch_to_a_full_line(tab: BrowserTab) {
+  for robot in 1..=2 { tab.click("Break robot {robot}") }
+  skip_half_hours(tab, 3)
+  for collar in [73, 19, 39, 108] {
+    press_cow(tab, collar)
+    tab.click("Fetch her")
+  }
+
+  skip_half_hours(tab, 5)
+}
+
+test "a card tells a cow who's waiting at the gate from one who's going there" {
+  doing = css(".cow-card hgroup p")
+  on_her_way = barn_after_half_hours(0).animals.find_where(it => it.walk.to is :gate)
+    else panic("nobody is coming")
+  tab = open_tab("/")
+  press_cow(tab, on_her_way + 1)
+  expect tab.texts(doing)[0].ends_with(" · Going to the gate")
+  fetch_to_a_full_line(tab)
+  press_cow(tab, 73)
+  expect tab.texts(doing)[0].ends_with(" · Waiting at the gate")
+}
+
 test "closing a card gives the focus back to her name in the fetch list" {
   name = css(".fetch-panel .cow-name", text: "Ymkje 73")
   tab = open_tab("/")

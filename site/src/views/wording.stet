@@ -45,6 +45,7 @@ pub table whereabouts(heading_for: Spot, has_arrived: Bool) -> Str {
   :feed(_)    | true => "Eating"
   :line(_)    | _    => "In line"
   :robot(_)   | _    => "In a robot"
+  :gate       | true => "Waiting at the gate"
   :gate       | _    => "Going to the gate"
   _           | _    => "Walking"
 }
