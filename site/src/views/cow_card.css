@@ -29,7 +29,7 @@ dd { margin: 0; text-align: right; font-variant-numeric: tabular-nums }
     inset: auto calc(max(0px, 50% - 820px) + 26.75rem) 0.4rem calc(max(0px, 50% - 820px) + 1rem);
     display: grid;
     grid-template-columns: 18.5rem 19.5rem minmax(0, 1fr);
-    gap: 0 1rem;
+    gap: 0.5rem 1rem;
     width: auto;
     padding: 0.5rem 2.4rem 0.5rem 1rem;
     box-shadow: 0 2px 10px rgb(0 0 0 / 0.3);

@@ -213,6 +213,17 @@ test "a card tells a cow who's waiting at the gate from one who's going there" {
   expect tab.texts(doing)[0].ends_with(" · Waiting at the gate")
 }
 
+test "at 1440 by 900, her picture is clear of the flag's box, even with no due time" {
+  set_time_limit(120s)
+  tab = open_tab("/")
+  tab.resize(1440, 900)
+  fetch_to_a_full_line(tab)
+  tab.click(css(".trips .cow-name", text: "Ymkje 73"))
+  expect tab.count(css(".cow-card .due")) == 0
+  picture = tab.bounding_box(css(".cow-card header > svg"))
+  expect tab.bounding_box("Her milk").y - (picture.y + picture.height) >= 6.0
+}
+
 test "closing a card gives the focus back to her name in the fetch list" {
   name = css(".fetch-panel .cow-name", text: "Ymkje 73")
   tab = open_tab("/")
