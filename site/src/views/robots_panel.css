@@ -3,6 +3,9 @@ header { display: flex; flex-wrap: wrap; align-items: center; gap: 0.3rem 0.7rem
 .doing { flex: 1; margin: 0; font-variant-numeric: tabular-nums }
 .hint { margin: 0; font-size: 0.87rem }
 
+/* This fits either label, so that both halves of a double click land on the button. */
+.clean { min-width: 7.5rem }
+
 .timeline { position: relative; display: flex }
 svg { position: absolute; width: 100%; height: 2rem; pointer-events: none }
 rect { fill: var(--job); stroke: var(--card); vector-effect: non-scaling-stroke }

@@ -66,7 +66,7 @@ view Buttons(id: RobotId) {
 
   // This is one button, so that it keeps the focus when a cleaning is stopped.
   <button
-    class="small"
+    class="small clean"
     aria-label="{@cleaning_label}, robot {id + 1}"
     disabled={@is_over or @robot.is_cleaning_next(@now)}
     on.click={

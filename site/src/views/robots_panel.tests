@@ -242,3 +242,16 @@ test "a cleaning can't be stopped at noon" {
   tab.press("escape")
   expect tab.is_disabled("Stop cleaning, robot 1")
 }
+
+// If it shrank, the second half of a double click could land beside it, and take the focus away.
+test "the button keeps its place and size when a cleaning is stopped" {
+  set_time_limit(120s)
+  tab = open_tab("/")
+  tab.resize(each(1440, 390), 900)
+  tab.click("Clean now, robot 1")
+  play_to(tab, "05:05")
+  tab.focus("Stop cleaning, robot 1")
+  before = tab.bounding_box("Stop cleaning, robot 1")
+  tab.press("enter")
+  expect tab.bounding_box("Clean now, robot 1") == before
+}
