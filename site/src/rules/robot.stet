@@ -20,6 +20,14 @@ pub spec fn plans_are_kept(before: Robot, after: Robot, now: Time) -> Bool {
   }
 }
 
+// No cleaning has been added to the plan, and one has begun only if it was planned and due.
+pub spec fn cleans_only_as_planned(before: Robot, after: Robot, now: Time) -> Bool {
+  was_due = any planned in before.planned_cleanings { planned <= now }
+  goes_on = before.job == after.job and before.since == after.since
+  (after.job != :washing(:cleaning) or goes_on or was_due)
+    and every planned in after.planned_cleanings { before.planned_cleanings.has(planned) }
+}
+
 pub type Robot {
   pub readonly job: Job = :idle,
   pub readonly since: Time,
@@ -46,6 +54,11 @@ pub type Robot {
   // Only the farmer or a full cleaning takes a cleaning off the plan.
   claim every method except [toggle_cleaning, stop_cleaning] {
     plans_are_kept(old self, self, @since)
+  }
+  // It comes to count as cleaned just when it ends a cleaning of 25 unbroken minutes.
+  claim every method {
+    ended_cleaning = old @job == :washing(:cleaning) and @since - old @since >= 25 * minute
+    @has_been_cleaned() == (old @has_been_cleaned() or ended_cleaning)
   }
   // The history is true: each change of job adds the one that ended, and nothing is backdated.
   claim every method {

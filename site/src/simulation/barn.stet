@@ -4,7 +4,7 @@ import ../rules/cow { CowId, Flag, herd_size }
 import ../rules/dairy { Dairy, RobotId, robot_count }
 import ../rules/fetch_list { Entry, Sighting }
 import ../rules/gate { Gate, Verdict }
-import ../rules/robot { Robot, plans_are_kept }
+import ../rules/robot { Robot, cleans_only_as_planned, plans_are_kept }
 import ../rules/units { Time, hour, minute }
 import ./animal { Animal, Outcome }
 import ./farmer { Farmer }
@@ -48,6 +48,12 @@ pub type Barn {
   claim every method except [run_until, toggle_cleaning, stop_cleaning] {
     every id in 0..robot_count {
       plans_are_kept((old @dairy).robots[id], @dairy.robots[id], @now)
+    }
+  }
+  // Only the farmer plans a cleaning, so one that was stopped never starts again by itself.
+  claim every method except [run_until, toggle_cleaning] {
+    every id in 0..robot_count {
+      cleans_only_as_planned((old @dairy).robots[id], @dairy.robots[id], @now)
     }
   }
   // Only a tick moves the clock, so no command cuts a wait or a rinse short.
@@ -177,7 +183,31 @@ pub fn Barn.toggle_cleaning(edit self, robot: RobotId, time: Time) {
   @dairy.toggle_cleaning(robot, time)
 }
 
-pub fn Barn.stop_cleaning(edit self, robot: RobotId) { @dairy.stop_cleaning(robot, @now) }
+pub fn Barn.stop_cleaning(edit self, robot: RobotId) {
+  spec before = old @dairy.robots[robot]
+  spec is_under_way = before.job == :washing(:cleaning) and old @now - before.since < 25 * minute
+  spec is_rinsed = not before.needs_rinse or old @now - before.since >= 5 * minute
+
+  // It ends the cleaning at once, and frees the robot unless a flagged cow's rinse is still owed.
+  claim if is_under_way {
+    @dairy.robots[robot].job == (if is_rinsed { :idle } else { :washing(:rinse) })
+      and @dairy.robots[robot].since == @now
+  } else {
+    @dairy.robots[robot] == before
+  }
+
+  // It cancels the cleanings that are due by now, and no later one.
+  claim every planned: Time {
+    @dairy.robots[robot].planned_cleanings.has(planned)
+      == (before.planned_cleanings.has(planned) and not (is_under_way and planned <= @now))
+  }
+
+  // A stopped cleaning doesn't count, an earlier full one still does, and the other robot goes on.
+  claim @dairy.robots[robot].has_been_cleaned() == before.has_been_cleaned()
+  claim every id in 0..robot_count { id == robot or @dairy.robots[id] == (old @dairy).robots[id] }
+
+  @dairy.stop_cleaning(robot, @now)
+}
 
 pub fn Barn.set_flag(edit self, cow: CowId, flag: Flag?) {
   claim @dairy.cows[cow].flag == flag
