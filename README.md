@@ -108,9 +108,17 @@ These are proved, for every herd and every order of events. Each says where its 
 - **The liters in the tank's warning are the sum of the accepted milkings of the cows that are
   flagged now.** It names just those who gave any, in collar order, and a card's liters are that
   cow's part. The times on her card are only tested.
-- **A planned cleaning goes only when you cancel it,** or when that robot ends a cleaning of 25
-  unbroken minutes at or after its time. Such a cleaning leaves none due, and the robot free. That a
-  due cleaning starts, and can't be canceled, is only tested.
+- **A planned cleaning goes only when you cancel it,** or when, at or after its time, you stop a
+  cleaning of that robot or it ends one of 25 unbroken minutes. A full cleaning leaves none due, and
+  the robot free. That a due cleaning starts, and can't be canceled before then, is only tested.
+- **A stopped cleaning never counts as done, and never starts again by itself.** A robot comes to
+  count as cleaned just when it ends a cleaning of 25 unbroken minutes, and a stop never changes
+  whether it counts. A stop leaves none of its cleanings due, one begins only if it's planned and
+  due, and only you plan one. Adding up the robots for the goal is only tested.
+- **A stop changes nothing on the other robot, and no cleaning that's planned for later.** It ends
+  the cleaning at once, and leaves the robot free, or rinsing if it still owes a rinse. It does
+  nothing to a robot that isn't cleaning. That a cow then steps in, and that a rinse is owed only
+  after a flagged cow, are only tested.
 - **The robot rinses before the next cow.** Between a flagged milking and any later one, that robot
   has washed for at least five unbroken minutes. Each tick and command tells the robots the barn's
   own time.
@@ -189,8 +197,10 @@ one-cow rounds are compared with figures from before there were rounds.
   its cows in the order that you asked for them.
 - If a cow sets off by herself, is turned away and is fetched again, that's a new walk, which takes
   a place of its own, even in the same round.
-- A cleaning waits for the cow in the robot, and counts as her rinse. A wash that a breakdown cuts
-  short starts over after the repair. Leaving a robot uncleaned costs only that goal.
+- A cleaning waits for the cow in the robot, and counts as her rinse once it has run for five
+  minutes. A wash that a breakdown cuts short starts over after the repair. Leaving a robot
+  uncleaned costs only that goal.
+- The Herd table says what a cow is doing in the same words as her card.
 - In a window at least 1,250 pixels wide, a card is a strip along the bottom, under the map. It lies
   over the tabs' panel, which can be scrolled clear of it. In a narrower one it's in the corner.
 - Cows on the map and dots on the chart don't take the focus, so closing their card gives it to the
