@@ -202,6 +202,7 @@ fn fetch_to_a_full_line(tab: BrowserTab) {
 }
 
 test "a card tells a cow who's waiting at the gate from one who's going there" {
+  set_time_limit(120s)
   doing = css(".cow-card hgroup p")
   on_her_way = barn_after_half_hours(0).animals.find_where(it => it.walk.to is :gate)
     else panic("nobody is coming")

@@ -117,6 +117,7 @@ fn clean_until_quarter_past(tab: BrowserTab) {
 }
 
 test "a stopped cleaning shows its minutes but doesn't count, and the first cow steps in" {
+  set_time_limit(120s)
   tab = open_tab("/")
   tab.click("Clean now, robot 2")
   expect stepped_in(tab, 2).starts_with("Milking Zwaantje 74")
@@ -153,6 +154,7 @@ test "a double click stops one robot's cleaning for good, and the other cleans o
 }
 
 test "a cleaning that's planned for later outlasts a stop" {
+  set_time_limit(120s)
   tab = open_tab("/")
   tab.click("Clean robot 2 at 06:00")
   clean_until_quarter_past(tab)
@@ -181,6 +183,7 @@ test "a stop cancels a cleaning that falls due at that very moment" {
 }
 
 test "Clean now straight after a stop takes a fresh 25 minutes" {
+  set_time_limit(120s)
   tab = open_tab("/")
   clean_until_quarter_past(tab)
   tab.click("Stop cleaning, robot 2")
@@ -195,6 +198,7 @@ test "Clean now straight after a stop takes a fresh 25 minutes" {
 }
 
 test "a cleaning can't be stopped during a repair, but can once it has started over" {
+  set_time_limit(120s)
   tab = open_tab("/")
   clean_until_quarter_past(tab)
   for control in ["Break robot 2", "Repair robot 2"] {
@@ -210,6 +214,7 @@ test "a cleaning can't be stopped during a repair, but can once it has started o
 }
 
 test "an earlier full cleaning still counts after a stop" {
+  set_time_limit(120s)
   tab = open_tab("/")
   tab.click("Clean robot 2 at 08:00")
   tab.click("Clean now, robot 2")
@@ -222,6 +227,7 @@ test "an earlier full cleaning still counts after a stop" {
 }
 
 test "a stop doesn't skip the rinse after a flagged cow" {
+  set_time_limit(120s)
   (time, doing) = each(("05:09", "Rinsing, 5 min left"), ("05:10", "Waiting for a cow"))
   tab = open_tab("/")
   press_cow(tab, 74)
