@@ -96,85 +96,98 @@ her card, except in the noon report.
 
 ## The rules, and how they're checked
 
-These are proved, for every herd and every order of events. Each says where its proof stops.
+These are proved, for every herd and every order of events. Each says where its proof stops, and
+three gaps apply to them all:
+
+- The proofs are about the simulation. What the page shows, and what each control does, are only
+  tested, except for the yes before a flag is cleared.
+- The clock moves in ticks of ten seconds. Most proofs cover each tick and each command of yours.
+  That running the clock (`Barn.run_until`) does nothing but repeat ticks is only tested.
+- No proof covers a call that panics, or says that any cow is ever milked.
+
+### Milk
 
 - **Flagged milk never reaches the tank.** If a cow is flagged at any moment of her milking, all of
   that milking goes to the drain, even if the flag is cleared or the robot breaks first. The
   simulation never changes a flag by itself.
-- **A flag is cleared only after you've said yes for that cow.** Nothing on the page can clear one
-  without asking about her and getting a yes, and no other cow's flag changes with hers. The
-  question's wording is only tested. So is that the yes belongs to this morning: the question blocks
-  the rest of the page. Starting over would also withdraw it, which no test can reach.
+- **A flag is cleared only after you've said yes for that cow,** and no other cow's flag changes
+  with hers. The question's wording is only tested, and so is that you can't start the morning over
+  while it's open.
+- **The tank's total is the sum of the accepted milkings,** and the tank and the drain together hold
+  all the milk in the log. No command but breaking a robot changes any of the three, and no milking
+  is ever taken out of the log, or changed there.
 - **The liters in the tank's warning are the sum of the accepted milkings of the cows that are
   flagged now.** It names just those who gave any, in collar order, and a card's liters are that
   cow's part. The times on her card are only tested.
-- **A planned cleaning goes only when you cancel it,** or when, at or after its time, you stop a
-  cleaning of that robot or it ends one of 25 unbroken minutes. A full cleaning leaves none due, and
-  the robot free. That a due cleaning starts, and can't be canceled before then, is only tested.
-- **A stopped cleaning never counts as done, and never starts again by itself.** A robot comes to
-  count as cleaned just when it ends a cleaning of 25 unbroken minutes, and a stop never changes
-  whether it counts. A stop leaves none of its cleanings due, one begins only if it's planned and
-  due, and only you plan one. Adding up the robots for the goal is only tested.
-- **A stop changes nothing on the other robot, and no cleaning that's planned for later.** It ends
-  the cleaning at once, and leaves the robot free, or rinsing if it still owes a rinse. It does
-  nothing to a robot that isn't cleaning. That a cow then steps in, and that a rinse is owed only
-  after a flagged cow, are only tested.
-- **The robot rinses before the next cow.** Between a flagged milking and any later one, that robot
-  has washed for at least five unbroken minutes. Each tick and command tells the robots the barn's
-  own time.
-- **A cow whose milking failed partway is readmitted without the wait.** A kick or a breakdown that
-  ends a milking early marks her as unfinished until one succeeds. The gate then admits her under
-  any settings, and she joins the line unless all twelve places are taken. That she walks back to
-  the gate is only tested.
-- **No other cow skips the wait.** Once the herd has been made up, only the end of her own milking
-  can mark a cow as unfinished, or change when she was last milked.
-- **The gate admits any other cow** once she has waited the shortest wait, if she's expected to give
-  enough or has waited the longest wait. No tick of the simulation, and no command of yours, lets a
-  cow that it refuses in from the barn, and only you change its settings. Working out her expected
-  yield is only tested.
-- **The tank's total is the sum of the accepted milkings,** and the tank and the drain together hold
-  all the milk in the log. Flagging, repairing, planning a cleaning, fetching and setting the gate
-  leave all three alone. No milking is ever taken out of the log, or changed there.
 - **Each milking is logged just once,** with its cow, robot, time and flag, and all the milk that
   was drawn. That's none before the cups are on, all she has if she's milked out, and never more.
-  A working robot stops only when she's milked out or kicks. How much she has, and the amount in
-  between, are only tested.
-- **Only a timid cow loses her place in the line,** and never one that you fetched. After any tick
-  or command, every other cow is still in the line or has gone into a robot. Letting the first cow
-  in keeps the rest in order. Where a newcomer stands is only tested.
+  A working robot stops only when she's milked out or kicks. How much she has, and how much a
+  failed milking draws, are only tested.
+
+### Rinsing and cleaning
+
+- **The robot rinses before the next cow.** Between a flagged milking and any later one, that robot
+  has washed for at least five unbroken minutes. That it rinses only after a flagged cow is only
+  tested.
+- **A planned cleaning stays planned until you cancel it, or it's due and a cleaning of that robot
+  is finished or stopped.** A finished one has run for 25 unbroken minutes, and leaves none due.
+  It's only tested that a due cleaning starts, that it can't be canceled while it waits, and that it
+  ends and frees the robot when its 25 minutes are up.
+- **A stopped cleaning never counts as done, and never starts again by itself.** Only 25 unbroken
+  minutes make a robot count as cleaned, and a stop never undoes that. A stop leaves none of its
+  cleanings due, one begins only if it's planned and due, and only you plan one. Adding up the
+  robots for the goal is only tested.
+- **A stop changes nothing on the other robot, and no cleaning that's planned for later.** It ends
+  the cleaning at once, and leaves the robot free, or rinsing if it still owes a rinse. It does
+  nothing to a robot that isn't cleaning. That a cow then steps in is only tested.
+
+### The gate and the line
+
+- **A cow whose milking failed partway is readmitted without the wait.** A kick or a breakdown that
+  ends a milking early marks her as unfinished until one succeeds. The gate then admits her under
+  any settings, and she joins the line unless all twelve places are taken. That she comes back and
+  tries the gate is only tested.
+- **No other cow skips the wait.** Only the end of her own milking can mark a cow as unfinished, or
+  change when she was last milked.
+- **The gate admits any other cow** once she has waited the shortest wait, if she's expected to give
+  enough or has waited the longest wait. A cow that it refuses never gets in, and only you change
+  its settings. Working out her expected yield is only tested.
+- **Only a timid cow is ever pushed out of the line,** and never one that you fetched. Every other
+  cow stays in it until she goes into a robot. The order of the line, and so whose turn is next, is
+  only tested.
+- **The line's warning has just the cows who have stood there for 60 minutes or more,** each with
+  the time since the gate let her in. Their order and the broken robots are only tested.
+
+### Fetching
+
+- **The fetch list has exactly the cows who are unfinished, overdue or were pushed out,** if the
+  gate would admit them, and they aren't being fetched, on their way to it or past it. Each is named
+  once, with a true reason, the unfinished first and then by urgency. Working out her urgency, where
+  she is and how often she was pushed is only tested.
+- **A due time follows from her habit and her last visit,** as the table above says. Her habit never
+  changes, and no command but breaking a robot moves a due time. A failure, a push, a refusal or a
+  full line counts as her last visit only if it's in the barn's news. It's only tested that every
+  visit is counted, that one counted as a full milking was one, and who's marked "Won't come soon".
 - **A round has one to four cows, and no cow is got up while an earlier round is unfinished.** Which
   round a cow joins, the order within it, and that you ever reach her, are only tested.
-- **A cow that you've got up is never sent away from a full line,** wherever you are. The gate does
-  nothing with her while all twelve places are taken. Unless it would refuse her, she counts as
-  being brought until she's in a robot, or in line as a fetched cow, who can't be pushed out. That
-  she keeps heading for the gate meanwhile, and who goes in first, are only tested.
-- **A due time follows from her habit and her last visit,** as the table above says. Her habit never
-  changes, and no command but a breakdown moves a due time. Her last visit gives way only to one
-  that ends at that moment, and if that's a failure, a push, a refusal or a full line, the news says
-  the same. That no visit is missed, that one recorded as a full milking was one, and who's marked,
-  are only tested.
-- **The line's warning has just the cows who have stood there for 60 minutes,** each with the time
-  since the gate let her in. Their order and the broken robots are only tested.
-- **The fetch list has exactly** the available cows that the gate would admit and that are
-  unfinished, overdue or were pushed out. Each is named once, with a true reason, the unfinished
-  first and then by urgency. The formula for urgency, who's available, and the count of pushes are
-  only tested.
-- **A walk gains time only if she was milked out after it,** and the gain is counted from the end of
-  a full milking of hers. That it's her first one, that a good walk does get its credit, and when
-  she would have been milked out without it, are only tested.
+- **A cow that you've got up is never sent away from a full line,** wherever you are. Unless the
+  gate would refuse her, her walk ends only with a place in the line, from which she can't be
+  pushed. That she keeps heading for the gate meanwhile, and who goes in first, are only tested.
+- **A walk gains time only if she was milked out after you asked for it,** and the gain is counted
+  from the end of such a milking. The rest of the verdict is only tested: that your walk brought her
+  to that milking, when she would have been milked without it, and whether it was worth it.
 
-The claims about a tick leave out `Barn.run_until`, the loop that repeats it. That it does nothing
-else is only tested. No claim covers a call that panics, or says that any cow is ever milked.
+### The rest
 
 These are checked at run time: a milking starts only in an idle robot, for a cow who isn't in the
 other one, and no negative amount of milk is shown.
 
 Everything else is only tested: the cows' behavior, that no cow is in two places, the farmer's
-trips, repairs, the shut-out cows, the goals, what each control does, where the focus goes, and what
-the page shows. One test follows the milk through the pipes with a model of its own, over random
-steps. Another plays random commands on random herds, and compares the fetch list, the due times and
-the long waits with plain versions. A third does that for the rounds, tick by tick. Two mornings of
-one-cow rounds are compared with figures from before there were rounds.
+trips, repairs, the shut-out cows, the goals, and where the focus goes. One test follows the milk
+through the pipes with a model of its own, over random steps. Another plays random commands on
+random herds, and compares the fetch list, the due times and the long waits with plain versions. A
+third does that for the rounds, tick by tick. Two mornings of one-cow rounds are compared with
+figures from before there were rounds.
 
 ## Choices where the brief is silent
 
