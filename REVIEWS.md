@@ -44,3 +44,43 @@ though tests caught each. README.md now says that those parts are only tested.
 - A cleaning never ends by itself.
 - A cow who comes by herself goes to the front of the line, so everyone else moves back.
 - A walk that the gate refused is credited with her next milking.
+
+## 2027-01-08, a second look, at ac9c501
+
+**No bug was found.** This review looked where the one above didn't, again only in Chromium.
+
+### What was tried
+
+- **Touch and other screens.** Taps and double taps on an emulated phone, on the cows, the fetch
+  list, the walks, the card, the robots' buttons and the report. Dark mode, and pictures at 1280 by
+  620, 1100 by 700, 844 by 390 and 320 by 568.
+- **The walks' verdicts.** On 40 herds, 1,449 walks were each compared with the same morning really
+  played without that walk. With working robots, every time that could be seen by noon agreed.
+- **The largest mornings.** With 102 cows fetched at once, no press took over 0.1 s, and the clock
+  kept up at 600×. With all 120 flagged at 11:30, the warning's liters were the tank's, and the tank
+  got no more.
+- **The released build.** A morning left alone, whether skipped or played, matched the report's
+  morning in bed. A page that stalled for five seconds at 600× didn't leap ahead.
+- **The keyboard and the tables.** A held Enter on Break, Skip, Fetch and Start over counted once.
+  The focus found its way back from a card after a zoom, a renumbered round and a log that had moved
+  on. The Herd table was searched at 600×, and the morning started over from the log's last page.
+
+### For the owner to decide
+
+Each is on the first herd.
+
+1. **Should a walk count against you if she set off by herself and was never milked?** At 05:00,
+   break both robots, press "Fetch a round", fetch Marijke 13 from the whole list, and skip to noon.
+   None of the five is milked. Round 1's cows count neither way, but Marijke's walk is "Not worth
+   it", though her round never began, and the goal says "0 of 1 worth the walk". README.md says that
+   a walk counts neither way if her milking "hasn't ended by noon", and gives no exception. Counting
+   it looks deliberate, so either the count or that sentence should change.
+2. **Should a walk be judged as if a broken robot had been repaired?** Break robot 1 at 05:00, leave
+   it, and fetch Antje 112 at 06:00. She's milked out at 06:16, and the page says "Milked 1 h 29
+   sooner" and "Not worth it". Without the walk she's milked out at 08:41, so it really gained 2 h 25.
+   Over 40 herds, at least 49 of 364 such walks lost their credit this way. README.md gives the rule,
+   but the page doesn't mention it.
+3. **Should a double click on the timeline's + count as one press?** It plans the cleaning and
+   cancels it again, as a double tap does. This goes with question 3 above.
+4. **May a card cover the clock's buttons on a phone held sideways?** At 844 by 390, with the page
+   at its top, "Skip 30 min" can't be reached until the card is closed or the page is scrolled.
