@@ -1,6 +1,7 @@
 import widgets/dialog
 import widgets/tooltips
 import ./morning
+import ./presses
 import ./simulation/barn { Barn }
 import ./views/barn_map { BarnMap }
 import ./views/cow_card { CowCard }
@@ -16,6 +17,15 @@ import ./views/trips_panel { TripsPanel }
 claim before Barn.set_flag(_, cow, flag) {
   flag is not none or morning.agrees_to_clear_flag(cow) returned true
 }
+
+// Whichever button gives one of these orders, the second half of a double click or tap doesn't.
+claim before Barn.fetch(_, _) { presses.is_separate returned true }
+claim before Barn.fetch_round(_) { presses.is_separate returned true }
+claim before Barn.call_off(_, _) { presses.is_separate returned true }
+claim before Barn.toggle_cleaning(_, _, _) { presses.is_separate returned true }
+claim before Barn.stop_cleaning(_, _) { presses.is_separate returned true }
+claim before Barn.break_robot(_, _) { presses.is_separate returned true }
+claim before Barn.repair_robot(_, _) { presses.is_separate returned true }
 
 view Page() {
   <div class="console" on.keydown.escape={morning.close_card()}>

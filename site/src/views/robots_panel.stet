@@ -1,5 +1,6 @@
 // Each robot's state and controls, and a timeline of its morning on which to plan cleanings.
 import ../morning
+import ../presses
 import ../rules/dairy { RobotId, robot_count }
 import ../rules/job { Spell }
 import ../rules/robot { Robot }
@@ -71,7 +72,7 @@ view Buttons(id: RobotId) {
     disabled={@is_over or @robot.is_cleaning_next(@now)}
     on.click={
       // Otherwise a double click would stop a cleaning and start another.
-      if event.click_count > 1 { return }
+      if not presses.is_separate(event) { return }
       if @can_stop { morning.stop_cleaning(id) } else { morning.toggle_cleaning(id, @now) }
     }
   >
@@ -84,7 +85,7 @@ view Buttons(id: RobotId) {
     disabled={@is_over}
     on.click={
       // Otherwise a double click would break the robot and repair it.
-      if event.click_count > 1 { return }
+      if not presses.is_separate(event) { return }
       if @is_broken { morning.repair_robot(id) } else { morning.break_robot(id) }
     }
   >
