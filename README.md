@@ -25,6 +25,10 @@ your walks worthwhile, and at most two hours on foot.
 - Under **Gate settings**, move the limits and see who would be admitted.
 - **Herd** and **Milk log** list every cow and every milking.
 
+A double click or double tap counts as one press on every button that fetches, calls off, plans,
+cancels, starts or stops a cleaning, breaks or repairs. On Play, "Skip 30 min" and the rest, each
+half counts.
+
 At noon, a report compares your morning with the same one left alone. Nothing is saved, so a reload
 starts again with the first herd. The cows' habits and yields are made up to be plausible.
 
@@ -213,6 +217,8 @@ figures from before there were rounds.
 - A cleaning waits for the cow in the robot, and counts as her rinse once it has run for five
   minutes. A wash that a breakdown cuts short starts over after the repair. Leaving a robot
   uncleaned costs only that goal.
+- A double click is whatever the browser counts as one. So is a double tap, but two taps within
+  0.4 seconds and 20 pixels always make one. Each press of a key counts, however quick.
 - The Herd table says what a cow is doing in the same words as her card.
 - In a window at least 1,250 pixels wide, a card is a strip along the bottom, under the map. It lies
   over the tabs' panel, which can be scrolled clear of it. In a narrower one it's in the corner.
@@ -229,6 +235,8 @@ figures from before there were rounds.
 - site/src/simulation moves the cows and the farmer. Its `Barn` holds the dairy, and is the page's
   only way to change it. Neither folder has any vars or views.
 - site/src/morning.stet has the page's state, and site/src/views draws it.
+- site/src/presses.stet tells a press from the rest of a double one. A handler has to ask it before
+  it gives an order, or the claims in site/src/app.stet aren't proved.
 - site/src/focus.stet finds the way back to a card's opener. A list of names needs an `id` and a
   `tabindex`, to get the focus when that name has gone.
 

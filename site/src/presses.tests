@@ -1,5 +1,5 @@
 import test_tabs { BrowserTab, css, open_tab, wait }
-import ./helpers { play_to, press_cow, rounds_shown }
+import ./helpers { press_cow, rounds_shown }
 
 with test_tabs
 
@@ -8,11 +8,19 @@ type Pointer = mouse | finger
 fn press_double(tab: BrowserTab, target: Str, pointer: Pointer) {
   match pointer {
     :mouse => tab.double_click(target)
-    :finger => {
-      tab.tap(target)
-      wait(150ms)
-      tab.tap(target)
-    }
+    :finger => double_tap(tab, target)
+  }
+}
+
+// Both taps land on the same spot of the screen, whatever the first has put there.
+fn double_tap(tab: BrowserTab, target: Str) {
+  tab.hover(target)  // This scrolls it into view.
+  spot = tab.bounding_box(target)
+  for _ in 0..2 {
+    body = tab.bounding_box(css("body"))
+    tab.finger_down(css("body"), spot.x + 10.0 - body.x, spot.y + 10.0 - body.y)
+    tab.finger_up()
+    wait(150ms)
   }
 }
 
@@ -56,38 +64,72 @@ const order_buttons: List<Text> = [
   ".robot[data-number='2'] .clean",
   ".robot[data-number='1'] header button:last-of-type",
   ".robot[data-number='2'] header button:last-of-type",
-  "[aria-label='Clean robot 1 at 05:30']",
   "[aria-label='Clean robot 1 at 06:00']",
+  "[aria-label='Clean robot 1 at 06:30']",
 ]
 
 // Robot 1 is cleaning and robot 2 is broken, so that those buttons give every order there is.
 fn open_busy_morning() -> BrowserTab {
   tab = open_tab("/")
-  for button in ["Clean now, robot 1", "Clean robot 1 at 06:00", "Break robot 2"] {
+  tab.set_frame_rate(4)
+  for button in [
+    "Break robot 1",
+    "Repair robot 1",
+    "Clean now, robot 1",
+    "Clean robot 1 at 06:30",
+    "Break robot 2",
+    "Skip 30 min",
+    "Fetch Ymkje 73",
+    "Fetch Tetje 19",
+  ] {
     tab.press_in(button, "enter")
   }
 
-  play_to(tab, "05:05")
-  for name in ["Ymkje 73", "Tetje 19"] { tab.press_in("Fetch {name}", "enter") }
+  expect tab.is_visible("Stop cleaning, robot 1")
   press_cow(tab, 96)
-  wait(1s)
+  wait(500ms)
   tab
-}
-
-fn screen_after_one_press(button: Str) -> Text {
-  tab = open_busy_morning()
-  tab.press_in(button, "enter")
-  screen = tab.screen()
-  tab.close()
-  screen
 }
 
 test "on every button that gives an order, a double press does just what one press does" {
   set_time_limit(120s)
-  button = css(order_buttons[each(0..order_buttons.size)])
-  expected = screen_after_one_press(button)
-  tab = open_busy_morning()
-  expect tab.screen() != expected
-  press_double(tab, button, each(Pointer.mouse, Pointer.finger))
-  expect tab.screen() == expected
+  (button, all) = (css(order_buttons[each(0..order_buttons.size)]), css("main"))
+  once = open_busy_morning()
+  before = once.texts(all)
+  once.press_in(button, "enter")
+  expected = once.texts(all)
+  once.close()
+  expect expected != before
+
+  twice = open_busy_morning()
+  press_double(twice, button, each(Pointer.mouse, Pointer.finger))
+  expect twice.texts(all) == expected
+}
+
+test "two separate presses count as two, by mouse, finger or key" {
+  set_time_limit(120s)
+  way = each("click", "tap", "enter", "space")
+  (slot, breaker) = ("Clean robot 1 at 05:30", css(".robot[data-number='1'] header > :last-child"))
+  tab = open_tab("/")
+  for button in ["Fetch a round", "Fetch a round", slot, slot, breaker, breaker] {
+    if way == "click" {
+      tab.click(button)
+    } else if way == "tap" {
+      tab.tap(button)
+      wait(400ms)
+    } else {
+      tab.press_in(button, way)
+    }
+  }
+
+  expect rounds_shown(tab).size == 2 and tab.texts(slot) == ["+"]
+  expect tab.texts(css(".doing"))[0] == "In repair, 20 min left"
+}
+
+test "quick taps on different buttons all count" {
+  slots = ["1 at 05:30", "1 at 06:00", "2 at 06:00"].map(it => "Clean robot {it}")
+  tab = open_tab("/")
+  tab.resize(1280, 1400)  // Scrolling could bring the next button under the last tap.
+  for slot in slots { tab.tap(slot) }
+  expect slots.all(slot => tab.texts(slot) == ["✓"])
 }

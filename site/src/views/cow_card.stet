@@ -1,6 +1,7 @@
 // The card for the selected cow. It isn't modal, so she can be watched on the map while it's open.
 import icons { Icon }
 import ../morning
+import ../presses
 import ../rules/cow { CowId, Flag }
 import ../rules/units { clock_text, liters_text, span_text }
 import ./figures { CowFigure }
@@ -44,7 +45,10 @@ pub view CowCard(id: CowId) {
     </div>
     <footer>
       <FlagPicker id={id}/>
-      <button disabled={not morning.barn.can_fetch(id)} on.click={morning.fetch(id)}>
+      <button
+        disabled={not morning.barn.can_fetch(id)}
+        on.click={if presses.is_separate(event) { morning.fetch(id) }}
+      >
         if morning.barn.farmer.is_fetching(id) { "Being fetched" } else { "Fetch her" }
       </button>
     </footer>

@@ -1,5 +1,6 @@
 // The ranked list of cows to fetch, and warnings about those that fetching can't help.
 import ../morning
+import ../presses
 import ../rules/fetch_list { Entry }
 import ../rules/units { liters_text, span_text }
 import ../simulation/waits { Wait }
@@ -24,7 +25,7 @@ pub view FetchPanel() {
       <button
         class="small"
         disabled={morning.barn.is_over() or morning.barn.marked_cows().is_empty()}
-        on.click={morning.fetch_round()}
+        on.click={if presses.is_separate(event) { morning.fetch_round() }}
       >
         "Fetch a round"
       </button>
@@ -111,7 +112,7 @@ view Row(rank: Int, entry: Entry) {
       class="small"
       aria-label="Fetch {@cow.name}"
       disabled={not morning.barn.can_fetch(entry.cow)}
-      on.click={morning.fetch(entry.cow)}
+      on.click={if presses.is_separate(event) { morning.fetch(entry.cow) }}
     >
       "Fetch"
     </button>

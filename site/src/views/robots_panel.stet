@@ -71,7 +71,6 @@ view Buttons(id: RobotId) {
     aria-label="{@cleaning_label}, robot {id + 1}"
     disabled={@is_over or @robot.is_cleaning_next(@now)}
     on.click={
-      // Otherwise a double click would stop a cleaning and start another.
       if not presses.is_separate(event) { return }
       if @can_stop { morning.stop_cleaning(id) } else { morning.toggle_cleaning(id, @now) }
     }
@@ -84,7 +83,6 @@ view Buttons(id: RobotId) {
     aria-label="{@verb} robot {id + 1}"
     disabled={@is_over}
     on.click={
-      // Otherwise a double click would break the robot and repair it.
       if not presses.is_separate(event) { return }
       if @is_broken { morning.repair_robot(id) } else { morning.break_robot(id) }
     }
@@ -120,7 +118,7 @@ view Timeline(id: RobotId, spells: [Spell]) {
           aria-pressed={@planned.has(time)}
           data-tip="Cleaning at {clock_text(time)}"
           disabled={time <= morning.barn.now}
-          on.click={morning.toggle_cleaning(id, time)}
+          on.click={if presses.is_separate(event) { morning.toggle_cleaning(id, time) }}
         >
           if @planned.has(time) { "✓" } else { "+" }
         </button>

@@ -1,5 +1,6 @@
 // The farmer's rounds, newest first, and whether each cow turned out to be worth the walk.
 import ../morning
+import ../presses
 import ../rules/cow { CowId }
 import ../rules/units { span_text }
 import ../simulation/hindsight { Lesson, lesson_of }
@@ -47,7 +48,7 @@ view Row(trip: Trip) {
       <button
         class="small ghost"
         aria-label="Call off {@name}"
-        on.click={morning.call_off(trip.cow)}
+        on.click={if presses.is_separate(event) { morning.call_off(trip.cow) }}
       >
         "Call off"
       </button>
