@@ -313,3 +313,49 @@ test "Escape leaves the focus alone when no card is open" {
   tab.press_in("Play", "escape")
   expect tab.is_focused("Play")
 }
+
+// Her flag puts a warning on the card, which makes it taller.
+fn open_flagged_card(tab: BrowserTab) {
+  press_cow(tab, 113)
+  tab.type("Her milk", "Discard: mastitis")
+}
+
+fn expect_clock_uncovered(tab: BrowserTab) {
+  card = tab.bounding_box(css(".cow-card"))
+  controls = tab.bounding_boxes(css(".clock, .controls button"))
+  expect controls.size == 7 and controls.all(it => it.y >= 0.0 and not it.overlaps(card))
+}
+
+// Turns the wheel over the page, or over the card.
+fn scroll(tab: BrowserTab, over: Str, pixels: F64) {
+  tab.scroll_by(css(over), 0.0, pixels)
+  wait(250ms)
+}
+
+fn is_in_card(tab: BrowserTab, target: Str) -> Bool {
+  (card, part) = (tab.bounding_box(css(".cow-card")), tab.bounding_box(target))
+  card.y <= part.y and part.y + part.height <= card.y + card.height
+}
+
+test "on a phone, a card leaves the clock and its buttons clear, and all of it can be reached" {
+  set_time_limit(120s)
+  (width, height) = each((844, 390), (667, 375), (320, 568))
+  tab = open_tab("/")
+  open_flagged_card(tab)
+  tab.resize(width, height)
+  expect tab.bounding_box(css("body")).y == 0.0
+  expect_clock_uncovered(tab)
+  scroll(tab, ".clock", 400.0)
+  expect tab.bounding_box(css("body")).y == -400.0
+  expect_clock_uncovered(tab)
+
+  scroll(tab, ".cow-card", 400.0)
+  expect tab.texts(css(".share-warning")) == ["The tank holds 13.3 L of her milk, from 04:13."]
+  expect is_in_card(tab, css(".share-warning")) and is_in_card(tab, "Her milk")
+  tab.click("Skip 30 min")
+  expect tab.texts(css(".clock")) == ["05:30"]
+  scroll(tab, ".cow-card", -400.0)
+  expect is_in_card(tab, "Close")
+  tab.click("Close")
+  expect tab.count(css(".cow-card")) == 0
+}
