@@ -1,4 +1,4 @@
-import test_tabs { BrowserTab, css, open_tab, role, wait }
+import test_tabs { BrowserTab, css, open_blank_tab, open_tab, role, wait }
 import ../helpers { barn_after_half_hours, clear_flag, deciliters_in, press_cow, skip_half_hours }
 
 with test_tabs
@@ -358,4 +358,33 @@ test "on a phone, a card leaves the clock and its buttons clear, and all of it c
   expect is_in_card(tab, "Close")
   tab.click("Close")
   expect tab.count(css(".cow-card")) == 0
+}
+
+// The top bar wraps differently with the width, with a finger's larger buttons, and with the longer
+// label that it has at noon. The widths include both sides of each change in the layout.
+test "in the lowest window of any width, a card is inside it and clear of the clock" {
+  set_time_limit(120s)
+  tab = open_blank_tab()
+  if each(false, true) { tab.add_touch_screen() }
+  tab.visit("/")
+  tab.set_frame_rate(4)
+  open_flagged_card(tab)
+  if each(false, true) {
+    skip_half_hours(tab, 14)
+    tab.click("Look around")
+  }
+
+  for width in [320, 345, 375, 430, 520, 600, 601, 666, 667, 800, 999, 1000, 1249, 1250, 1920] {
+    height = if width < 667 { 568 } else { 375 }
+    tab.resize(width, height)
+    for pixels in [-9000.0, 40.0, 9000.0] {
+      scroll(tab, ".clock", pixels)
+      expect_clock_uncovered(tab)
+    }
+
+    card = tab.bounding_box(css(".cow-card"))
+    expect card.height >= 100.0 and card.y + card.height <= F64(height)
+    expect card.x >= 0.0 and card.x + card.width <= F64(width)
+    expect not tab.overflows_horizontally(css(".cow-card"))
+  }
 }
