@@ -21,6 +21,8 @@ your walks worthwhile, and at most two hours on foot.
   many as fit in the round that the first of them joins.
 - **Press any cow** or her name to see her record, fetch her, or flag her milk to be discarded.
   Closing her card gives the focus back to that name, or if it has gone, to its list or table.
+  In any window of at least 320 by 568 or 667 by 375, the card stays clear of the clock and its
+  buttons, and scrolls inside if it has to.
 - Under **Robots**, plan cleanings on the timeline, stop one, and break or repair a robot.
 - Under **Gate settings**, move the limits and see who would be admitted.
 - **Herd** and **Milk log** list every cow and every milking.

@@ -6,7 +6,10 @@
   inset: auto max(1rem, 50vw - 805px) 1rem auto;
   z-index: 10;
   width: min(25rem, 100vw - 2rem);
-  max-height: calc(100dvh - 2rem);
+  /* This leaves room for the title and the controls, however they wrap, and for the gaps round them
+     and under the card. The first line is for a browser that can't measure them. */
+  max-height: calc(100dvh - 16rem);
+  max-height: calc(100dvh - anchor-size(--title height) - anchor-size(--controls height) - 2.5rem);
   overflow-y: auto;
   border: 2px solid var(--primary);
   box-shadow: 0 10px 40px rgb(0 0 0 / 0.3);

@@ -6,6 +6,10 @@ header {
   background: var(--paper);
 }
 
+/* A cow's card measures these, to stay below them. */
+hgroup { anchor-name: --title }
+.controls { anchor-name: --controls }
+
 h1 { font-size: 1.7rem; line-height: 1.1; color: var(--primary-text) }
 hgroup p { margin: 0; font-size: 0.85rem; color: var(--muted-foreground) }
 .clock { font-size: 2rem; font-weight: 700; font-variant-numeric: tabular-nums; margin-right: 0.4rem }
