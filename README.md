@@ -62,12 +62,26 @@ come soon". It's a forecast, and she may come sooner or later.
 - Each cow is judged as a walk of her own. The goal for time on foot goes by whole minutes, so
   2 h 00 meets it, and it never stops you fetching.
 
+## How a walk is judged
+
+- **If she sets off by herself before you get there, the walk counts against you at once,** whatever
+  happens to her later. So does a walk that the gate refuses.
+- Any other walk counts neither way if her milking fails, or hasn't ended by noon.
+- The copy of the morning that judges a walk looks ten hours ahead, and repairs any broken robot at
+  once. It knows nothing of what you do afterward, so **if the robot stays broken, the real gain can
+  be larger** than the page says.
+- If a robot was broken when you asked, with its repair not begun, her row adds "Judged as if robot 1
+  had been repaired when you asked", or "both robots". That line comes once the row says how much
+  sooner she was milked, or "no sooner", and it stays whatever you repair later.
+
 ## Stopping a cleaning
 
 - While a robot is cleaning, its **Clean now** button reads **Stop cleaning**. That asks nothing, and
   ends the cleaning at once. The robot takes the first cow in line as soon as the clock moves.
 - **The rinse after a flagged cow still comes first.** If the robot hasn't washed for five unbroken
   minutes since she left, it does a whole rinse before the next cow. That can't be stopped.
+- While a stop would bring that rinse, and only then, the robot's line ends " · stopping now means a
+  rinse". At noon nothing can be stopped, so there's no warning.
 - Stopping cancels every cleaning of that robot that's due by then, that moment included, so it never
   starts again by itself. Later ones stay, and the other robot is left alone.
 - The minutes spent show as cleaning, but a stopped cleaning never counts toward the goal, and two
@@ -84,7 +98,7 @@ The brief left seven questions open, and the owner has settled them.
    Failed ones count, but not those that gave nothing or went to the drain. A warning by the totals
    names all such cows in collar order, with their liters together, and the noon report repeats it.
 2. **A timid half-milked cow can be pushed out,** unless you fetched her. The gate still readmits
-   her.
+   her, but if she comes by herself and finds all twelve places taken, she's sent away.
 3. **A cow never gives up in line, but a long wait is shown.** From 60 minutes after the gate last
    let her in, and until she leaves the line, a warning under the fetch list names her with that
    wait. It also names any broken robot. She stays off the fetch list.
@@ -226,9 +240,6 @@ figures from before there were rounds.
   over the tabs' panel, which can be scrolled clear of it. In a narrower one it's in the corner.
 - Cows on the map and dots on the chart don't take the focus, so closing their card gives it to the
   map or the chart. If a whole list or table has gone, its panel gets it.
-- A walk counts neither way if her milking fails, or hasn't ended by noon.
-- The copy of the morning that judges a walk looks ten hours ahead, and repairs any broken robot at
-  once. It knows nothing of what you do afterward.
 
 ## The code
 
