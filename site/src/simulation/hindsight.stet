@@ -25,6 +25,20 @@ pub fn lesson_of(trip: Trip, log: [Milking]) -> Lesson {
     }
   }
 
+  // If she set off by herself or was refused, it counts against you, whatever the log holds.
+  claim if trip.stage is :came_herself | :refused {
+    result.was_wasted() and not result.was_worth_it()
+  }
+
+  // Any other walk counts neither way until she has been milked out.
+  spec is_milked_out = any milking in log {
+    milking.cow == trip.cow and milking.is_complete and milking.ended > trip.asked_at
+  }
+
+  claim if trip.stage is not :came_herself | :refused and not is_milked_out {
+    not result.was_wasted() and not result.was_worth_it()
+  }
+
   match trip.stage {
     :finding | :driving => return :not_milked_yet
     :refused => return :refused

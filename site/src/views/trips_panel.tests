@@ -129,3 +129,21 @@ test "the gate judges each cow of a round, and one that it refuses is due anew" 
   press_cow(tab, 19)
   expect tab.texts(css(".cow-card .due")) == ["at 07:06"]
 }
+
+test "of five cows who are never milked, just the one who set off by herself counts"
+    with test_tabs {
+  rows = css(".trips ol li")
+  marijke = "Marijke 13 She set off before you got there Not worth it"
+  others = ["Neeltje 51", "Ymkje 73", "Tetje 19", "Bertha 39"]
+  tab = open_tab("/")
+  for button in ["Break robot 1", "Break robot 2", "Fetch a round", "Fetch Marijke 13"] {
+    tab.press_in(button, "enter")
+  }
+
+  skip_half_hours(tab, 1)
+  expect tab.texts(rows)[0] == marijke and tab.is_visible("0 of 1 worth the walk")
+  skip_half_hours(tab, 13)
+  tab.click("Look around")
+  expect tab.texts(rows) == [marijke] + others.map(name => "{name} Not milked by noon")
+  expect tab.is_visible("0 of 1 worth the walk")
+}
