@@ -250,7 +250,21 @@ pub fn Barn.can_fetch(self, cow: CowId) -> Bool {
 
 pub fn Barn.fetch(edit self, cow: CowId) {
   if not @can_fetch(cow) { return }
-  @farmer.add_trip(Trip { cow, asked_at: @now, milked_if_left: @milked_if_left(cow) })
+  broken = @broken_robots()
+  milked_if_left = @milked_if_left(cow, broken)
+  @farmer.add_trip(Trip { cow, asked_at: @now, milked_if_left, supposed_repairs: broken })
+}
+
+// A robot whose repair has begun isn't one of them.
+fn Barn.broken_robots(self) -> List<RobotId> {
+  claim every id: RobotId { result.has(id) == (@dairy.robots[id].job is :broken) }
+
+  var broken = List<RobotId>()
+  for id in 0..robot_count {
+    if @dairy.robots[id].job is :broken { broken.push(id) }
+  }
+
+  broken
 }
 
 // The cows on the fetch list who won't come soon, in its order.
@@ -264,10 +278,10 @@ pub fn Barn.fetch_round(edit self) {
   for cow in marked[..count] { @fetch(cow) }
 }
 
-// Plays a copy of the morning on, in which broken robots are repaired and nothing else is changed.
-fn Barn.milked_if_left(self, cow: CowId) -> Time? {
+// Plays a copy of the morning on, in which these robots are repaired and nothing else is changed.
+fn Barn.milked_if_left(self, cow: CowId, repaired: [RobotId]) -> Time? {
   var other = copy self
-  for robot in 0..robot_count { other.repair_robot(robot) }
+  for robot in repaired { other.repair_robot(robot) }
   while other.now < @now + foresight {
     other.tick()
     if other.dairy.cows[cow].last_emptied() > @now { return other.now }

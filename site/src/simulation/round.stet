@@ -1,5 +1,6 @@
 // A round is the few cows that the farmer gets up on one walk through the barn.
 import ../rules/cow { CowId }
+import ../rules/dairy { RobotId }
 import ../rules/units { Time }
 import ./animal { Animal }
 
@@ -13,6 +14,8 @@ pub data Trip {
   asked_at: Time,
   // When she would have been milked out without this trip, if that's within `barn.foresight`.
   milked_if_left: Time?,
+  // The robots that were broken when it was asked for. That time supposes their repair began then.
+  supposed_repairs: List<RobotId> = [],
   stage: Stage = :finding,
 }
 

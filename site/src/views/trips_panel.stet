@@ -43,6 +43,7 @@ view Row(trip: Trip) {
     <div>
       <CowName id={trip.cow} place="walk-{trip.asked_at}"/>
       <small>{describe(trip, @lesson, @is_over)}</small>
+      if describe_guess(trip, @lesson) is some(guess) { <small class="guess">{guess}</small> }
     </div>
     if trip.stage is :finding and not @is_over {
       <button
@@ -73,6 +74,18 @@ fn describe(trip: Trip, lesson: Lesson, is_over: Bool) -> Text {
     :sooner_by(gain) => "Milked {span_text(gain)} sooner"
     :sooner_by_over(gain) => "Milked over {span_text(gain)} sooner"
   }
+}
+
+// Only a gain rests on the copy of the morning, and so on the repairs that were supposed in it.
+fn describe_guess(trip: Trip, lesson: Lesson) -> Text? {
+  if lesson is not :sooner_by(_) | :sooner_by_over(_) { return none }
+  robots = match trip.supposed_repairs {
+    [] => return none
+    [robot] => "robot {robot + 1}"
+    else => "both robots"
+  }
+
+  "Judged as if {robots} had been repaired when you asked."
 }
 
 fn describe_way(cow: CowId) -> Text {

@@ -1,4 +1,4 @@
-import test_tabs { becomes_true, css, open_tab }
+import test_tabs { BrowserTab, becomes_true, css, open_tab }
 import ../helpers { barn_after_half_hours, play_to, press_cow, rounds_shown, skip_half_hours }
 import ../simulation/barn { Barn, start_time }
 
@@ -146,4 +146,59 @@ test "of five cows who are never milked, just the one who set off by herself cou
   tab.click("Look around")
   expect tab.texts(rows) == [marijke] + others.map(name => "{name} Not milked by noon")
   expect tab.is_visible("0 of 1 worth the walk")
+}
+
+fn press_each(tab: BrowserTab, buttons: [Text]) {
+  for button in buttons { tab.press_in(button, "enter") }
+}
+
+test "a gain that supposes a repair says so, even after the real one" with test_tabs {
+  row = css(".trips ol li")
+  guess = "Judged as if robot 1 had been repaired when you asked."
+  tab = open_tab("/")
+  tab.click("Break robot 1")
+  skip_half_hours(tab, 2)
+  tab.click("Fetch Antje 112")
+  expect tab.texts(row) == ["Antje 112 Waiting for you Call off"]
+  skip_half_hours(tab, 1)
+  expect tab.texts(row) == ["Antje 112 Milked 1 h 29 sooner {guess} Not worth it"]
+  press_each(tab, ["Repair robot 1", "Skip 30 min"])
+  expect tab.texts(row) == ["Antje 112 Milked 1 h 29 sooner {guess} Not worth it"]
+}
+
+test "the guess names the robots that were broken, and not in repair, on asking" with test_tabs {
+  (break_1, break_2, fetch) = ("Break robot 1", "Break robot 2", "Fetch Ymkje 73")
+  (buttons, gain, robots): (List<Text>, Str, Str?) = each(
+    ([break_1, break_2, "Repair robot 2", fetch], "5 h 06", some("robot 1")),
+    ([break_1, break_2, fetch, "Repair robot 1", "Repair robot 2"], "5 h 06", some("both robots")),
+    ([break_1, break_2, "Repair robot 1", fetch], "5 h 06", some("robot 2")),
+    ([break_1, break_2, "Repair robot 1", "Repair robot 2", fetch], "5 h 06", none),
+    ([fetch, break_1], "5 h 07", none),
+  )
+  tab = open_tab("/")
+  press_each(tab, buttons)
+  skip_half_hours(tab, 2)
+  var expected: List<Text> = ["Milked {gain} sooner"]
+  if robots is some(named) {
+    expected.push("Judged as if {named} had been repaired when you asked.")
+  }
+
+  expect tab.texts(css(".trips small")) == expected
+}
+
+test "each cow has the guess that stood when she was last asked for" with test_tabs {
+  tab = open_tab("/")
+  press_each(tab, ["Fetch Tetje 19", "Break robot 2", "Fetch Ymkje 73", "Fetch Bertha 39"])
+  press_each(tab, ["Repair robot 2", "Call off Bertha 39", "Fetch Bertha 39"])
+  skip_half_hours(tab, 3)
+  expect tab.count(css(".trips .badge.success")) == 3
+  expect tab.texts(css(".trips ol li:has(.guess) .cow-name")) == ["Ymkje 73"]
+}
+
+test "a row has the guess just when it says how much sooner she was milked" (lesson: Lesson) {
+  trip = Trip { cow: 7, asked_at: 0, milked_if_left: none, stage: :delivered }
+  guessed = Trip { ..trip, supposed_repairs: [1] }
+  expect describe_guess(trip, lesson) is none
+  expect (describe_guess(guessed, lesson) is not none)
+    == describe(guessed, lesson, true).ends_with(" sooner")
 }
