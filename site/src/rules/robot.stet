@@ -143,6 +143,14 @@ pub fn Robot.stop_cleaning(edit self, now: Time) {
   @switch_to(:idle, now)
 }
 
+// This tries the stop on a copy, so the warning can't disagree with what a stop does.
+pub fn Robot.would_rinse_if_stopped(self, now: Time) -> Bool {
+  if not @can_stop_cleaning(now) { return false }
+  var stopped = copy self
+  stopped.stop_cleaning(now)
+  stopped.job == :washing(:rinse)
+}
+
 pub fn Robot.is_cleaning_due(self, now: Time) -> Bool {
   @planned_cleanings.any(planned => planned <= now)
 }

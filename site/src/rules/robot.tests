@@ -163,6 +163,7 @@ test "a stopped cleaning stands in for a flagged cow's rinse only after five min
   var robot = milking_robot(flag: :antibiotics)
   robot.toggle_cleaning(100)
   robot.finish_job(450)
+  expect robot.would_rinse_if_stopped(450 + lasted) == (lasted < 300)
   robot.stop_cleaning(450 + lasted)
   expect robot.job == next and robot.since == 450 + lasted and robot.planned_cleanings.is_empty()
 }

@@ -196,6 +196,10 @@ pub fn Barn.stop_cleaning(edit self, robot: RobotId) {
     @dairy.robots[robot] == before
   }
 
+  // It starts a rinse just when the farmer was warned that it would.
+  claim before.would_rinse_if_stopped(old @now)
+    == (before.job != :washing(:rinse) and @dairy.robots[robot].job == :washing(:rinse))
+
   // It cancels the cleanings that are due by now, and no later one.
   claim every planned: Time {
     @dairy.robots[robot].planned_cleanings.has(planned)

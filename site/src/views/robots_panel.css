@@ -6,6 +6,9 @@ header { display: flex; flex-wrap: wrap; align-items: center; gap: 0.3rem 0.7rem
 /* This fits either label, so that both halves of a double click land on the button. */
 .clean { min-width: 7.5rem }
 
+/* The buttons stay put when a warning takes the robot's line onto a second row. */
+header button { align-self: start }
+
 .timeline { position: relative; display: flex }
 svg { position: absolute; width: 100%; height: 2rem; pointer-events: none }
 rect { fill: var(--job); stroke: var(--card); vector-effect: non-scaling-stroke }

@@ -27,6 +27,9 @@ view RobotRow(id: RobotId) {
       <p class="doing swatch job-{activity_of(@robot.job).name}">
         {describe(@robot, @now)}
         if @robot.is_cleaning_next(@now) { " · cleaning is next" }
+        if @robot.would_rinse_if_stopped(@now) and not morning.barn.is_over() {
+          " · stopping now means a rinse"
+        }
       </p>
       <Buttons id={id}/>
     </header>

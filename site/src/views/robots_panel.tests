@@ -226,16 +226,45 @@ test "an earlier full cleaning still counts after a stop" {
   expect cleanings_drawn(tab, 2) == ["05:05 to 05:30", "08:02 to 08:10"]
 }
 
-test "a stop doesn't skip the rinse after a flagged cow" {
-  set_time_limit(120s)
-  (time, doing) = each(("05:09", "Rinsing, 5 min left"), ("05:10", "Waiting for a cow"))
-  tab = open_tab("/")
+// She's in robot 2 until 05:05.
+fn flag_zwaantje(tab: BrowserTab) {
   press_cow(tab, 74)
   tab.type("Her milk", "Discard: antibiotics")
+  tab.click("Close")
+}
+
+test "a stop doesn't skip the rinse after a flagged cow, and the page warns of just that rinse" {
+  set_time_limit(120s)
+  (is_flagged, time, before, after) = each(
+    (true, "05:09", "Cleaning, 21 min left · stopping now means a rinse", "Rinsing, 5 min left"),
+    (true, "05:10", "Cleaning, 20 min left", "Waiting for a cow"),
+    (false, "05:09", "Cleaning, 21 min left", "Waiting for a cow"),
+  )
+  tab = open_tab("/")
+  if is_flagged { flag_zwaantje(tab) }
   tab.click("Clean now, robot 2")
   play_to(tab, time)
+  expect tab.texts(css(".doing"))[1] == before
   tab.press_in("Stop cleaning, robot 2", "enter")
-  expect tab.texts(css(".doing"))[1] == doing and tab.is_focused("Clean now, robot 2")
+  expect tab.texts(css(".doing"))[1] == after and tab.is_focused("Clean now, robot 2")
+}
+
+// The breakdown ends her milking and puts off her rinse, and the cleaning begins after the repair.
+test "a rinse that's owed from before a repair is warned of, but not once it's noon" {
+  set_time_limit(120s)
+  tab = open_tab("/")
+  flag_zwaantje(tab)
+  tab.click("Break robot 2")
+  tab.click("Clean now, robot 2")
+  expect tab.texts(css(".doing"))[1] == "Broken until you repair it · cleaning is next"
+  skip_half_hours(tab, 13)
+  play_to(tab, "11:37")
+  tab.click("Repair robot 2")
+  play_to(tab, "11:58")
+  expect tab.texts(css(".doing"))[1] == "Cleaning, 24 min left · stopping now means a rinse"
+  skip_half_hours(tab, 1)
+  tab.press("escape")
+  expect tab.texts(css(".doing"))[1] == "Cleaning, 22 min left"
 }
 
 test "a cleaning can't be stopped at noon" {
@@ -260,4 +289,18 @@ test "the button keeps its place and size when a cleaning is stopped" {
   before = tab.bounding_box("Stop cleaning, robot 1")
   tab.press("enter")
   expect tab.bounding_box("Clean now, robot 1") == before
+}
+
+// At these widths the warning takes a second line, which goes with the stop.
+test "the button also keeps its place when the warning of a rinse goes" {
+  set_time_limit(120s)
+  tab = open_tab("/")
+  flag_zwaantje(tab)
+  tab.resize(each(1000, 620, 320), 900)
+  tab.click("Clean now, robot 2")
+  play_to(tab, "05:06")
+  tab.focus("Stop cleaning, robot 2")
+  offset = tab.bounding_box("Stop cleaning, robot 2").y - tab.bounding_box(css("body")).y
+  tab.press("enter")
+  expect tab.bounding_box("Clean now, robot 2").y - tab.bounding_box(css("body")).y == offset
 }
