@@ -70,8 +70,8 @@ come soon". It's a forecast, and she may come sooner or later.
 - The copy of the morning that judges a walk looks ten hours ahead, and repairs any broken robot at
   once. It knows nothing of what you do afterward, so **if the robot stays broken, the real gain can
   be larger** than the page says.
-- If a robot was broken when you asked, with its repair not begun, her row adds "Judged as if robot 1
-  had been repaired when you asked", or "both robots". That line comes once the row says how much
+- If a robot was broken when you asked, with its repair not begun, her row adds "Judged as if robot
+  1 had been repaired when you asked", or "both robots". That line comes once the row says how much
   sooner she was milked, or "no sooner", and it stays whatever you repair later.
 
 ## Stopping a cleaning
@@ -120,7 +120,7 @@ These are proved, for every herd and every order of events. Each says where its 
 three gaps apply to them all:
 
 - The proofs are about the simulation. What the page shows, and what each control does, are only
-  tested, except for the yes before a flag is cleared.
+  tested, except for the yes before a flag is cleared, and the check for a double click.
 - The clock moves in ticks of ten seconds. Most proofs cover each tick and each command of yours.
   That running the clock (`Barn.run_until`) does nothing but repeat ticks is only tested.
 - No proof covers a call that panics, or says that any cow is ever milked.
@@ -160,6 +160,8 @@ three gaps apply to them all:
 - **A stop changes nothing on the other robot, and no cleaning that's planned for later.** It ends
   the cleaning at once, and leaves the robot free, or rinsing if it still owes a rinse. It does
   nothing to a robot that isn't cleaning. That a cow then steps in is only tested.
+- **The rule for the rinse's warning holds just when a stop would start a rinse.** That the robot's
+  line shows it, and leaves it out at noon, is only tested.
 
 ### The gate and the line
 
@@ -196,6 +198,17 @@ three gaps apply to them all:
 - **A walk gains time only if she was milked out after you asked for it,** and the gain is counted
   from the end of such a milking. The rest of the verdict is only tested: that your walk brought her
   to that milking, when she would have been milked without it, and whether it was worth it.
+  So is the line about a supposed repair.
+- **A walk counts against you if she set off by herself or was refused,** whatever the milk log
+  holds. Any other counts neither way until she's milked out. It's only tested that a walk is marked
+  in those two ways at once and for good, and that the goal adds them up.
+
+### Double clicks
+
+- **No handler gives an order to fetch, call off, clean, stop, break or repair until a check has
+  passed,** which refuses any click that the browser counts as a second or later one, and no other
+  press by mouse or key. It's only tested that each button has its own click checked and gives just
+  one order, and that two quick taps count as one.
 
 ### The rest
 
@@ -203,11 +216,11 @@ These are checked at run time: a milking starts only in an idle robot, for a cow
 other one, and no negative amount of milk is shown.
 
 Everything else is only tested: the cows' behavior, that no cow is in two places, the farmer's
-trips, repairs, the shut-out cows, the goals, and where the focus goes. One test follows the milk
-through the pipes with a model of its own, over random steps. Another plays random commands on
-random herds, and compares the fetch list, the due times and the long waits with plain versions. A
-third does that for the rounds, tick by tick. Two mornings of one-cow rounds are compared with
-figures from before there were rounds.
+trips, repairs, the shut-out cows, the goals, where a card lies, and where the focus goes. One test
+follows the milk through the pipes with a model of its own, over random steps. Another plays random
+commands on random herds, and compares the fetch list, the due times and the long waits with plain
+versions. A third does that for the rounds, tick by tick. Two mornings of one-cow rounds are
+compared with figures from before there were rounds.
 
 ## Choices where the brief is silent
 

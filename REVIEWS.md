@@ -1,5 +1,7 @@
 # Reviews
 
+The owner has since answered all seven questions below, and README.md has the rules that now hold.
+
 ## 2027-01-08, at 0a415d8
 
 **No bug was found.**
