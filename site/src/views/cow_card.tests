@@ -68,6 +68,19 @@ test "a cow that the gate would refuse can't be fetched, and the card says why" 
   expect tab.is_visible("The gate would admit her: her last milking failed partway.")
 }
 
+test "a card says whether her milk or her wait decides it at the gate" {
+  tab = open_tab("/")
+  press_cow(tab, 67)
+  expect tab.is_visible("The gate would refuse her: she doesn't have enough milk yet.")
+  press_cow(tab, 19)
+  expect tab.is_visible("The gate would admit her: she has waited long enough and has enough milk.")
+  tab.click("Gate settings")
+  tab.type("Least expected yield", "16")
+  expect tab.is_visible(
+    "The gate would admit her: she has little milk, but has waited the longest wait."
+  )
+}
+
 test "flagging the cow in a robot discards her milk, even if the flag is cleared again" {
   barn = barn_after_half_hours(0)
   inside = barn.dairy.robots[0].job.session() else panic("the robot is empty")

@@ -131,3 +131,21 @@ test "after breakdowns, every wait that's shown runs from the last full milking"
     expect tab.texts(css(".cow-card dd"))[0] == "{clock_text(emptied)}, {waited} ago"
   }
 }
+
+fn search(tab: BrowserTab, topic: Str, words: Str) {
+  tab.click(topic)
+  tab.type(css("input[type='search']"), words)
+}
+
+test "a search of the herd keeps its order" {
+  tab = open_tab("/")
+  search(tab, "Herd", "Ymkje")
+  expect tab.texts(css("tbody .cow-name")) == ["Ymkje 73", "Ymkje 36", "Ymkje 110"]
+}
+
+test "a search of the log leaves the tank's sum as it is" {
+  tab = open_tab("/")
+  search(tab, "Milk log", "Drain")
+  expect tab.texts(css("tbody tr")) == ["Aaltje 95 Milked out Drain (colostrum) 1 04:28 10.7 L"]
+  expect tab.is_visible("89.0 L from 8 accepted milkings")
+}

@@ -169,3 +169,15 @@ test "cows who have stood in line for an hour are named, and so is each broken r
   tab.press("escape")
   expect tab.is_focused(css(".line-warning ul"))
 }
+
+test "a long wait is still shown after the repair, with no robot named" {
+  tab = open_tab("/")
+  tab.click("Break robot 1")
+  skip_half_hours(tab, 2)
+  tab.click("Fetch Antje 112")
+  skip_half_hours(tab, 1)
+  tab.click("Repair robot 1")
+  skip_half_hours(tab, 1)
+  expect tab.texts(css(".line-warning p")) == ["1 cow has been in line for an hour or more."]
+  expect tab.texts(css(".line-warning li")) == ["Hendrika 64 1 h 00"]
+}

@@ -202,3 +202,18 @@ test "a row has the guess just when it says how much sooner she was milked" (les
   expect (describe_guess(guessed, lesson) is not none)
     == describe(guessed, lesson, true).ends_with(" sooner")
 }
+
+// This is the example in README.md.
+test "the first round has three cows who are worth the walk, and one who kicks" with test_tabs {
+  tab = open_tab("/")
+  tab.click("Fetch a round")
+  skip_half_hours(tab, 2)
+  expect tab.texts(css(".trips ol li")) == [
+    "Neeltje 51 Her milking failed, so this walk isn't counted",
+    "Ymkje 73 Milked 4 h 59 sooner Worth the walk",
+    "Tetje 19 Milked 4 h 52 sooner Worth the walk",
+    "Bertha 39 Milked 5 h 09 sooner Worth the walk",
+  ]
+  expect tab.is_visible("3 of 3 worth the walk") and tab.is_visible("20 min on foot")
+  expect tab.texts(css(".totals dd"))[0] == "260.7 L"
+}
