@@ -1,7 +1,8 @@
 import test_tabs { BrowserTab, becomes_true, css }
 import ./morning { first_seed }
 import ./rules/units { minute }
-import ./simulation/barn { Barn, start_time }
+import ./simulation/barn { Barn }
+import ./simulation/times { start_time }
 
 pub fn skip_half_hours(tab: BrowserTab, count: Int) {
   for _ in 0..count { tab.click("Skip 30 min") }

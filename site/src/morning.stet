@@ -5,7 +5,8 @@ import ./rules/cow { CowId, Flag }
 import ./rules/dairy { RobotId }
 import ./rules/gate { Gate }
 import ./rules/units { Time, minute }
-import ./simulation/barn { Barn, start_time, tick_length }
+import ./simulation/barn { Barn }
+import ./simulation/times { start_time, tick_length }
 
 // This herd makes a good first morning, with a line at the robots and a few cows overdue.
 pub const first_seed = 6

@@ -3,7 +3,7 @@
 import ../rules/cow { CowId, Flag, herd_size }
 import ../rules/dairy { Dairy, RobotId, robot_count }
 import ../rules/fetch_list { Entry, Sighting }
-import ../rules/gate { Gate, Verdict }
+import ../rules/gate { Gate }
 import ../rules/robot { Robot, cleans_only_as_planned, plans_are_kept }
 import ../rules/units { Time, hour, minute }
 import ./animal { Animal, Outcome }
@@ -11,22 +11,13 @@ import ./farmer { Farmer }
 import ./floor { Spot, feed_places }
 import ./herd
 import ./line { Line, Waiter }
+import ./news { Happening, News }
 import ./round { Trip }
 import ./waits { Wait, longest_first }
-
-pub const tick_length = 10
-
-// The tanker empties the tank, the farmer gets up an hour later, and the morning ends at noon.
-pub const tanker_time = 4 * hour
-pub const start_time = 5 * hour
-pub const end_time = 12 * hour
+import ./times { end_time, start_time, tanker_time, tick_length }
 
 // How far ahead the simulation looks, to see when a fetched cow would have come by herself.
 pub const foresight = 10 * hour
-
-pub type Happening = admitted | refused(Verdict) | crowded_out | pushed_out(by: CowId) | failed
-
-pub data News { time: Time, cow: CowId, happening: Happening }
 
 pub type Barn {
   pub readonly dairy: Dairy,

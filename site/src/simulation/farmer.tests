@@ -1,7 +1,8 @@
 import ../rules/gate { Gate }
 import ../rules/units { hour, minute }
-import ./barn { Barn, start_time, tick_length }
+import ./barn { Barn }
 import ./hindsight { lesson_of }
+import ./times { start_time, tick_length }
 
 // These tests go by collar numbers, as the page does.
 fn fetch(edit barn: Barn, collars: [Int]) {

@@ -1,6 +1,6 @@
 import ../rules/gate { Gate }
 import ../rules/units { hour, minute }
-import ./barn { end_time }
+import ./times { end_time }
 
 test "a farmer who stays in bed meets only the first morning's goal for time on foot" {
   var barn = Barn(6)

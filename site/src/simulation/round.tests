@@ -1,7 +1,8 @@
 import ../rules/gate { Gate }
 import ../rules/units { hour, minute }
-import ./barn { Barn, tick_length }
+import ./barn { Barn }
 import ./floor { Spot }
+import ./times { tick_length }
 
 type Errand = fetch_listed(u8) | fetch_round | call_off(u8) | repair | adjust(Gate)
 

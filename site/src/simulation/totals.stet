@@ -1,6 +1,7 @@
 // The figures that sum up a morning so far.
 import ../rules/units { Deciliters }
-import ./barn { Barn, end_time }
+import ./barn { Barn }
+import ./times { end_time }
 
 pub data Totals {
   in_tank: Deciliters,

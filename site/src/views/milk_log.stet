@@ -5,8 +5,8 @@ import ../morning
 import ../rules/cow { CowId }
 import ../rules/dairy { Dairy }
 import ../rules/units { Deciliters, Time, clock_text, liters_text }
-import ../simulation/barn { tanker_time }
 import ./cow_card { CowName }
+import ../simulation/times { tanker_time }
 
 data LogRow {
   index: Int,

@@ -1,7 +1,7 @@
 // What has just gone wrong for a cow, as a list beside the map and as captions on it.
 import ../morning
 import ../rules/units { clock_text }
-import ../simulation/barn { Happening, News }
+import ../simulation/news { Happening, News }
 import ./cow_card { CowName }
 
 const listed = 5

@@ -5,8 +5,8 @@ import ../rules/dairy { RobotId, robot_count }
 import ../rules/job { Spell }
 import ../rules/robot { Robot }
 import ../rules/units { Time, clock_text, hour, liters_text, minute, span_text }
-import ../simulation/barn { end_time, tanker_time }
 import ./wording { Activity, activity_of }
+import ../simulation/times { end_time, tanker_time }
 
 pub view RobotsPanel() {
   for robot in 0..robot_count { <RobotRow id={robot}/> }

@@ -1,6 +1,7 @@
 import test_tabs { BrowserTab, becomes_true, css, open_tab }
 import ../helpers { barn_after_half_hours, play_to, press_cow, rounds_shown, skip_half_hours }
-import ../simulation/barn { Barn, start_time }
+import ../simulation/barn { Barn }
+import ../simulation/times { start_time }
 
 fn next_milked(barn: Barn, cow: Int) -> Int {
   hers = barn.dairy.tank.log.filter(it => it.cow == cow and it.ended > start_time)
