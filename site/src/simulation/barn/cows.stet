@@ -1,0 +1,36 @@
+// How each cow moves about, and what she does after a setback.
+part of barn
+
+fn Barn.move_cow(edit self, cow: CowId) {
+  claim every id in 0..herd_size {
+    if (old self).owes_place(id, @now) { @holds_place(id) }
+  }
+
+  if not @animals[cow].walk.has_arrived(@now) { return }
+  if @animals[cow].walk.to is :gate { return @try_gate(cow) }
+  if not @animals[cow].is_roaming() { return }
+  if @now >= @animals[cow].next_visit {
+    @animals[cow].walk.go_to(:gate, @now)
+    @farmer.skip(cow)
+  } else if @now >= @animals[cow].restless_at and not @farmer.is_fetching(cow) {
+    @wander(cow)
+  }
+}
+
+// She goes to eat, unless she has just eaten or the place that she fancies is taken.
+fn Barn.wander(edit self, cow: CowId) {
+  place = Spot.feed(@animals[cow].rng.below(feed_places))
+  will_eat = @animals[cow].walk.to is not :feed(_) and @animals.all(other => other.walk.to != place)
+  edit animal = @animals[cow]
+  animal.walk.go_to(if will_eat { place } else { :cubicle(cow) }, @now)
+  minutes = if will_eat { animal.rng.between(20, 45) } else { animal.rng.between(30, 100) }
+  animal.restless_at = @now + minutes * minute
+}
+
+fn Barn.turn_away(edit self, cow: CowId, happening: Happening, outcome: Outcome) {
+  proved require tells_of(happening, outcome)
+
+  @news.push(News { time: @now, cow, happening })
+  @animals[cow].plan_visit(outcome, @now)
+  @wander(cow)
+}
