@@ -6,7 +6,8 @@ import ../rules/dairy { Dairy, RobotId, robot_count }
 import ../rules/fetch_list { Entry, Sighting }
 import ../rules/gate { Gate }
 import ../rules/robot { Robot, cleans_only_as_planned, plans_are_kept }
-import ../rules/units { Time, hour, minute }
+import ../rules/tank { Milking }
+import ../rules/units { Seconds, Time, hour, minute }
 import ./animal { Animal, Outcome }
 import ./farmer { Farmer }
 import ./floor { Spot, feed_places }
@@ -17,10 +18,7 @@ import ./round { Trip }
 import ./times { end_time, start_time, tanker_time, tick_length }
 import ./waits { Wait, longest_first }
 
-part barn/at_gate, barn/cows, barn/lists, barn/orders, barn/robots, barn/specs
-
-// How far ahead the simulation looks, to see when a fetched cow would have come by herself.
-pub const foresight = 10 * hour
+part barn/at_gate, barn/cows, barn/judging, barn/lists, barn/orders, barn/robots, barn/specs
 
 pub type Barn {
   pub readonly dairy: Dairy,
@@ -85,30 +83,6 @@ pub fn Barn.is_over(self) -> Bool { @now >= end_time }
 
 pub fn Barn.run_until(edit self, time: Time) {
   while @now + tick_length <= time and not @is_over() { @tick() }
-}
-
-// A robot whose repair has begun isn't one of them.
-fn Barn.broken_robots(self) -> List<RobotId> {
-  claim every id: RobotId { result.has(id) == (@dairy.robots[id].job is :broken) }
-
-  var broken = List<RobotId>()
-  for id in 0..robot_count {
-    if @dairy.robots[id].job is :broken { broken.push(id) }
-  }
-
-  broken
-}
-
-// Plays a copy of the morning on, in which these robots are repaired and nothing else is changed.
-fn Barn.milked_if_left(self, cow: CowId, repaired: [RobotId]) -> Time? {
-  var other = copy self
-  for robot in repaired { other.repair_robot(robot) }
-  while other.now < @now + foresight {
-    other.tick()
-    if other.dairy.cows[cow].last_emptied() > @now { return other.now }
-  }
-
-  none
 }
 
 fn Barn.tick(edit self) {

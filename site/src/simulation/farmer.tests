@@ -1,7 +1,6 @@
 import ../rules/gate { Gate }
 import ../rules/units { hour, minute }
-import ./barn { Barn }
-import ./hindsight { lesson_of }
+import ./barn { Barn, lesson_of }
 import ./times { start_time, tick_length }
 
 // These tests go by collar numbers, as the page does.

@@ -1,8 +1,7 @@
 // The four things that make a good morning.
 import ../rules/dairy { robot_count }
 import ../rules/units { Seconds, minute }
-import ./barn { Barn }
-import ./hindsight { lesson_of }
+import ./barn { Barn, lesson_of }
 
 pub const most_overdue = 5
 pub const most_hours_on_foot = 2

@@ -12,7 +12,7 @@ pub type Stage = finding | driving | delivered | refused | came_herself
 pub data Trip {
   cow: CowId,
   asked_at: Time,
-  // When she would have been milked out without this trip, if that's within `barn.foresight`.
+  // When she would have been milked out without this trip, if that's within ten hours.
   milked_if_left: Time?,
   // The robots that were broken when it was asked for. That time supposes their repair began then.
   supposed_repairs: List<RobotId> = [],

@@ -3,7 +3,7 @@ import ../morning
 import ../presses
 import ../rules/cow { CowId }
 import ../rules/units { span_text }
-import ../simulation/hindsight { Lesson, lesson_of }
+import ../simulation/barn { Lesson, lesson_of }
 import ../simulation/round { Trip }
 import ./cow_card { CowName }
 

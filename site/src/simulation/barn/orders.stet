@@ -6,10 +6,7 @@ pub fn Barn.can_fetch(self, cow: CowId) -> Bool {
 }
 
 pub fn Barn.fetch(edit self, cow: CowId) {
-  if not @can_fetch(cow) { return }
-  broken = @broken_robots()
-  milked_if_left = @milked_if_left(cow, broken)
-  @farmer.add_trip(Trip { cow, asked_at: @now, milked_if_left, supposed_repairs: broken })
+  if @can_fetch(cow) { @farmer.add_trip(@new_trip(cow)) }
 }
 
 pub fn Barn.fetch_round(edit self) {

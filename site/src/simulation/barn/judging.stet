@@ -1,10 +1,10 @@
 // Judges the farmer's trips, by comparing each with a morning in which that cow was left alone.
-import ../rules/tank { Milking }
-import ../rules/units { Seconds, hour }
-import ./barn { foresight }
-import ./round { Trip }
+part of barn
 
-pub const worthwhile_gain = 2 * hour
+// How far ahead the simulation looks, to see when a fetched cow would have come by herself.
+const foresight = 10 * hour
+
+const worthwhile_gain = 2 * hour
 
 pub type Lesson =
   | not_milked_yet
@@ -13,6 +13,37 @@ pub type Lesson =
   | milking_failed
   | sooner_by(Seconds)
   | sooner_by_over(Seconds)
+
+// The copy of the morning is played as the farmer asks, so nothing that's done later changes it.
+fn Barn.new_trip(self, cow: CowId) -> Trip {
+  broken = @broken_robots()
+  milked_if_left = @milked_if_left(cow, broken)
+  Trip { cow, asked_at: @now, milked_if_left, supposed_repairs: broken }
+}
+
+// A robot whose repair has begun isn't one of them.
+fn Barn.broken_robots(self) -> List<RobotId> {
+  claim every id: RobotId { result.has(id) == (@dairy.robots[id].job is :broken) }
+
+  var broken = List<RobotId>()
+  for id in 0..robot_count {
+    if @dairy.robots[id].job is :broken { broken.push(id) }
+  }
+
+  broken
+}
+
+// Plays a copy of the morning on, in which these robots are repaired and nothing else is changed.
+fn Barn.milked_if_left(self, cow: CowId, repaired: [RobotId]) -> Time? {
+  var other = copy self
+  for robot in repaired { other.repair_robot(robot) }
+  while other.now < @now + foresight {
+    other.tick()
+    if other.dairy.cows[cow].last_emptied() > @now { return other.now }
+  }
+
+  none
+}
 
 pub fn lesson_of(trip: Trip, log: [Milking]) -> Lesson {
   // A walk gains time only if she was milked out after it, and the gain is counted from then.

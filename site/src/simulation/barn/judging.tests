@@ -1,7 +1,3 @@
-import ../rules/cow { CowId }
-import ./barn { Barn }
-import ./times { end_time, start_time, tick_length }
-
 fn milking_at(ended: Int, cow: Int = 7) -> Milking {
   Milking { cow, robot: 0, ended, amount: 100, flag: none, is_complete: true }
 }
