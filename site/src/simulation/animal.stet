@@ -3,6 +3,7 @@ import random { Rng }
 import ../rules/cow { CowId }
 import ../rules/job { Session, attach_time }
 import ../rules/units { Deciliters, Seconds, Time, hour, minute }
+import ./news { Setback }
 import ./walk { Walk }
 
 const kick_chance = 0.04
@@ -22,38 +23,44 @@ pub type Animal {
   pub pushes_since_milking: Int = 0,
 }
 
-// What came of a visit to the gate, and how long she then stays away, as percentages of her usual
-// gap. The farmer expects her back after that gap divided by `due_divisor`.
-pub table Outcome | least: Int | most: Int | due_divisor: Int {
-  milked          | 80         | 120       | 1
-  failed          | 15         | 60        | 3
-  refused         | 8          | 25        | 10
-  crowded_out     | 4          | 12        | 10
-  pushed_out      | 20         | 45        | 3
-}
+// What came of a visit to the gate.
+pub type Outcome = milked | setback(Setback)
 
 pub data Visit { outcome: Outcome, ended: Time }
+
+// How long she stays away after a visit, as percentages of her usual gap. The farmer expects her
+// back after that gap divided by `due_divisor`.
+data Absence { least: Int, most: Int, due_divisor: Int }
+
+table absence_after(outcome: Outcome) -> Absence {
+  :milked                  => Absence { least: 80, most: 120, due_divisor: 1 }
+  :setback(:failed)        => Absence { least: 15, most: 60, due_divisor: 3 }
+  :setback(:refused(_))    => Absence { least: 8, most: 25, due_divisor: 10 }
+  :setback(:crowded_out)   => Absence { least: 4, most: 12, due_divisor: 10 }
+  :setback(:pushed_out(_)) => Absence { least: 20, most: 45, due_divisor: 3 }
+}
 
 // When the farmer can expect her at the gate by herself.
 pub fn Animal.due_at(self) -> Time {
   claim result - @last_visit.ended == match @last_visit.outcome {
     :milked => @usual_gap
-    :failed | :pushed_out => @usual_gap / 3
-    :refused | :crowded_out => @usual_gap / 10
+    :setback(:failed | :pushed_out(_)) => @usual_gap / 3
+    :setback(:refused(_) | :crowded_out) => @usual_gap / 10
   }
 
-  @last_visit.ended + @usual_gap / @last_visit.outcome.due_divisor
+  @last_visit.ended + @usual_gap / absence_after(@last_visit.outcome).due_divisor
 }
 
 pub fn Animal.wont_come_soon(self, now: Time) -> Bool { @due_at() - now >= soon }
 
 pub fn Animal.plan_visit(edit self, outcome: Outcome, now: Time) {
   @last_visit = Visit { outcome, ended: now }
-  @next_visit = now + @usual_gap * @rng.between(outcome.least, outcome.most) / 100
+  absence = absence_after(outcome)
+  @next_visit = now + @usual_gap * @rng.between(absence.least, absence.most) / 100
   match outcome {
-    :milked | :failed => @pushes_since_milking = 0
-    :pushed_out => @pushes_since_milking += 1
-    :refused | :crowded_out => {}
+    :milked | :setback(:failed) => @pushes_since_milking = 0
+    :setback(:pushed_out(_)) => @pushes_since_milking += 1
+    :setback(:refused(_) | :crowded_out) => {}
   }
 }
 

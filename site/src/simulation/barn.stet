@@ -8,12 +8,12 @@ import ../rules/gate { Gate }
 import ../rules/robot { Robot, cleans_only_as_planned, plans_are_kept }
 import ../rules/tank { Milking }
 import ../rules/units { Seconds, Time, hour, minute }
-import ./animal { Animal, Outcome }
+import ./animal { Animal }
 import ./farmer { Farmer }
 import ./floor { Spot, feed_places }
 import ./herd
 import ./line { Line, Waiter }
-import ./news { Happening, News }
+import ./news { News, Setback }
 import ./round { Trip }
 import ./times { end_time, start_time, tanker_time, tick_length }
 import ./waits { Wait, longest_first }

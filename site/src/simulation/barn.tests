@@ -1,3 +1,5 @@
+import ./animal { Outcome }
+
 fn expect_everyone_in_place(barn: Barn) {
   for place, waiter in barn.line.waiters { expect barn.animals[waiter.cow].walk.to == :line(place) }
   expect barn.animals.count(animal => animal.walk.to is :line(_)) == barn.line.waiters.size
@@ -15,8 +17,8 @@ test "a morning that's left alone looks like a real one" {
   log = barn.dairy.tank.log
   expect 96 <= log.size <= 128
   expect 100 <= log.sum(milking => milking.amount) / log.size <= 140
-  expect barn.news.any(news => news.happening is :pushed_out(_))
-  expect barn.news.any(news => news.happening is :refused(_))
+  expect barn.news.any(news => news.happening is :setback(:pushed_out(_)))
+  expect barn.news.any(news => news.happening is :setback(:refused(_)))
 }
 
 test "a morning is the same however it's cut into steps" {
@@ -55,13 +57,13 @@ test "no cow is mislaid while the robots keep breaking down" {
     expect_everyone_in_place(barn)
   }
 
-  expect barn.news.count(news => news.happening is :failed) >= 5
+  expect barn.news.count(news => news.happening is :setback(:failed)) >= 5
 }
 
 fn expect_one_admission_each(barn: Barn) {
   for cow in 0..herd_size {
     admissions = barn.news.count(news => news.cow == cow and news.happening is :admitted)
-    pushes = barn.news.count(news => news.cow == cow and news.happening is :pushed_out(_))
+    pushes = barn.news.count(news => news.cow == cow and news.happening is :setback(:pushed_out(_)))
     milkings = barn.dairy.tank.log.count(milking => milking.cow == cow)
     is_inside = barn.animals[cow].walk.to is :line(_) | :robot(_)
     expect admissions == pushes + milkings + (if is_inside { 1 } else { 0 })
@@ -152,7 +154,7 @@ fn plain_fetch_list(barn: Barn) -> List<Int> {
     if not barn.dairy.gate.admits(cow, barn.now) { continue }
 
     pushes = barn.news.count(
-      it => it.cow == id and it.happening is :pushed_out(_) and it.time > cow.last_milked
+      it => it.cow == id and it.happening is :setback(:pushed_out(_)) and it.time > cow.last_milked
     )
     carried_for = barn.now - (cow.left_behind?.last_emptied else cow.last_milked)
     urgency = cow.expected_yield(barn.now) * carried_for * (100 + 25 * pushes)
@@ -218,7 +220,8 @@ fn plain_due_time(barn: Barn, cow: CowId) -> Time {
   setback = barn.news.last_where(it => it.cow == cow and it.happening is not :admitted)
     else return emptied + gap
   if setback.time < emptied { return emptied + gap }
-  setback.time + (if setback.happening is :failed | :pushed_out(_) { gap / 3 } else { gap / 10 })
+  setback.time
+    + (if setback.happening is :setback(:failed | :pushed_out(_)) { gap / 3 } else { gap / 10 })
 }
 
 fn expect_plain_due_times(barn: Barn) {
@@ -235,7 +238,9 @@ test "the due times agree with the news all through a crowded morning" {
     barn.run_until(barn.now + 5 * minute)
   }
 
-  expect seen.size == Outcome.all.size
+  expect seen.has(:milked) and seen.has(:setback(:failed)) and seen.has(:setback(:crowded_out))
+  expect seen.any(it => it is :setback(:refused(_)))
+  expect seen.any(it => it is :setback(:pushed_out(_)))
 }
 
 type Command =
@@ -316,7 +321,7 @@ test "a cow whose milking failed is let back in while a cleaning holds up the li
   barn.toggle_cleaning(0, start_time + 30 * minute)
   barn.run_until(6 * hour + 5 * minute)
   expect barn.news.filter(news => news.cow == 37).map(news => news.happening)
-    == [:admitted, :failed, :admitted]
+    == [:admitted, :setback(:failed), :admitted]
 }
 
 fn time_to_fetch(take barn: Barn, cow: CowId) -> Int {

@@ -3,6 +3,9 @@ import ../rules/cow { CowId }
 import ../rules/gate { Verdict }
 import ../rules/units { Time }
 
-pub type Happening = admitted | refused(Verdict) | crowded_out | pushed_out(by: CowId) | failed
+// A way for a visit to end without her being milked out.
+pub type Setback = refused(Verdict) | crowded_out | pushed_out(by: CowId) | failed
+
+pub type Happening = admitted | setback(Setback)
 
 pub data News { time: Time, cow: CowId, happening: Happening }

@@ -19,7 +19,7 @@ pub fn Totals.new(barn: Barn) -> Totals {
     discarded: tank.discarded,
     milkings: tank.log.size,
     failed: tank.log.count(milking => not milking.is_complete),
-    pushed_out: barn.news.count(news => news.happening is :pushed_out(_)),
+    pushed_out: barn.news.count(news => news.happening is :setback(:pushed_out(_))),
     overdue: barn.overdue_count(),
   }
 }

@@ -36,8 +36,9 @@ fn pipe(robot: RobotId, to_drain: Bool = false) -> Text {
 }
 
 view GateLamp() {
-  live latest =
-    morning.barn.news.last_where(news => news.happening is :admitted | :refused(_) | :crowded_out)
+  live latest = morning.barn.news.last_where(
+    news => news.happening is :admitted | :setback(:refused(_) | :crowded_out)
+  )
   live is_lit = @latest is some(news) and morning.barn.now - news.time < lamp_time
   live admits = @latest?.happening == :admitted
 

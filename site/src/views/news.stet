@@ -10,15 +10,15 @@ const listed = 5
 const caption_time = 90
 
 table caption_for(happening: Happening) -> Str {
-  :admitted           => "Admitted"
-  :refused(:too_soon) => "Too soon"
-  :refused(_)         => "Too little milk"
-  :crowded_out        => "Line is full"
-  :pushed_out(_)      => "Pushed out!"
-  :failed             => "Milking failed"
+  :admitted                     => "Admitted"
+  :setback(:refused(:too_soon)) => "Too soon"
+  :setback(:refused(_))         => "Too little milk"
+  :setback(:crowded_out)        => "Line is full"
+  :setback(:pushed_out(_))      => "Pushed out!"
+  :setback(:failed)             => "Milking failed"
 }
 
-live setbacks = morning.barn.news.filter(news => news.happening is not :admitted)
+live setbacks = morning.barn.news.filter(news => news.happening is :setback(_))
 
 pub view NewsPanel() {
   <section class="panel news">
@@ -40,11 +40,11 @@ pub view NewsPanel() {
 fn describe(happening: Happening) -> Text {
   match happening {
     :admitted => "joined the line"
-    :refused(:too_soon) => "came back too soon"
-    :refused(_) => "had too little milk for the gate"
-    :crowded_out => "found the line full"
-    :pushed_out(bully) => "was pushed out by {morning.barn.dairy.cows[bully].name}"
-    :failed => "left the robot unfinished"
+    :setback(:refused(:too_soon)) => "came back too soon"
+    :setback(:refused(_)) => "had too little milk for the gate"
+    :setback(:crowded_out) => "found the line full"
+    :setback(:pushed_out(bully)) => "was pushed out by {morning.barn.dairy.cows[bully].name}"
+    :setback(:failed) => "left the robot unfinished"
   }
 }
 

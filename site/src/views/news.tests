@@ -3,8 +3,9 @@ import ../helpers { barn_after_half_hours, skip_half_hours }
 
 test "a push is captioned on the map, and the news names both cows" with test_tabs {
   barn = barn_after_half_hours(2)
-  push = barn.news.first_where(news => news.happening is :pushed_out(_)) else panic("no push")
-  :pushed_out(bully) = push.happening else panic("not a push")
+  push =
+    barn.news.first_where(news => news.happening is :setback(:pushed_out(_))) else panic("no push")
+  :setback(:pushed_out(bully)) = push.happening else panic("not a push")
   (victim_name, bully_name) = (barn.dairy.cows[push.cow].name, barn.dairy.cows[bully].name)
 
   tab = open_tab("/")

@@ -13,10 +13,10 @@ test "the totals, and the tank on the map, agree with a count by hand" with test
   }
 
   for news in barn.news {
-    if news.happening is :failed { failed += 1 }
+    if news.happening is :setback(:failed) { failed += 1 }
   }
 
-  pushed = barn.news.count(news => news.happening is :pushed_out(_))
+  pushed = barn.news.count(news => news.happening is :setback(:pushed_out(_)))
   overdue = barn.dairy.cows.count(cow => cow.last_milked <= -4 * 3600)
   expect lost > 0 and failed > 0 and pushed > 0 and overdue > 0
 

@@ -36,11 +36,11 @@ fn Barn.try_gate(edit self, cow: CowId) {
   if is_fetched and @line.is_full() { return }
   verdict = @dairy.gate.judge(@dairy.cows[cow], @now)
   @farmer.hand_over(cow, verdict.admits)
-  if not verdict.admits { return @turn_away(cow, :refused(verdict), :refused) }
+  if not verdict.admits { return @suffer_setback(cow, :refused(verdict)) }
   newcomer = Waiter { cow, temper: @dairy.cows[cow].temper, joined: @now, is_fetched }
   match @line.join(newcomer, is_unfinished: verdict == :unfinished) {
-    :no_room => return @turn_away(cow, :crowded_out, :crowded_out)
-    :pushed_out(victim) => @turn_away(victim, :pushed_out(cow), :pushed_out)
+    :no_room => return @suffer_setback(cow, :crowded_out)
+    :pushed_out(victim) => @suffer_setback(victim, :pushed_out(cow))
     :joined => {}
   }
 

@@ -27,10 +27,9 @@ fn Barn.wander(edit self, cow: CowId) {
   animal.restless_at = @now + minutes * minute
 }
 
-fn Barn.turn_away(edit self, cow: CowId, happening: Happening, outcome: Outcome) {
-  proved require tells_of(happening, outcome)
-
-  @news.push(News { time: @now, cow, happening })
-  @animals[cow].plan_visit(outcome, @now)
+// The news tells of it, and she goes back to the herd until she feels like trying again.
+fn Barn.suffer_setback(edit self, cow: CowId, setback: Setback) {
+  @news.push(News { time: @now, cow, happening: :setback(setback) })
+  @animals[cow].plan_visit(:setback(setback), @now)
   @wander(cow)
 }

@@ -49,7 +49,7 @@ fn Barn.let_in(edit self, robot: RobotId) {
 }
 
 fn Barn.let_out(edit self, cow: CowId) {
-  if @dairy.cows[cow].is_unfinished() { return @turn_away(cow, :failed, :failed) }
+  if @dairy.cows[cow].is_unfinished() { return @suffer_setback(cow, :failed) }
   @animals[cow].plan_visit(:milked, @now)
   @wander(cow)
 }

@@ -40,26 +40,17 @@ spec fn brought_cows_get_in(before: Barn, after: Barn) -> Bool {
   }
 }
 
-spec fn tells_of(happening: Happening, outcome: Outcome) -> Bool {
-  match happening {
-    :admitted => false
-    :refused(_) => outcome is :refused
-    :crowded_out => outcome is :crowded_out
-    :pushed_out(_) => outcome is :pushed_out
-    :failed => outcome is :failed
-  }
-}
-
 // Her last visit gives way only to one that ends now, and any setback in it is in the news.
 spec fn visits_are_true(before: Barn, after: Barn) -> Bool {
   every cow in 0..herd_size {
     visit = after.animals[cow].last_visit
-    is_told = any news in after.news {
-      news.cow == cow and news.time == after.now and tells_of(news.happening, visit.outcome)
+    is_told = if visit.outcome is :setback(setback) {
+      any news in after.news {
+        news.cow == cow and news.time == after.now and news.happening == :setback(setback)
+      }
     }
 
-    visit == before.animals[cow].last_visit
-      or (visit.ended == after.now and (visit.outcome is :milked or is_told))
+    visit == before.animals[cow].last_visit or (visit.ended == after.now and is_told)
   }
 }
 
