@@ -112,7 +112,7 @@ pub fn Robot.finish_job(edit self, now: Time) {
     @job == :idle and every planned in @planned_cleanings { planned > now }
   }
 
-  @switch_to(:idle, now)
+  @switch_to(@wash_or_idle(now), now)
 }
 
 pub fn Robot.break_down(edit self, now: Time) {
@@ -133,14 +133,14 @@ pub fn Robot.toggle_cleaning(edit self, time: Time) {
 
 // A cleaning that has had its 25 minutes is done, so there's nothing left of it to stop.
 pub fn Robot.can_stop_cleaning(self, now: Time) -> Bool {
-  @job == :washing(:cleaning) and not @is_done(now)
+  @job == :washing(:cleaning) and not is_full_cleaning(@current_spell(now))
 }
 
 // If the cleaning was too short to stand in for a flagged cow's rinse, that rinse comes next.
 pub fn Robot.stop_cleaning(edit self, now: Time) {
   if not @can_stop_cleaning(now) { return }
-  @planned_cleanings.retain(planned => planned > now)
-  @switch_to(:idle, now)
+  drop_due(edit @planned_cleanings, now)
+  @switch_to(@wash_or_idle(now), now)
 }
 
 // This tries the stop on a copy, so the warning can't disagree with what a stop does.
@@ -152,7 +152,9 @@ pub fn Robot.would_rinse_if_stopped(self, now: Time) -> Bool {
 }
 
 pub fn Robot.is_cleaning_due(self, now: Time) -> Bool {
-  @planned_cleanings.any(planned => planned <= now)
+  claim result == any planned in @planned_cleanings { planned <= now }
+
+  @planned_cleanings.any(planned => is_due(planned, now))
 }
 
 // A cleaning covers all those that are due by its end, so no other follows it.
@@ -160,9 +162,7 @@ pub fn Robot.is_cleaning_next(self, now: Time) -> Bool {
   @job != :washing(:cleaning) and @is_cleaning_due(now)
 }
 
-pub fn Robot.has_been_cleaned(self) -> Bool {
-  @history.any(it => it.job == :washing(:cleaning) and it.to - it.from >= Wash.cleaning.seconds)
-}
+pub fn Robot.has_been_cleaned(self) -> Bool { @history.any(spell => is_full_cleaning(spell)) }
 
 // A cleaning that falls due waits for the robot's current job, so it never cuts a milking short.
 pub fn Robot.follow_schedule(edit self, now: Time) {
@@ -171,29 +171,46 @@ pub fn Robot.follow_schedule(edit self, now: Time) {
   if @job is :idle and @is_cleaning_due(now) { @switch_to(:washing(:cleaning), now) }
 }
 
-// Every change of job comes through here. A robot that owes a wash does that before it goes idle.
-fn Robot.switch_to(edit self, next: Job, now: Time) {
-  proved require if next is :milking(_) { @job is :idle }
-  claim @history == old @history + [Spell { job: old @job, from: old @since, to: now }]
-  claim @since == now
-
-  match @job {
-    :milking(session) if session.flag is not none => @needs_rinse = true
-    :washing(wash) if now - @since >= Wash.rinse.seconds => {
-      @needs_rinse = false
-      if wash == :cleaning and now - @since >= wash.seconds {
-        @planned_cleanings.retain(planned => planned > now)
-      }
-    }
-    else => {}
-  }
-
-  @history.push(Spell { job: @job, from: @since, to: now })
-  @since = now
-  @job = if next is :idle { job_when_free(@needs_rinse, @planned_cleanings, now) } else { next }
+// What follows if the current job ends now. A robot that owes a wash does that before it goes idle.
+fn Robot.wash_or_idle(self, now: Time) -> Job {
+  if @is_cleaning_next(now) { return :washing(:cleaning) }
+  if @would_owe_rinse(now) { :washing(:rinse) } else { :idle }
 }
 
-fn job_when_free(needs_rinse: Bool, planned_cleanings: [Time], now: Time) -> Job {
-  if planned_cleanings.any(planned => planned <= now) { return :washing(:cleaning) }
-  if needs_rinse { :washing(:rinse) } else { :idle }
+// Whether it will need a rinse if the current job ends now. Any wash that's long enough is one.
+fn Robot.would_owe_rinse(self, now: Time) -> Bool {
+  match @job {
+    :milking(session) if session.flag is not none => true
+    :washing(_) if now - @since >= Wash.rinse.seconds => false
+    else => @needs_rinse
+  }
+}
+
+// Every change of job comes through here.
+fn Robot.switch_to(edit self, next: Job, now: Time) {
+  proved require if next is :milking(_) { @job is :idle }
+  proved require if next is :idle {
+    spell = Spell { job: @job, from: @since, to: now }
+    not is_flagged_milking(spell) and (not @needs_rinse or is_full_wash(spell))
+  }
+
+  claim @history == old @history + [Spell { job: old @job, from: old @since, to: now }]
+  claim @since == now and @job == next
+
+  ended = @current_spell(now)
+  @needs_rinse = @would_owe_rinse(now)
+  if is_full_cleaning(ended) { drop_due(edit @planned_cleanings, now) }
+  @history.push(ended)
+  @since = now
+  @job = next
+}
+
+fn is_due(planned: Time, now: Time) -> Bool { planned <= now }
+
+fn drop_due(edit cleanings: List<Time>, now: Time) {
+  cleanings.retain(planned => not is_due(planned, now))
+}
+
+fn is_full_cleaning(spell: Spell) -> Bool {
+  spell.job == :washing(:cleaning) and spell.to - spell.from >= Wash.cleaning.seconds
 }
