@@ -4,14 +4,14 @@ import ../rules/cow { CowId }
 import ../rules/job { Session, attach_time }
 import ../rules/units { Deciliters, Seconds, Time, hour, minute }
 import ./news { Setback }
-import ./walk { Walk }
+import ./route { Route }
 
 const kick_chance = 0.04
 const soon = 3 * hour
 
 pub type Animal {
   pub rng: Rng,
-  pub walk: Walk,
+  pub route: Route,
   // How long she likes to leave it between milkings.
   pub usual_gap: Seconds,
   pub flow_a_minute: Deciliters,
@@ -74,4 +74,4 @@ pub fn Animal.next_session(edit self, cow: CowId, expected: Deciliters) -> Sessi
 }
 
 // She's neither on her way to the gate, nor past it.
-pub fn Animal.is_roaming(self) -> Bool { @walk.to is :cubicle(_) | :feed(_) }
+pub fn Animal.is_roaming(self) -> Bool { @route.to is :cubicle(_) | :feed(_) }

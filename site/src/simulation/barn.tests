@@ -1,10 +1,13 @@
 import ./animal { Outcome }
 
 fn expect_everyone_in_place(barn: Barn) {
-  for place, waiter in barn.line.waiters { expect barn.animals[waiter.cow].walk.to == :line(place) }
-  expect barn.animals.count(animal => animal.walk.to is :line(_)) == barn.line.waiters.size
+  for place, waiter in barn.line.waiters {
+    expect barn.animals[waiter.cow].route.to == :line(place)
+  }
+
+  expect barn.animals.count(animal => animal.route.to is :line(_)) == barn.line.waiters.size
   for cow, animal in barn.animals {
-    expect (animal.walk.to is :robot(_)) == barn.dairy.is_in_robot(cow)
+    expect (animal.route.to is :robot(_)) == barn.dairy.is_in_robot(cow)
   }
 }
 
@@ -65,7 +68,7 @@ fn expect_one_admission_each(barn: Barn) {
     admissions = barn.news.count(news => news.cow == cow and news.happening is :admitted)
     pushes = barn.news.count(news => news.cow == cow and news.happening is :setback(:pushed_out(_)))
     milkings = barn.dairy.tank.log.count(milking => milking.cow == cow)
-    is_inside = barn.animals[cow].walk.to is :line(_) | :robot(_)
+    is_inside = barn.animals[cow].route.to is :line(_) | :robot(_)
     expect admissions == pushes + milkings + (if is_inside { 1 } else { 0 })
     if pushes > 0 { expect barn.dairy.cows[cow].temper == :timid }
   }
@@ -149,7 +152,7 @@ test "fetching the whole herd to broken robots fills the line, and it clears aft
 fn plain_fetch_list(barn: Barn) -> List<Int> {
   var ranked = List<(Bool, Int, Int)>()
   for id, cow in barn.dairy.cows {
-    if barn.animals[id].walk.to is :gate | :line(_) | :robot(_) { continue }
+    if barn.animals[id].route.to is :gate | :line(_) | :robot(_) { continue }
     if barn.farmer.trips().any(it => it.cow == id and it.stage is :finding | :driving) { continue }
     if not barn.dairy.gate.admits(cow, barn.now) { continue }
 
@@ -183,7 +186,7 @@ test "the fetch list agrees with a plain one all through a crowded morning" {
 fn plain_long_waits(barn: Barn) -> List<Wait> {
   var found = List<(Time, CowId)>()
   for cow, animal in barn.animals {
-    if animal.walk.to is not :line(_) { continue }
+    if animal.route.to is not :line(_) { continue }
     admission = barn.news.last_where(it => it.cow == cow and it.happening is :admitted)
       else panic("she wasn't admitted")
     if admission.time + hour <= barn.now { found.push((admission.time, cow)) }
@@ -352,12 +355,12 @@ test "whatever is asked or called off, the farmer makes no detour and no jump" (
   for (command, ticks) in play {
     obey(edit barn, command)
     for _ in 0..ticks % 32 {
-      before = barn.farmer.walk.pose_at(F64(barn.now)).point
+      before = barn.farmer.route.pose_at(F64(barn.now)).point
       barn.tick()
-      walk = barn.farmer.walk
-      here = walk.pose_at(F64(barn.now)).point
+      route = barn.farmer.route
+      here = route.pose_at(F64(barn.now)).point
       expect (here - before).length() <= 30.001
-      expect F64(walk.arrives - barn.now) <= (longest_way(here, walk.to.point()) / 3.0).ceil()
+      expect F64(route.arrives - barn.now) <= (longest_way(here, route.to.point()) / 3.0).ceil()
     }
   }
 }
@@ -391,7 +394,7 @@ test "a cow stands at the gate only if she was fetched to a full line" {
     if barn.now % hour == 0 { barn.fetch_round() }
     barn.tick()
     for cow, animal in barn.animals {
-      if animal.walk.to is not :gate or not animal.walk.has_arrived(barn.now) { continue }
+      if animal.route.to is not :gate or not animal.route.has_arrived(barn.now) { continue }
       expect barn.line.is_full() and barn.farmer.is_fetching(cow)
       seen += 1
     }

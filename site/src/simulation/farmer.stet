@@ -4,13 +4,13 @@ import ../rules/units { Seconds, Time }
 import ./animal { Animal }
 import ./floor { Spot }
 import ./round { Round, Stage, Trip, most_in_round }
-import ./walk { Walk }
+import ./route { Route }
 
 // The farmer sets off this many seconds after the last cow, so as to walk behind her.
 const head_start = 12
 
 pub type Farmer {
-  pub readonly walk: Walk,
+  pub readonly route: Route,
   pub readonly rounds: List<Round> = [],
   pub readonly time_on_foot: Seconds = 0,
 }
@@ -42,7 +42,7 @@ pub spec fn Farmer.is_bringing(self, cow: CowId) -> Bool {
   }
 }
 
-pub fn Farmer.new(now: Time) -> Farmer { Farmer { walk: Walk.standing(:farmhouse, now) } }
+pub fn Farmer.new(now: Time) -> Farmer { Farmer { route: Route.standing(:farmhouse, now) } }
 
 pub fn Farmer.trips(self) -> List<Trip> { @rounds.flat_map(round => round.trips) }
 
@@ -50,7 +50,9 @@ pub fn Farmer.is_fetching(self, cow: CowId) -> Bool {
   @rounds.any(round => round.trips.any(trip => trip.cow == cow and trip.is_open()))
 }
 
-pub fn Farmer.is_home(self, now: Time) -> Bool { @walk.to is :farmhouse and @walk.has_arrived(now) }
+pub fn Farmer.is_home(self, now: Time) -> Bool {
+  @route.to is :farmhouse and @route.has_arrived(now)
+}
 
 // How many cows fit in the round that the next one would join.
 pub fn Farmer.room_in_round(self) -> Int {
@@ -96,8 +98,8 @@ pub fn Farmer.work(edit self, edit animals: List<Animal>, now: Time, elapsed: Se
   claim animals.size == old animals.size
   claim every cow: CowId {
     if cow < animals.size and not identical(animals[cow], (old animals)[cow]) {
-      identical(animals[cow], Animal { ..(old animals)[cow], walk: animals[cow].walk })
-        and animals[cow].walk.to is :gate
+      identical(animals[cow], Animal { ..(old animals)[cow], route: animals[cow].route })
+        and animals[cow].route.to is :gate
         and @is_bringing(cow)
     }
   }
@@ -105,19 +107,19 @@ pub fn Farmer.work(edit self, edit animals: List<Animal>, now: Time, elapsed: Se
   if not @is_home(now) { @time_on_foot += elapsed }
   current = @rounds.find_where(round => round.is_open()) else return @head_for(:farmhouse, now)
   cow = @rounds[current].next_cow(animals) else return @head_for(:gate, now)
-  @head_for(animals[cow].walk.to, now)
-  if not @walk.has_arrived(now) or not animals[cow].walk.has_arrived(now) { return }
+  @head_for(animals[cow].route.to, now)
+  if not @route.has_arrived(now) or not animals[cow].route.has_arrived(now) { return }
 
-  animals[cow].walk.go_to(:gate, now)
+  animals[cow].route.go_to(:gate, now)
   @rounds[current].move_on(cow, :finding, :driving)
   match @rounds[current].next_cow(animals) {
-    some(next) => @walk.go_to(animals[next].walk.to, now)
-    none => @walk.go_to(:gate, now + head_start)
+    some(next) => @route.go_to(animals[next].route.to, now)
+    none => @route.go_to(:gate, now + head_start)
   }
 }
 
-// The farmer takes the last few steps to the gate, but drops any other walk at once.
+// The farmer takes the last few steps to the gate, but drops any other route at once.
 fn Farmer.head_for(edit self, spot: Spot, now: Time) {
-  is_by_gate = @walk.to is :gate and @walk.has_arrived(now + head_start)
-  if is_by_gate { @walk.go_to(spot, now) } else { @walk.turn_to(spot, now) }
+  is_by_gate = @route.to is :gate and @route.has_arrived(now + head_start)
+  if is_by_gate { @route.go_to(spot, now) } else { @route.turn_to(spot, now) }
 }

@@ -52,7 +52,7 @@ test "a fifth cow starts a round, and the farmer doesn't go home before it" {
   expect rounds(barn) == "51 73 19 39 | 108 96"
   while stages(barn).has(:finding) {
     tick(edit barn)
-    expect barn.farmer.walk.to != :farmhouse
+    expect barn.farmer.route.to != :farmhouse
   }
 
   barn.run_until(6 * hour)
@@ -103,7 +103,7 @@ test "if the last cow is called off, the others are still seen through before th
   fetch(edit barn, [108])
   expect rounds(barn) == "73 19 39 | 108"
   tick(edit barn)
-  expect barn.farmer.walk.to == :gate
+  expect barn.farmer.route.to == :gate
   while stages(barn)[3] == :finding { tick(edit barn) }
   expect stages(barn) == [:delivered, :delivered, :delivered, :driving]
 }
@@ -142,13 +142,13 @@ test "a round ends if its only cow sets off by herself" {
 
 test "of two cows who lie across a lane from each other, the lower collar is got up first" {
   var animals = Barn(6).animals
-  for cow in [40, 70] { animals[cow].walk = Walk.standing(:cubicle(cow), 0) }
+  for cow in [40, 70] { animals[cow].route = Route.standing(:cubicle(cow), 0) }
   cows: List<CowId> = each([40, 70], [70, 40])
   trips = cows.map(cow => Trip { cow, asked_at: 0, milked_if_left: none })
   expect Round { trips }.next_cow(animals) == 40
 
   // Once the other is walking to the feed fence, she counts as being there.
-  animals[70].walk.go_to(:feed(35), 0)
+  animals[70].route.go_to(:feed(35), 0)
   expect Round { trips }.next_cow(animals) == 70
 }
 
@@ -166,8 +166,8 @@ test "a full line keeps a cow at the gate with the farmer, and holds up the next
   expect brought_until(edit barn, 9 * hour) == [19, 108, 39, 73]
   expect rounds(barn) == "73 19 39 108 | 96" and barn.line.is_full()
   expect stages(barn) == [:driving, :delivered, :delivered, :delivered, :finding]
-  for walk in [barn.farmer.walk, barn.animals[72].walk] {
-    expect walk.to == :gate and walk.has_arrived(barn.now)
+  for route in [barn.farmer.route, barn.animals[72].route] {
+    expect route.to == :gate and route.has_arrived(barn.now)
   }
 }
 

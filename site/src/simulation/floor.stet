@@ -64,7 +64,7 @@ fn Spot.way_out(self) -> List<Point> {
   [start, at(start.x, @lane_y()), at(cross_alley_x, @lane_y())]
 }
 
-pub fn route(from: Spot, to: Spot) -> List<Point> {
+pub fn corners_between(from: Spot, to: Spot) -> List<Point> {
   if from is :gate and to is :line(_) {
     return [from.point(), at(960.0, lane_ys[2]), at(960.0, 385.0), to.point()]
   }

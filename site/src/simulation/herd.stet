@@ -3,7 +3,7 @@ import random { Rng }
 import ../rules/cow { Cow, CowId, Flag, Temper }
 import ../rules/units { Seconds, Time, hour, liter, minute }
 import ./animal { Animal, Visit }
-import ./walk { Walk }
+import ./route { Route }
 
 // As on many Dutch farms, a name runs in a family, and the collar number tells the cows apart.
 const family_names = """
@@ -29,8 +29,8 @@ pub fn make_cow(seed: Int, id: CowId, now: Time) -> (Cow, Animal) {
   next_visit = max(cow.last_milked + usual_gap, now + rng.below(90 * minute))
   flow_a_minute = rng.between(18, 30)
   restless_at = now + rng.below(100 * minute)
-  walk = Walk.standing(:cubicle(id), now)
-  (cow, Animal { rng, walk, usual_gap, flow_a_minute, last_visit, next_visit, restless_at })
+  route = Route.standing(:cubicle(id), now)
+  (cow, Animal { rng, route, usual_gap, flow_a_minute, last_visit, next_visit, restless_at })
 }
 
 // Returns how long she likes to leave it between milkings, and how long it has been. About one cow

@@ -1,4 +1,4 @@
-// A round is the few cows that the farmer gets up on one walk through the barn.
+// A round is the few cows that the farmer gets up in one go.
 import ../rules/cow { CowId }
 import ../rules/dairy { RobotId }
 import ../rules/units { Time }
@@ -36,7 +36,7 @@ pub fn Round.room(self) -> Int {
 
 pub fn Round.next_cow(self, animals: [Animal]) -> CowId? {
   waiting = @trips.filter(trip => trip.stage is :finding)
-  waiting.min_by(trip => (animals[trip.cow].walk.to.place_in_round(), trip.cow))?.cow
+  waiting.min_by(trip => (animals[trip.cow].route.to.place_in_round(), trip.cow))?.cow
 }
 
 pub fn Round.move_on(edit self, cow: CowId, from: Stage, to: Stage) {

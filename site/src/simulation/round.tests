@@ -72,26 +72,26 @@ fn tick_and_check(edit barn: Barn) {
   for index, round in barn.farmer.rounds {
     for place, trip in round.trips {
       was = before[index].trips[place].stage
-      if trip.stage is :driving { expect barn.animals[trip.cow].walk.to == :gate }
+      if trip.stage is :driving { expect barn.animals[trip.cow].route.to == :gate }
       if was is :driving and trip.stage is not :driving | :refused {
-        expect barn.animals[trip.cow].walk.to is :line(_) | :robot(_)
+        expect barn.animals[trip.cow].route.to is :line(_) | :robot(_)
       }
 
       if was is :finding and trip.stage is :driving {
         expect barn.farmer.rounds[..index].all(earlier => has_ended(earlier))
-        here = barn.farmer.walk.pose_at(F64(barn.now)).point
-        expect barn.animals[trip.cow].walk.pose_at(F64(barn.now)).point == here
+        here = barn.farmer.route.pose_at(F64(barn.now)).point
+        expect barn.animals[trip.cow].route.pose_at(F64(barn.now)).point == here
       }
     }
   }
 
-  expect barn.farmer.walk.to == plain_destination(barn)
+  expect barn.farmer.route.to == plain_destination(barn)
 }
 
 fn plain_destination(barn: Barn) -> Spot {
   current = barn.farmer.rounds.first_where(round => not has_ended(round)) else return :farmhouse
   by_collar = current.trips.filter(it => it.stage is :finding).map(it => it.cow).sorted()
-  spots = by_collar.map(cow => barn.animals[cow].walk.to)
+  spots = by_collar.map(cow => barn.animals[cow].route.to)
   spots.sorted_by(spot => plain_place(spot)).first() else :gate
 }
 

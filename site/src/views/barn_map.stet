@@ -2,7 +2,7 @@
 import extra/zoomable { Zoomable }
 import ../morning
 import ../rules/cow { CowId, herd_size }
-import ../simulation/walk { Pose }
+import ../simulation/route { Pose }
 import ./figures { CowFigure, FarmerFigure }
 import ./machinery { Machinery }
 import ./news { Captions }
@@ -26,7 +26,7 @@ pub view BarnMap() {
   </p>
 }
 
-fn pose_of(cow: CowId) -> Pose { morning.barn.animals[cow].walk.pose_at(morning.drawn_time) }
+fn pose_of(cow: CowId) -> Pose { morning.barn.animals[cow].route.pose_at(morning.drawn_time) }
 
 fn placement(pose: Pose) -> Text {
   "translate({pose.point.x} {pose.point.y}) rotate({pose.degrees})"
@@ -52,7 +52,7 @@ view PlacedCow(cow: CowId) {
 }
 
 view PlacedFarmer() {
-  <g class="farmer" transform={placement(morning.barn.farmer.walk.pose_at(morning.drawn_time))}>
+  <g class="farmer" transform={placement(morning.barn.farmer.route.pose_at(morning.drawn_time))}>
     <FarmerFigure/>
   </g>
 }

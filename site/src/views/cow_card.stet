@@ -19,7 +19,7 @@ pub view CowName(id: CowId, place: Str) {
 
 pub view CowCard(id: CowId) {
   live cow = morning.barn.dairy.cows[id]
-  live walk = morning.barn.animals[id].walk
+  live route = morning.barn.animals[id].route
   live verdict = morning.barn.dairy.gate.judge(@cow, morning.barn.now)
 
   <aside class="panel cow-card" aria-label="Selected cow" tabindex="-1" autofocus>
@@ -29,7 +29,9 @@ pub view CowCard(id: CowId) {
       </svg>
       <hgroup>
         <h2>{@cow.name}</h2>
-        <p>"{@cow.temper.label} · {whereabouts(@walk.to, @walk.has_arrived(morning.barn.now))}"</p>
+        <p>
+          "{@cow.temper.label} · {whereabouts(@route.to, @route.has_arrived(morning.barn.now))}"
+        </p>
       </hgroup>
       <button class="ghost icon" aria-label="Close" on.click={morning.close_card()}>
         <Icon name={icons.x}/>

@@ -40,7 +40,7 @@ test "a card says when she's due, unless she's on her way to the gate or past it
   press_cow(tab, 13)
   expect tab.texts(due) == ["any moment"]
 
-  on_her_way = barn.animals.find_where(it => it.walk.to is :gate) else panic("nobody is coming")
+  on_her_way = barn.animals.find_where(it => it.route.to is :gate) else panic("nobody is coming")
   for collar in [on_her_way + 1, barn.line.waiters[0].cow + 1, 112] {
     press_cow(tab, collar)
     expect tab.count(css(".cow-card")) == 1 and tab.count(due) == 0
@@ -217,7 +217,7 @@ fn fetch_to_a_full_line(tab: BrowserTab) {
 test "a card tells a cow who's waiting at the gate from one who's going there" {
   set_time_limit(120s)
   doing = css(".cow-card hgroup p")
-  on_her_way = barn_after_half_hours(0).animals.find_where(it => it.walk.to is :gate)
+  on_her_way = barn_after_half_hours(0).animals.find_where(it => it.route.to is :gate)
     else panic("nobody is coming")
   tab = open_tab("/")
   press_cow(tab, on_her_way + 1)

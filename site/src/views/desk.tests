@@ -82,12 +82,12 @@ test "the herd has a row for each cow, and every cell is right" {
   expect rows.size == 120
   for id, cow in barn.dairy.cows {
     animal = barn.animals[id]
-    doing = match animal.walk.to {
+    doing = match animal.route.to {
       :gate => "Going to the gate"
       :line(_) => "In line"
       :robot(_) => "In a robot"
-      :feed(_) if barn.now >= animal.walk.arrives => "Eating"
-      :cubicle(_) if barn.now >= animal.walk.arrives => "Lying down"
+      :feed(_) if barn.now >= animal.route.arrives => "Eating"
+      :cubicle(_) if barn.now >= animal.route.arrives => "Lying down"
       else => "Walking"
     }
 

@@ -26,7 +26,7 @@ fn row_of(barn: Barn, id: CowId) -> HerdRow {
   HerdRow {
     id,
     name: cow.name,
-    place: whereabouts(animal.walk.to, animal.walk.has_arrived(barn.now)),
+    place: whereabouts(animal.route.to, animal.route.has_arrived(barn.now)),
     temper: cow.temper.label,
     milk: cow.flag?.label else "Good",
     waited: cow.time_since_emptied(barn.now),

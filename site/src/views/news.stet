@@ -55,7 +55,7 @@ pub view Captions() {
 }
 
 view Caption(news: News) {
-  live point = morning.barn.animals[news.cow].walk.pose_at(morning.drawn_time).point
+  live point = morning.barn.animals[news.cow].route.pose_at(morning.drawn_time).point
 
   <g class="caption" transform="translate({@point.x} {@point.y})">
     <path d="M 0 -12 l -6 -8 h -40 a 11 11 0 0 1 0 -22 h 92 a 11 11 0 0 1 0 22 h -40 Z"/>

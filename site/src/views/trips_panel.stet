@@ -89,9 +89,9 @@ fn describe_guess(trip: Trip, lesson: Lesson) -> Text? {
 }
 
 fn describe_way(cow: CowId) -> Text {
-  if morning.barn.animals[cow].walk.has_arrived(morning.barn.now) {
+  if morning.barn.animals[cow].route.has_arrived(morning.barn.now) {
     "At the gate, waiting for a place in line"
-  } else if morning.barn.farmer.walk.to is :gate {
+  } else if morning.barn.farmer.route.to is :gate {
     "Going to the gate with you"
   } else {
     "On her way to the gate"

@@ -49,5 +49,5 @@ fn Barn.try_gate(edit self, cow: CowId) {
 }
 
 fn Barn.close_up_line(edit self) {
-  for place, waiter in @line.waiters { @animals[waiter.cow].walk.go_to(:line(place), @now) }
+  for place, waiter in @line.waiters { @animals[waiter.cow].route.go_to(:line(place), @now) }
 }

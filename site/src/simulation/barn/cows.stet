@@ -6,11 +6,11 @@ fn Barn.move_cow(edit self, cow: CowId) {
     if (old self).owes_place(id, @now) { @holds_place(id) }
   }
 
-  if not @animals[cow].walk.has_arrived(@now) { return }
-  if @animals[cow].walk.to is :gate { return @try_gate(cow) }
+  if not @animals[cow].route.has_arrived(@now) { return }
+  if @animals[cow].route.to is :gate { return @try_gate(cow) }
   if not @animals[cow].is_roaming() { return }
   if @now >= @animals[cow].next_visit {
-    @animals[cow].walk.go_to(:gate, @now)
+    @animals[cow].route.go_to(:gate, @now)
     @farmer.skip(cow)
   } else if @now >= @animals[cow].restless_at and not @farmer.is_fetching(cow) {
     @wander(cow)
@@ -20,9 +20,10 @@ fn Barn.move_cow(edit self, cow: CowId) {
 // She goes to eat, unless she has just eaten or the place that she fancies is taken.
 fn Barn.wander(edit self, cow: CowId) {
   place = Spot.feed(@animals[cow].rng.below(feed_places))
-  will_eat = @animals[cow].walk.to is not :feed(_) and @animals.all(other => other.walk.to != place)
+  will_eat =
+    @animals[cow].route.to is not :feed(_) and @animals.all(other => other.route.to != place)
   edit animal = @animals[cow]
-  animal.walk.go_to(if will_eat { place } else { :cubicle(cow) }, @now)
+  animal.route.go_to(if will_eat { place } else { :cubicle(cow) }, @now)
   minutes = if will_eat { animal.rng.between(20, 45) } else { animal.rng.between(30, 100) }
   animal.restless_at = @now + minutes * minute
 }

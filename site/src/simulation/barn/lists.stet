@@ -23,7 +23,7 @@ pub fn Barn.marked_cows(self) -> List<CowId> {
 pub fn Barn.cows_shut_out(self) -> List<Wait> {
   var shut_out = List<Wait>()
   for id, cow in @dairy.cows {
-    if @animals[id].walk.to is :line(_) | :robot(_) { continue }
+    if @animals[id].route.to is :line(_) | :robot(_) { continue }
     if cow.is_overdue(@now) and not @dairy.gate.admits(cow, @now) {
       shut_out.push(Wait { cow: id, span: cow.time_since_emptied(@now) })
     }

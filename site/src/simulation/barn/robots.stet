@@ -44,7 +44,7 @@ fn Barn.let_in(edit self, robot: RobotId) {
   cow = @line.take_first() else return
   session = @animals[cow].next_session(cow, @dairy.cows[cow].expected_yield(@now))
   @dairy.start_milking(robot, session, @now)
-  @animals[cow].walk.go_to(:robot(robot), @now)
+  @animals[cow].route.go_to(:robot(robot), @now)
   @close_up_line()
 }
 
