@@ -11,7 +11,7 @@ import ./views/news { NewsPanel }
 import ./views/report { GoalList, NoonReport }
 import ./views/top_bar { TopBar }
 import ./views/totals_strip { TotalsStrip }
-import ./views/trips_panel { TripsPanel }
+import ./views/walks_panel { WalksPanel }
 
 // Nothing on the page clears a flag unless the farmer has just said yes for that very cow.
 claim before Barn.set_flag(_, cow, flag) {
@@ -38,7 +38,7 @@ view Page() {
       </div>
       <div class="column errands">
         <FetchPanel/>
-        <TripsPanel/>
+        <WalksPanel/>
         <NewsPanel/>
       </div>
       <Desk/>

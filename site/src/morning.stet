@@ -31,7 +31,8 @@ pub live selected = @card?.cow
 var wants_report = true
 pub live shows_report = @barn.is_over() and @wants_report
 
-// The time that's drawn. It runs ahead of the barn's by less than a tick, so that cows move smoothly.
+// The time that's drawn. It runs ahead of the barn's by less than a tick, so that cows move
+// smoothly.
 pub var drawn_time = F64(start_time)
 
 // At first the page names only the top of the fetch list, since the farmer has time for just a few.

@@ -14,7 +14,7 @@ import ./floor { Spot, feed_places }
 import ./herd
 import ./line { Line, Waiter }
 import ./news { News, Setback }
-import ./round { Trip }
+import ./round { Walk }
 import ./times { end_time, start_time, tanker_time, tick_length }
 import ./waits { Wait, longest_first }
 

@@ -80,7 +80,7 @@ test "each milking follows one admission by the gate" {
   expect_one_admission_each(barn)
 }
 
-fn stages(barn: Barn) -> List<round.Stage> { barn.farmer.trips().map(trip => trip.stage) }
+fn stages(barn: Barn) -> List<round.Stage> { barn.farmer.walks().map(walk => walk.stage) }
 
 test "a cow that's asked for twice is fetched once, and the farmer goes home" {
   var barn = Barn(6)
@@ -94,7 +94,7 @@ test "a cow that's asked for twice is fetched once, and the farmer goes home" {
   expect 4 * minute < barn.farmer.time_on_foot < 20 * minute
 }
 
-test "a trip can be called off until the farmer reaches her" {
+test "a walk can be called off until the farmer reaches her" {
   var barn = Barn(6)
   cow = barn.cows_to_fetch()[0].cow
   barn.fetch(cow)
@@ -107,12 +107,12 @@ test "a trip can be called off until the farmer reaches her" {
   expect stages(barn) == [:driving]
 }
 
-test "calling off one trip leaves the others, which are made in order" {
+test "calling off one walk leaves the others, which are made in order" {
   var barn = Barn(6)
   cows = barn.cows_to_fetch()[..3].map(entry => entry.cow)
   for cow in cows { barn.fetch(cow) }
   barn.call_off(cows[1])
-  expect barn.farmer.trips().map(trip => trip.cow) == [cows[0], cows[2]]
+  expect barn.farmer.walks().map(walk => walk.cow) == [cows[0], cows[2]]
   while stages(barn) == [:finding, :finding] { barn.tick() }
   expect stages(barn) == [:driving, :finding]
 }
@@ -153,7 +153,7 @@ fn plain_fetch_list(barn: Barn) -> List<Int> {
   var ranked = List<(Bool, Int, Int)>()
   for id, cow in barn.dairy.cows {
     if barn.animals[id].route.to is :gate | :line(_) | :robot(_) { continue }
-    if barn.farmer.trips().any(it => it.cow == id and it.stage is :finding | :driving) { continue }
+    if barn.farmer.walks().any(it => it.cow == id and it.stage is :finding | :driving) { continue }
     if not barn.dairy.gate.admits(cow, barn.now) { continue }
 
     pushes = barn.news.count(
@@ -266,7 +266,7 @@ fn obey(edit barn: Barn, command: Command) {
       barn.fetch(entry.cow)
     }
     :fetch_round => barn.fetch_round()
-    :call_off_latest => if barn.farmer.trips().last()?.cow is some(cow) { barn.call_off(cow) }
+    :call_off_latest => if barn.farmer.walks().last()?.cow is some(cow) { barn.call_off(cow) }
     :flag_in(robot, flag) => if barn.dairy.robots[robot].job.session()?.cow is some(cow) {
       barn.set_flag(cow, flag)
     }
@@ -334,7 +334,7 @@ fn time_to_fetch(take barn: Barn, cow: CowId) -> Int {
   barn.now - asked_at
 }
 
-test "a trip that's called off at the door doesn't hold up the next one" {
+test "a walk that's called off at the door doesn't hold up the next one" {
   var barn = Barn(6)
   barn.fetch(72)
   barn.tick()

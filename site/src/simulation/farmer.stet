@@ -3,7 +3,7 @@ import ../rules/cow { CowId }
 import ../rules/units { Seconds, Time }
 import ./animal { Animal }
 import ./floor { Spot }
-import ./round { Round, Stage, Trip, most_in_round }
+import ./round { Round, Stage, Walk, most_in_round }
 import ./route { Route }
 
 // The farmer sets off this many seconds after the last cow, so as to walk behind her.
@@ -14,14 +14,14 @@ pub type Farmer {
   pub readonly rounds: List<Round> = [],
   pub readonly time_on_foot: Seconds = 0,
 }
-  claim every round in @rounds { 1 <= round.trips.size <= 4 }
+  claim every round in @rounds { 1 <= round.walks.size <= 4 }
   // No cow is got up while an earlier round is unfinished.
   claim every later in 0..@rounds.size {
     every earlier in 0..later {
       has_ended(@rounds[earlier]) or is_undisturbed(@rounds[later])
     }
   }
-  // Once a cow is up, only the gate's verdict ends her trip, wherever the farmer goes.
+  // Once a cow is up, only the gate's verdict ends her walk, wherever the farmer goes.
   claim every method except [hand_over] {
     every cow: CowId {
       if (old self).is_bringing(cow) { @is_bringing(cow) }
@@ -29,25 +29,25 @@ pub type Farmer {
   }
 
 spec fn has_ended(round: Round) -> Bool {
-  every trip in round.trips { trip.stage is :delivered | :refused | :came_herself }
+  every walk in round.walks { walk.stage is :delivered | :refused | :came_herself }
 }
 
 spec fn is_undisturbed(round: Round) -> Bool {
-  every trip in round.trips { trip.stage is :finding | :came_herself }
+  every walk in round.walks { walk.stage is :finding | :came_herself }
 }
 
 pub spec fn Farmer.is_bringing(self, cow: CowId) -> Bool {
   any round in @rounds {
-    any trip in round.trips { trip.cow == cow and trip.stage is :driving }
+    any walk in round.walks { walk.cow == cow and walk.stage is :driving }
   }
 }
 
 pub fn Farmer.new(now: Time) -> Farmer { Farmer { route: Route.standing(:farmhouse, now) } }
 
-pub fn Farmer.trips(self) -> List<Trip> { @rounds.flat_map(round => round.trips) }
+pub fn Farmer.walks(self) -> List<Walk> { @rounds.flat_map(round => round.walks) }
 
 pub fn Farmer.is_fetching(self, cow: CowId) -> Bool {
-  @rounds.any(round => round.trips.any(trip => trip.cow == cow and trip.is_open()))
+  @rounds.any(round => round.walks.any(walk => walk.cow == cow and walk.is_open()))
 }
 
 pub fn Farmer.is_home(self, now: Time) -> Bool {
@@ -59,23 +59,23 @@ pub fn Farmer.room_in_round(self) -> Int {
   if @rounds.last() is some(newest) and newest.room() > 0 { newest.room() } else { most_in_round }
 }
 
-pub fn Farmer.add_trip(edit self, trip: Trip) {
-  proved require trip.stage is :finding
+pub fn Farmer.add_walk(edit self, walk: Walk) {
+  proved require walk.stage is :finding
 
   if @rounds.last() is some(newest) and newest.room() > 0 {
-    @rounds[@rounds.size - 1].trips.push(trip)
+    @rounds[@rounds.size - 1].walks.push(walk)
   } else {
-    @rounds.push(Round { trips: [trip] })
+    @rounds.push(Round { walks: [walk] })
   }
 }
 
 // Once she's on her feet, it's too late to call it off.
 pub fn Farmer.call_off(edit self, cow: CowId) {
   for edit round in @rounds {
-    round.trips.retain(trip => trip.cow != cow or trip.stage != :finding)
+    round.walks.retain(walk => walk.cow != cow or walk.stage != :finding)
   }
 
-  @rounds.retain(round => not round.trips.is_empty())
+  @rounds.retain(round => not round.walks.is_empty())
 }
 
 // She has set off by herself.

@@ -11,10 +11,10 @@ fn fetch(edit barn: Barn, collars: [Int]) {
 fn call_off(edit barn: Barn, collar: Int) { barn.call_off(collar - 1) }
 
 fn rounds(barn: Barn) -> Text {
-  barn.farmer.rounds.map(it => it.trips.map(trip => "{trip.cow + 1}").join(" ")).join(" | ")
+  barn.farmer.rounds.map(it => it.walks.map(walk => "{walk.cow + 1}").join(" ")).join(" | ")
 }
 
-fn stages(barn: Barn) -> List<Stage> { barn.farmer.trips().map(trip => trip.stage) }
+fn stages(barn: Barn) -> List<Stage> { barn.farmer.walks().map(walk => walk.stage) }
 
 fn tick(edit barn: Barn) { barn.run_until(barn.now + tick_length) }
 
@@ -23,8 +23,8 @@ fn brought_until(edit barn: Barn, time: Time) -> List<Int> {
   var collars = List<Int>()
   while barn.now < time {
     tick(edit barn)
-    for trip in barn.farmer.trips() {
-      if trip.stage is :driving and not collars.has(trip.cow + 1) { collars.push(trip.cow + 1) }
+    for walk in barn.farmer.walks() {
+      if walk.stage is :driving and not collars.has(walk.cow + 1) { collars.push(walk.cow + 1) }
     }
   }
 
@@ -68,7 +68,7 @@ test "calling a cow off frees her place, and an empty round disappears" {
   expect rounds(barn) == "73 19 39 108"
   barn.run_until(6 * hour + 30 * minute)
   expect is_about(barn.farmer.time_on_foot, 24)
-  expect barn.farmer.trips().all(trip => lesson_of(trip, barn.dairy.tank.log).was_worth_it())
+  expect barn.farmer.walks().all(walk => lesson_of(walk, barn.dairy.tank.log).was_worth_it())
 }
 
 test "only the newest round takes a cow, and one that disappears keeps its time on foot" {
@@ -144,12 +144,12 @@ test "of two cows who lie across a lane from each other, the lower collar is got
   var animals = Barn(6).animals
   for cow in [40, 70] { animals[cow].route = Route.standing(:cubicle(cow), 0) }
   cows: List<CowId> = each([40, 70], [70, 40])
-  trips = cows.map(cow => Trip { cow, asked_at: 0, milked_if_left: none })
-  expect Round { trips }.next_cow(animals) == 40
+  walks = cows.map(cow => Walk { cow, asked_at: 0, milked_if_left: none })
+  expect Round { walks }.next_cow(animals) == 40
 
   // Once the other is walking to the feed fence, she counts as being there.
   animals[70].route.go_to(:feed(35), 0)
-  expect Round { trips }.next_cow(animals) == 70
+  expect Round { walks }.next_cow(animals) == 70
 }
 
 fn with_nine_in_line() -> Barn {

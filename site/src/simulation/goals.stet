@@ -15,7 +15,7 @@ pub data Goals {
 }
 
 pub fn Goals.new(barn: Barn) -> Goals {
-  lessons = barn.farmer.trips().map(trip => lesson_of(trip, barn.dairy.tank.log))
+  lessons = barn.farmer.walks().map(walk => lesson_of(walk, barn.dairy.tank.log))
   Goals {
     overdue: barn.overdue_count(),
     robots_cleaned: barn.dairy.robots.count(robot => robot.has_been_cleaned()),

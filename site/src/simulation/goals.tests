@@ -74,5 +74,5 @@ test "a walk counts neither way until it has been judged" {
   var barn = Barn(6)
   barn.fetch(barn.cows_to_fetch()[0].cow)
   goals = Goals(barn)
-  expect barn.farmer.trips().size == 1 and goals.good_walks == 0 and goals.wasted_walks == 0
+  expect barn.farmer.walks().size == 1 and goals.good_walks == 0 and goals.wasted_walks == 0
 }

@@ -10,11 +10,11 @@ type Errand = fetch_listed(u8) | fetch_round | call_off(u8) | repair | adjust(Ga
 type Errands = List<(Errand, u8)> where it.size <= 20
 
 fn has_ended(round: Round) -> Bool {
-  round.trips.all(it => it.stage is :delivered | :refused | :came_herself)
+  round.walks.all(it => it.stage is :delivered | :refused | :came_herself)
 }
 
 fn cows_by_round(barn: Barn) -> List<List<CowId>> {
-  barn.farmer.rounds.map(round => round.trips.map(it => it.cow))
+  barn.farmer.rounds.map(round => round.walks.map(it => it.cow))
 }
 
 // The rounds as README.md describes them, once as many of these cows as fit have joined one.
@@ -22,8 +22,8 @@ fn plain_rounds_with(barn: Barn, cows: [CowId]) -> List<List<CowId>> {
   var rounds = cows_by_round(barn)
   if cows.is_empty() { return rounds }
   can_join = barn.farmer.rounds.last() is some(newest)
-    and newest.trips.size < 4
-    and newest.trips.all(it => it.stage is :finding | :came_herself)
+    and newest.walks.size < 4
+    and newest.walks.all(it => it.stage is :finding | :came_herself)
     and not has_ended(newest)
   if not can_join { rounds.push([]) }
   for cow in cows {
@@ -47,11 +47,11 @@ fn run_errand(edit barn: Barn, errand: Errand) {
       barn.fetch_round()
     }
     :call_off(place) => {
-      cow = barn.farmer.trips().filter(it => it.is_open()).get(place % 4)?.cow else return
+      cow = barn.farmer.walks().filter(it => it.is_open()).get(place % 4)?.cow else return
       expected = barn.farmer.rounds
-        .map(round => round.trips.filter(it => it.cow != cow or it.stage is not :finding))
-        .filter(trips => trips.size > 0)
-        .map(trips => trips.map(it => it.cow))
+        .map(round => round.walks.filter(it => it.cow != cow or it.stage is not :finding))
+        .filter(walks => walks.size > 0)
+        .map(walks => walks.map(it => it.cow))
       barn.call_off(cow)
     }
     :repair => barn.repair_robot(0)
@@ -70,17 +70,17 @@ fn tick_and_check(edit barn: Barn) {
   before = copy barn.farmer.rounds
   barn.run_until(barn.now + tick_length)
   for index, round in barn.farmer.rounds {
-    for place, trip in round.trips {
-      was = before[index].trips[place].stage
-      if trip.stage is :driving { expect barn.animals[trip.cow].route.to == :gate }
-      if was is :driving and trip.stage is not :driving | :refused {
-        expect barn.animals[trip.cow].route.to is :line(_) | :robot(_)
+    for place, walk in round.walks {
+      was = before[index].walks[place].stage
+      if walk.stage is :driving { expect barn.animals[walk.cow].route.to == :gate }
+      if was is :driving and walk.stage is not :driving | :refused {
+        expect barn.animals[walk.cow].route.to is :line(_) | :robot(_)
       }
 
-      if was is :finding and trip.stage is :driving {
+      if was is :finding and walk.stage is :driving {
         expect barn.farmer.rounds[..index].all(earlier => has_ended(earlier))
         here = barn.farmer.route.pose_at(F64(barn.now)).point
-        expect barn.animals[trip.cow].route.pose_at(F64(barn.now)).point == here
+        expect barn.animals[walk.cow].route.pose_at(F64(barn.now)).point == here
       }
     }
   }
@@ -90,7 +90,7 @@ fn tick_and_check(edit barn: Barn) {
 
 fn plain_destination(barn: Barn) -> Spot {
   current = barn.farmer.rounds.first_where(round => not has_ended(round)) else return :farmhouse
-  by_collar = current.trips.filter(it => it.stage is :finding).map(it => it.cow).sorted()
+  by_collar = current.walks.filter(it => it.stage is :finding).map(it => it.cow).sorted()
   spots = by_collar.map(cow => barn.animals[cow].route.to)
   spots.sorted_by(spot => plain_place(spot)).first() else :gate
 }
@@ -116,13 +116,13 @@ test "a morning whose rounds each have one cow plays out as it always has" {
   (seed, figures) = each((6, (44, 23430, 12287)), (7, (25, 13930, 13391)))
   var barn = Barn(seed)
   while not barn.is_over() {
-    if barn.farmer.trips().last()?.stage != :finding and barn.cows_to_fetch().first() is some(top) {
+    if barn.farmer.walks().last()?.stage != :finding and barn.cows_to_fetch().first() is some(top) {
       barn.fetch(top.cow)
     }
 
     barn.run_until(barn.now + 7 * minute)
   }
 
-  expect barn.farmer.rounds.all(round => round.trips.size == 1)
+  expect barn.farmer.rounds.all(round => round.walks.size == 1)
   expect (barn.farmer.rounds.size, barn.farmer.time_on_foot, barn.dairy.tank.total) == figures
 }

@@ -197,7 +197,7 @@ test "at 1440 by 900, a card is below the map and the totals, and beside the lis
     expect above.y + above.height <= card.y
   }
 
-  for beside in [".fetch-panel", ".trips"].map(it => tab.bounding_box(css(it))) {
+  for beside in [".fetch-panel", ".walks"].map(it => tab.bounding_box(css(it))) {
     expect card.x + card.width <= beside.x
   }
 }
@@ -232,7 +232,7 @@ test "at 1440 by 900, her picture is clear of the flag's box, even with no due t
   tab = open_tab("/")
   tab.resize(1440, 900)
   fetch_to_a_full_line(tab)
-  tab.click(css(".trips .cow-name", text: "Ymkje 73"))
+  tab.click(css(".walks .cow-name", text: "Ymkje 73"))
   expect tab.count(css(".cow-card .due")) == 0
   picture = tab.bounding_box(css(".cow-card header > svg"))
   expect tab.bounding_box("Her milk").y - (picture.y + picture.height) >= 6.0
@@ -280,7 +280,7 @@ test "if the name that opened a card has gone, its list or table gets the focus"
   set_time_limit(120s)
   (topic, holder, name) = each(
     ("Robots", ".fetch-panel ol", "Antje 38"),
-    ("Robots", ".trips ul", "Ymkje 73"),
+    ("Robots", ".walks ul", "Ymkje 73"),
     ("Robots", ".news ul", "Mina 67"),
     ("Herd", ".data-table", "Antje 112"),
     ("Milk log", ".data-table", "Bertha 113"),

@@ -92,7 +92,7 @@ test "any row of the whole list can be fetched, and the list can be closed again
   expect tab.is_focused("Show just the top six") and tab.count(css(".more .note")) == 0
   expect tab.texts(css(".rank")).last() == "8" and tab.count(css(".pin")) == 6
   tab.press_in("Fetch Marijke 13", "enter")
-  expect tab.texts(css(".trips .cow-name")) == ["Marijke 13"]
+  expect tab.texts(css(".walks .cow-name")) == ["Marijke 13"]
   tab.press_in("Show just the top six", "enter")
   expect tab.count(css(".rank")) == 6
   expect tab.texts(css(".more .note")) == ["And 1 more, less urgent."]
@@ -115,16 +115,16 @@ test "a cow leaves the list while she's being fetched, and returns if that's cal
   tab = open_tab("/")
   tab.click("Fetch Neeltje 51")
   expect not tab.is_visible("Fetch Neeltje 51") and tab.count(css(".wanted")) == 1
-  expect tab.texts(css(".trips small")) == ["Waiting for you"]
+  expect tab.texts(css(".walks small")) == ["Waiting for you"]
   tab.click("Call off Neeltje 51")
-  expect tab.is_visible("Fetch Neeltje 51") and tab.count(css(".trips li")) == 0
+  expect tab.is_visible("Fetch Neeltje 51") and tab.count(css(".walks li")) == 0
 }
 
 test "a double click doesn't also fetch the cow who moves up the list" {
   tab = open_tab("/")
   _ = tab.bounding_box("Fetch Neeltje 51")  // This moves the test to a browser that has a layout.
   tab.double_click("Fetch Neeltje 51")
-  expect tab.texts(css(".trips .cow-name")) == ["Neeltje 51"]
+  expect tab.texts(css(".walks .cow-name")) == ["Neeltje 51"]
 }
 
 test "a row gives her expected milk, how long it has been, and her habit" {

@@ -58,7 +58,7 @@ test "a cow who's already through the gate isn't said to be shut out" {
   tab.click("Fetch Trijntje 108")
   tab.click("600×")
   tab.click("Play")
-  expect becomes_true(5s, () => tab.texts(css(".trips small")) == ["Through the gate"])
+  expect becomes_true(5s, () => tab.texts(css(".walks small")) == ["Through the gate"])
   tab.click("Pause")
   tab.type("Least expected yield", "16")
   expect tab.texts(css(".warning.note")) == ["Your gate settings shut out 3 overdue cows."]

@@ -46,7 +46,7 @@ test "waiting at a full line uses up the two hours on foot, which doesn't stop a
   skip_half_hours(tab, 1)
   expect tab.count(met) == 0 and tab.is_visible("You've been out for 2 h 29")
   tab.click(css("#fetch-list li:first-child > button"))
-  expect tab.count(css(".trips .cow-name")) == 6
+  expect tab.count(css(".walks .cow-name")) == 6
 }
 
 test "the clock stops at noon, nothing can be changed, and a new herd starts paused" {

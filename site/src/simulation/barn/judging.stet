@@ -1,4 +1,4 @@
-// Judges the farmer's trips, by comparing each with a morning in which that cow was left alone.
+// Judges the farmer's walks, by comparing each with a morning in which that cow was left alone.
 part of barn
 
 // How far ahead the simulation looks, to see when a fetched cow would have come by herself.
@@ -15,10 +15,10 @@ pub type Lesson =
   | sooner_by_over(Seconds)
 
 // The copy of the morning is played as the farmer asks, so nothing that's done later changes it.
-fn Barn.new_trip(self, cow: CowId) -> Trip {
+fn Barn.new_walk(self, cow: CowId) -> Walk {
   broken = @broken_robots()
   milked_if_left = @milked_if_left(cow, broken)
-  Trip { cow, asked_at: @now, milked_if_left, supposed_repairs: broken }
+  Walk { cow, asked_at: @now, milked_if_left, supposed_repairs: broken }
 }
 
 // A robot whose repair has begun isn't one of them.
@@ -45,43 +45,43 @@ fn Barn.milked_if_left(self, cow: CowId, repaired: [RobotId]) -> Time? {
   none
 }
 
-pub fn lesson_of(trip: Trip, log: [Milking]) -> Lesson {
+pub fn lesson_of(walk: Walk, log: [Milking]) -> Lesson {
   // A walk gains time only if she was milked out after it, and the gain is counted from then.
   claim if result is :sooner_by(gain) | :sooner_by_over(gain) {
     any milking in log {
-      milking.cow == trip.cow
+      milking.cow == walk.cow
         and milking.is_complete
-        and milking.ended > trip.asked_at
-        and milking.ended + gain == (trip.milked_if_left else trip.asked_at + 10 * hour)
+        and milking.ended > walk.asked_at
+        and milking.ended + gain == (walk.milked_if_left else walk.asked_at + 10 * hour)
     }
   }
 
   // If she set off by herself or was refused, it counts against you, whatever the log holds.
-  claim if trip.stage is :came_herself | :refused {
+  claim if walk.stage is :came_herself | :refused {
     result.was_wasted() and not result.was_worth_it()
   }
 
   // Any other walk counts neither way until she has been milked out.
   spec is_milked_out = any milking in log {
-    milking.cow == trip.cow and milking.is_complete and milking.ended > trip.asked_at
+    milking.cow == walk.cow and milking.is_complete and milking.ended > walk.asked_at
   }
 
-  claim if trip.stage is not :came_herself | :refused and not is_milked_out {
+  claim if walk.stage is not :came_herself | :refused and not is_milked_out {
     not result.was_wasted() and not result.was_worth_it()
   }
 
-  match trip.stage {
+  match walk.stage {
     :finding | :driving => return :not_milked_yet
     :refused => return :refused
     :came_herself => return :came_herself
     :delivered => {}
   }
 
-  milking = log.first_where(it => it.cow == trip.cow and it.ended > trip.asked_at)
+  milking = log.first_where(it => it.cow == walk.cow and it.ended > walk.asked_at)
     else return :not_milked_yet
   if not milking.is_complete { return :milking_failed }
   if_left =
-    trip.milked_if_left else return :sooner_by_over(trip.asked_at + foresight - milking.ended)
+    walk.milked_if_left else return :sooner_by_over(walk.asked_at + foresight - milking.ended)
   :sooner_by(if_left - milking.ended)
 }
 

@@ -2,30 +2,30 @@ fn milking_at(ended: Int, cow: Int = 7) -> Milking {
   Milking { cow, robot: 0, ended, amount: 100, flag: none, is_complete: true }
 }
 
-test "a trip is judged by the first milking of that cow after it was asked for" {
-  trip = Trip { cow: 7, asked_at: hour, milked_if_left: 5 * hour, stage: :delivered }
+test "a walk is judged by the first milking of that cow after it was asked for" {
+  walk = Walk { cow: 7, asked_at: hour, milked_if_left: 5 * hour, stage: :delivered }
   log = [milking_at(hour), milking_at(2 * hour, cow: 8), milking_at(3 * hour), milking_at(4 * hour)]
-  expect lesson_of(trip, log[..2]) == :not_milked_yet
-  expect lesson_of(trip, log) == :sooner_by(2 * hour)
-  expect lesson_of(Trip { ..trip, milked_if_left: none }, log) == :sooner_by_over(8 * hour)
-  expect lesson_of(Trip { ..trip, stage: :came_herself }, log) == :came_herself
-  expect lesson_of(Trip { ..trip, stage: :refused }, log) == :refused
+  expect lesson_of(walk, log[..2]) == :not_milked_yet
+  expect lesson_of(walk, log) == :sooner_by(2 * hour)
+  expect lesson_of(Walk { ..walk, milked_if_left: none }, log) == :sooner_by_over(8 * hour)
+  expect lesson_of(Walk { ..walk, stage: :came_herself }, log) == :came_herself
+  expect lesson_of(Walk { ..walk, stage: :refused }, log) == :refused
 }
 
 expect Lesson.sooner_by(2 * hour).was_worth_it()
 expect not Lesson.sooner_by(2 * hour - 1).was_worth_it()
 
-test "what a trip says would have happened is what does happen without it" {
+test "what a walk says would have happened is what does happen without it" {
   var left_alone = Barn(6), fetched = Barn(6)
   cow = fetched.cows_to_fetch()[each(0..3)].cow
   fetched.fetch(cow)
   left_alone.run_until(end_time)
   milking = left_alone.dairy.tank.log.first_where(it => it.cow == cow and it.ended > start_time)
   expect milking is not none
-  expect fetched.farmer.trips()[0].milked_if_left == milking?.ended
+  expect fetched.farmer.walks()[0].milked_if_left == milking?.ended
 }
 
-test "a trip is judged as if the broken robots were repaired at once, but they stay broken" {
+test "a walk is judged as if the broken robots were repaired at once, but they stay broken" {
   var repaired = Barn(6)
   for robot in 0..2 { repaired.break_robot(robot) }
   var fetched = copy repaired
@@ -37,7 +37,7 @@ test "a trip is judged as if the broken robots were repaired at once, but they s
   repaired.run_until(end_time)
   milking = repaired.dairy.tank.log.first_where(it => it.cow == cow and it.ended > start_time)
   expect milking is not none
-  expect fetched.farmer.trips()[0].milked_if_left == milking?.ended
+  expect fetched.farmer.walks()[0].milked_if_left == milking?.ended
 }
 
 test "a walk isn't worth it if the robot breaks before she gives a drop" {
@@ -46,14 +46,14 @@ test "a walk isn't worth it if the robot breaks before she gives a drop" {
   while not barn.dairy.is_in_robot(50) { barn.run_until(barn.now + tick_length) }
   for robot in 0..2 { barn.break_robot(robot) }
   expect barn.dairy.cows[50].is_overdue(barn.now)
-  expect not lesson_of(barn.farmer.trips()[0], barn.dairy.tank.log).was_worth_it()
+  expect not lesson_of(barn.farmer.walks()[0], barn.dairy.tank.log).was_worth_it()
 }
 
 // Left alone, Els 79 kicks the cups off at 05:54, and doesn't come back until 07:30.
 test "a kick in the copy of the morning doesn't count as her milking" {
   var barn = Barn(6)
   barn.fetch(78)
-  expect barn.farmer.trips()[0].milked_if_left is some(time) and time > 7 * hour
+  expect barn.farmer.walks()[0].milked_if_left is some(time) and time > 7 * hour
 }
 
 test "the copy gives the time at which she's really milked out" (seed: u8, any_cow: CowId) {
@@ -67,7 +67,7 @@ test "the copy gives the time at which she's really milked out" (seed: u8, any_c
     if not at_start.can_fetch(cow) { continue }
     var fetched = copy at_start
     fetched.fetch(cow)
-    foreseen = fetched.farmer.trips()[0].milked_if_left
+    foreseen = fetched.farmer.walks()[0].milked_if_left
     if log.first_where(it => it.cow == cow and it.is_complete) is some(milking) {
       expect foreseen == milking.ended
     } else if foreseen is some(time) {

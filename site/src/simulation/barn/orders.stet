@@ -6,7 +6,7 @@ pub fn Barn.can_fetch(self, cow: CowId) -> Bool {
 }
 
 pub fn Barn.fetch(edit self, cow: CowId) {
-  if @can_fetch(cow) { @farmer.add_trip(@new_trip(cow)) }
+  if @can_fetch(cow) { @farmer.add_walk(@new_walk(cow)) }
 }
 
 pub fn Barn.fetch_round(edit self) {

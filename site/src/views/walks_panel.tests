@@ -18,8 +18,8 @@ test "a walk is judged by how much later the cow comes if she's left" with test_
   tab = open_tab("/")
   tab.click("Fetch {name}")
   skip_half_hours(tab, 2)
-  expect tab.texts(css(".trips small")) == ["Milked {span_text(gain)} sooner"]
-  expect tab.texts(css(".trips .badge")) == [verdict]
+  expect tab.texts(css(".walks small")) == ["Milked {span_text(gain)} sooner"]
+  expect tab.texts(css(".walks .badge")) == [verdict]
   expect tab.is_visible("{fetched.farmer.time_on_foot / 60} min on foot")
 }
 
@@ -32,11 +32,11 @@ test "a walk that ends at a shut gate is wasted" with test_tabs {
   tab.type("Longest wait", "16")
   tab.click("120×")
   tab.click("Play")
-  expect becomes_true(10s, () => tab.texts(css(".trips small")) == ["Going to the gate with you"])
+  expect becomes_true(10s, () => tab.texts(css(".walks small")) == ["Going to the gate with you"])
   tab.click("Pause")
   skip_half_hours(tab, 1)
-  expect tab.texts(css(".trips small")) == ["The gate refused her"]
-  expect tab.texts(css(".trips .badge")) == ["Not worth it"]
+  expect tab.texts(css(".walks small")) == ["The gate refused her"]
+  expect tab.texts(css(".walks .badge")) == ["Not worth it"]
   expect tab.is_visible("0 of 1 worth the walk")
 }
 
@@ -44,21 +44,21 @@ test "a walk whose milking fails isn't counted, even once another has her milked
   tab = open_tab("/")
   tab.click("Fetch Neeltje 51")  // She kicks the cups off at 05:18.
   skip_half_hours(tab, 1)
-  expect tab.texts(css(".trips small")) == ["Her milking failed, so this walk isn't counted"]
-  expect tab.count(css(".trips .badge")) == 0 and tab.is_visible("No cow fetched and milked yet")
+  expect tab.texts(css(".walks small")) == ["Her milking failed, so this walk isn't counted"]
+  expect tab.count(css(".walks .badge")) == 0 and tab.is_visible("No cow fetched and milked yet")
 
   tab.click("Fetch Neeltje 51")
   skip_half_hours(tab, 2)
-  expect tab.texts(css(".trips .badge")) == ["Worth the walk"]
+  expect tab.texts(css(".walks .badge")) == ["Worth the walk"]
   expect tab.is_visible("1 of 1 worth the walk")
 }
 
 test "the rarer outcomes of a walk have their own words" {
-  trip = Trip { cow: 7, asked_at: 0, milked_if_left: none, stage: :delivered }
-  expect describe(trip, :not_milked_yet, true) == "Not milked by noon"
-  expect describe(trip, :came_herself, false) == "She set off before you got there"
-  expect describe(trip, :sooner_by(each(-600, 0)), false) == "Milked no sooner"
-  expect describe(trip, :sooner_by_over(34_500), false) == "Milked over 9 h 35 sooner"
+  walk = Walk { cow: 7, asked_at: 0, milked_if_left: none, stage: :delivered }
+  expect describe(walk, :not_milked_yet, true) == "Not milked by noon"
+  expect describe(walk, :came_herself, false) == "She set off before you got there"
+  expect describe(walk, :sooner_by(each(-600, 0)), false) == "Milked no sooner"
+  expect describe(walk, :sooner_by_over(34_500), false) == "Milked over 9 h 35 sooner"
 }
 
 test "the walks are grouped by round, newest first, and numbered as they stand" with test_tabs {
@@ -86,7 +86,7 @@ test "a cow who waits at a full line says so, and the next round waits for her" 
   skip_half_hours(tab, 5)
   expect rounds_shown(tab)
     == ["Round 2, Boukje 96", "Round 1, Ymkje 73, Tetje 19, Bertha 39, Trijntje 108"]
-  states = tab.texts(css(".trips small"))
+  states = tab.texts(css(".walks small"))
   expect states[..2] == ["Waiting for you", "At the gate, waiting for a place in line"]
   expect states[2..].all(state => state == "Through the gate")
 }
@@ -102,17 +102,17 @@ test "a place that's freed goes to the next cow, and each cow is judged by herse
   tab.click("Call off Boukje 96")
   expect rounds_shown(tab) == [first]
   skip_half_hours(tab, 3)
-  expect tab.count(css(".trips .badge.success")) == 4 and tab.is_visible("4 of 4 worth the walk")
+  expect tab.count(css(".walks .badge.success")) == 4 and tab.is_visible("4 of 4 worth the walk")
   expect tab.texts(css(".on-foot")) == ["24 min on foot"]
 }
 
 test "partway through a round, only a cow who's still lying can be called off" with test_tabs {
-  (states, on_her_way) = (css(".trips small"), "On her way to the gate")
+  (states, on_her_way) = (css(".walks small"), "On her way to the gate")
   tab = open_tab("/")
   tab.click("Fetch a round")
   play_to(tab, "05:15")
   expect tab.texts(states) == ["Waiting for you", on_her_way, "Through the gate", on_her_way]
-  expect tab.count(css(".trips li > button")) == 1
+  expect tab.count(css(".walks li > button")) == 1
   tab.click("Call off Neeltje 51")
   tab.click("Fetch Trijntje 108")
   expect rounds_shown(tab) == ["Round 2, Trijntje 108", "Round 1, Ymkje 73, Tetje 19, Bertha 39"]
@@ -125,7 +125,7 @@ test "the gate judges each cow of a round, and one that it refuses is due anew" 
   tab.type("Least expected yield", "16")
   tab.type("Longest wait", "16")
   skip_half_hours(tab, 1)
-  expect tab.texts(css(".trips ol li", showing: "The gate refused her"))
+  expect tab.texts(css(".walks ol li", showing: "The gate refused her"))
     == ["Tetje 19 The gate refused her Not worth it"]
   press_cow(tab, 19)
   expect tab.texts(css(".cow-card .due")) == ["at 07:06"]
@@ -133,7 +133,7 @@ test "the gate judges each cow of a round, and one that it refuses is due anew" 
 
 test "of five cows who are never milked, just the one who set off by herself counts"
     with test_tabs {
-  rows = css(".trips ol li")
+  rows = css(".walks ol li")
   marijke = "Marijke 13 She set off before you got there Not worth it"
   others = ["Neeltje 51", "Ymkje 73", "Tetje 19", "Bertha 39"]
   tab = open_tab("/")
@@ -154,7 +154,7 @@ fn press_each(tab: BrowserTab, buttons: [Text]) {
 }
 
 test "a gain that supposes a repair says so, even after the real one" with test_tabs {
-  row = css(".trips ol li")
+  row = css(".walks ol li")
   guess = "Judged as if robot 1 had been repaired when you asked."
   tab = open_tab("/")
   tab.click("Break robot 1")
@@ -184,7 +184,7 @@ test "the guess names the robots that were broken, and not in repair, on asking"
     expected.push("Judged as if {named} had been repaired when you asked.")
   }
 
-  expect tab.texts(css(".trips small")) == expected
+  expect tab.texts(css(".walks small")) == expected
 }
 
 test "each cow has the guess that stood when she was last asked for" with test_tabs {
@@ -192,14 +192,14 @@ test "each cow has the guess that stood when she was last asked for" with test_t
   press_each(tab, ["Fetch Tetje 19", "Break robot 2", "Fetch Ymkje 73", "Fetch Bertha 39"])
   press_each(tab, ["Repair robot 2", "Call off Bertha 39", "Fetch Bertha 39"])
   skip_half_hours(tab, 3)
-  expect tab.count(css(".trips .badge.success")) == 3
-  expect tab.texts(css(".trips ol li:has(.guess) .cow-name")) == ["Ymkje 73"]
+  expect tab.count(css(".walks .badge.success")) == 3
+  expect tab.texts(css(".walks ol li:has(.guess) .cow-name")) == ["Ymkje 73"]
 }
 
 test "a row has the guess just when it says how much sooner she was milked" (lesson: Lesson) {
-  trip = Trip { cow: 7, asked_at: 0, milked_if_left: none, stage: :delivered }
-  guessed = Trip { ..trip, supposed_repairs: [1] }
-  expect describe_guess(trip, lesson) is none
+  walk = Walk { cow: 7, asked_at: 0, milked_if_left: none, stage: :delivered }
+  guessed = Walk { ..walk, supposed_repairs: [1] }
+  expect describe_guess(walk, lesson) is none
   expect (describe_guess(guessed, lesson) is not none)
     == describe(guessed, lesson, true).ends_with(" sooner")
 }
@@ -209,7 +209,7 @@ test "the first round has three cows who are worth the walk, and one who kicks" 
   tab = open_tab("/")
   tab.click("Fetch a round")
   skip_half_hours(tab, 2)
-  expect tab.texts(css(".trips ol li")) == [
+  expect tab.texts(css(".walks ol li")) == [
     "Neeltje 51 Her milking failed, so this walk isn't counted",
     "Ymkje 73 Milked 4 h 59 sooner Worth the walk",
     "Tetje 19 Milked 4 h 52 sooner Worth the walk",

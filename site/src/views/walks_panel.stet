@@ -4,13 +4,13 @@ import ../presses
 import ../rules/cow { CowId }
 import ../rules/units { span_text }
 import ../simulation/barn { Lesson, lesson_of }
-import ../simulation/round { Trip }
+import ../simulation/round { Walk }
 import ./cow_card { CowName }
 
-pub view TripsPanel() {
+pub view WalksPanel() {
   live farmer = morning.barn.farmer
 
-  <section class="panel trips">
+  <section class="panel walks">
     <header>
       <h2>"Your walks"</h2>
       <span class="muted on-foot">"{span_text(@farmer.time_on_foot)} on foot"</span>
@@ -26,7 +26,7 @@ pub view TripsPanel() {
         <li class="round">
           <h3>"Round {index + 1}"</h3>
           <ol>
-            for trip in round.trips key (trip.cow, trip.asked_at) { <Row trip={trip}/> }
+            for walk in round.walks key (walk.cow, walk.asked_at) { <Row walk={walk}/> }
           </ol>
         </li>
       }
@@ -34,22 +34,22 @@ pub view TripsPanel() {
   </section>
 }
 
-view Row(trip: Trip) {
-  live name = morning.barn.dairy.cows[trip.cow].name
-  live lesson = lesson_of(trip, morning.barn.dairy.tank.log)
+view Row(walk: Walk) {
+  live name = morning.barn.dairy.cows[walk.cow].name
+  live lesson = lesson_of(walk, morning.barn.dairy.tank.log)
   live is_over = morning.barn.is_over()
 
   <li>
     <div>
-      <CowName id={trip.cow} place="walk-{trip.asked_at}"/>
-      <small>{describe(trip, @lesson, @is_over)}</small>
-      if describe_guess(trip, @lesson) is some(guess) { <small class="guess">{guess}</small> }
+      <CowName id={walk.cow} place="walk-{walk.asked_at}"/>
+      <small>{describe(walk, @lesson, @is_over)}</small>
+      if describe_guess(walk, @lesson) is some(guess) { <small class="guess">{guess}</small> }
     </div>
-    if trip.stage is :finding and not @is_over {
+    if walk.stage is :finding and not @is_over {
       <button
         class="small ghost"
         aria-label="Call off {@name}"
-        on.click={if presses.is_separate(event) { morning.call_off(trip.cow) }}
+        on.click={if presses.is_separate(event) { morning.call_off(walk.cow) }}
       >
         "Call off"
       </button>
@@ -61,11 +61,11 @@ view Row(trip: Trip) {
   </li>
 }
 
-fn describe(trip: Trip, lesson: Lesson, is_over: Bool) -> Text {
+fn describe(walk: Walk, lesson: Lesson, is_over: Bool) -> Text {
   match lesson {
     :not_milked_yet if is_over => "Not milked by noon"
-    :not_milked_yet if trip.stage is :finding => "Waiting for you"
-    :not_milked_yet if trip.stage is :driving => describe_way(trip.cow)
+    :not_milked_yet if walk.stage is :finding => "Waiting for you"
+    :not_milked_yet if walk.stage is :driving => describe_way(walk.cow)
     :not_milked_yet => "Through the gate"
     :refused => "The gate refused her"
     :came_herself => "She set off before you got there"
@@ -77,9 +77,9 @@ fn describe(trip: Trip, lesson: Lesson, is_over: Bool) -> Text {
 }
 
 // Only a gain rests on the copy of the morning, and so on the repairs that were supposed in it.
-fn describe_guess(trip: Trip, lesson: Lesson) -> Text? {
+fn describe_guess(walk: Walk, lesson: Lesson) -> Text? {
   if lesson is not :sooner_by(_) | :sooner_by_over(_) { return none }
-  robots = match trip.supposed_repairs {
+  robots = match walk.supposed_repairs {
     [] => return none
     [robot] => "robot {robot + 1}"
     else => "both robots"
