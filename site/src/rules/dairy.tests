@@ -17,7 +17,7 @@ test "a full milking goes to the tank once, and the cow then has to wait" {
   dairy.run_robot(0, 450)
   dairy.run_robot(0, 451)
   expect dairy.tank.total == 120
-  expect dairy.gate.judge(dairy.cows[7], 451) == :too_soon
+  expect dairy.gate.decide(dairy.cows[7], 451) == :too_soon
 }
 
 test "a flag at any moment of a milking discards all of it" {
@@ -37,11 +37,11 @@ test "a cow that kicks the cups off is readmitted at once, until she's milked ou
   dairy.start_milking(0, session_of(7, kicks_after: 250), 0)
   dairy.run_robot(0, 250)
   expect dairy.tank.total == 40 and dairy.cows[7].expected_yield(250) == 80
-  expect dairy.gate.judge(dairy.cows[7], 250) == :unfinished
+  expect dairy.gate.decide(dairy.cows[7], 250) == :unfinished
 
   dairy.start_milking(1, session_of(7), 300)
   dairy.run_robot(1, 750)
-  expect dairy.gate.judge(dairy.cows[7], 750) == :too_soon
+  expect dairy.gate.decide(dairy.cows[7], 750) == :too_soon
 }
 
 test "a kick stops the milk and fails the milking, however late the robot notices" {
@@ -50,7 +50,7 @@ test "a kick stops the milk and fails the milking, however late the robot notice
   dairy.start_milking(0, session_of(7, kicks_after: 250), 0)
   if each(true, false) { dairy.run_robot(0, noticed) } else { dairy.break_robot(0, noticed) }
   expect dairy.tank.total == 40 and dairy.cows[7].expected_yield(noticed) == 80
-  expect dairy.gate.judge(dairy.cows[7], noticed) == :unfinished
+  expect dairy.gate.decide(dairy.cows[7], noticed) == :unfinished
 }
 
 test "a breakdown fails the milking in that robot alone" {
@@ -60,7 +60,7 @@ test "a breakdown fails the milking in that robot alone" {
   dairy.break_robot(1, 300)
   dairy.break_robot(1, 310)
   expect dairy.tank.total == 60 and dairy.is_in_robot(7)
-  expect dairy.gate.judge(dairy.cows[8], 310) == :unfinished
+  expect dairy.gate.decide(dairy.cows[8], 310) == :unfinished
 }
 
 test "failed milkings don't stop a cow from becoming overdue" {
@@ -85,7 +85,7 @@ test "flagging, repairing and planning a cleaning neither move milk nor end a co
   dairy.repair_robot(0, 470)
   dairy.toggle_cleaning(0, 480)
   expect dairy.tank == before.tank and dairy.cows == before.cows
-  expect dairy.gate.judge(dairy.cows[7], 480) == :too_soon
+  expect dairy.gate.decide(dairy.cows[7], 480) == :too_soon
 }
 
 // With only three cows, random steps often meet on the same one.

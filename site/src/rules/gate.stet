@@ -14,15 +14,15 @@ pub data Gate {
   longest_wait_hours: LongestWait = 11,
 }
 
-pub table Verdict | admits: Bool | label: Str {
-  unfinished      | true         | "her last milking failed partway"
-  ready           | true         | "she has waited long enough and has enough milk"
-  long_wait       | true         | "she has little milk, but has waited the longest wait"
-  too_soon        | false        | "it's too soon after her last milking"
-  too_little      | false        | "she doesn't have enough milk yet"
+pub table Decision | admits: Bool | label: Str {
+  unfinished       | true         | "her last milking failed partway"
+  ready            | true         | "she has waited long enough and has enough milk"
+  long_wait        | true         | "she has little milk, but has waited the longest wait"
+  too_soon         | false        | "it's too soon after her last milking"
+  too_little       | false        | "she doesn't have enough milk yet"
 }
 
-pub fn Gate.judge(self, cow: Cow, now: Time) -> Verdict {
+pub fn Gate.decide(self, cow: Cow, now: Time) -> Decision {
   spec elapsed = now - cow.last_milked
   spec has_enough = cow.expected_yield(now) >= @least_liters * liter
 
@@ -45,4 +45,4 @@ pub fn Gate.judge(self, cow: Cow, now: Time) -> Verdict {
   if waited >= @longest_wait_hours * hour { :long_wait } else { :too_little }
 }
 
-pub fn Gate.admits(self, cow: Cow, now: Time) -> Bool { @judge(cow, now).admits }
+pub fn Gate.admits(self, cow: Cow, now: Time) -> Bool { @decide(cow, now).admits }

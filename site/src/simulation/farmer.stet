@@ -21,7 +21,7 @@ pub type Farmer {
       has_ended(@rounds[earlier]) or is_undisturbed(@rounds[later])
     }
   }
-  // Once a cow is up, only the gate's verdict ends her walk, wherever the farmer goes.
+  // Once a cow is up, only the gate's decision ends her walk, wherever the farmer goes.
   claim every method except [hand_over] {
     every cow: CowId {
       if (old self).is_bringing(cow) { @is_bringing(cow) }
@@ -83,7 +83,7 @@ pub fn Farmer.skip(edit self, cow: CowId) {
   for edit round in @rounds { round.move_on(cow, :finding, :came_herself) }
 }
 
-// The gate has judged her.
+// The gate has admitted or refused her.
 pub fn Farmer.hand_over(edit self, cow: CowId, is_admitted: Bool) {
   claim every other: CowId {
     if other != cow and (old self).is_bringing(other) { @is_bringing(other) }

@@ -1,6 +1,6 @@
 import ../rules/gate { Gate }
 import ../rules/units { hour, minute }
-import ./barn { Barn, lesson_of }
+import ./barn { Barn, verdict_of }
 import ./times { start_time, tick_length }
 
 // These tests go by collar numbers, as the page does.
@@ -68,7 +68,7 @@ test "calling a cow off frees her place, and an empty round disappears" {
   expect rounds(barn) == "73 19 39 108"
   barn.run_until(6 * hour + 30 * minute)
   expect is_about(barn.farmer.time_on_foot, 24)
-  expect barn.farmer.walks().all(walk => lesson_of(walk, barn.dairy.tank.log).was_worth_it())
+  expect barn.farmer.walks().all(walk => verdict_of(walk, barn.dairy.tank.log).was_worth_it())
 }
 
 test "only the newest round takes a cow, and one that disappears keeps its time on foot" {

@@ -1,7 +1,7 @@
 // The four things that make a good morning.
 import ../rules/dairy { robot_count }
 import ../rules/units { Seconds, minute }
-import ./barn { Barn, lesson_of }
+import ./barn { Barn, verdict_of }
 
 pub const most_overdue = 5
 pub const most_hours_on_foot = 2
@@ -15,12 +15,12 @@ pub data Goals {
 }
 
 pub fn Goals.new(barn: Barn) -> Goals {
-  lessons = barn.farmer.walks().map(walk => lesson_of(walk, barn.dairy.tank.log))
+  verdicts = barn.farmer.walks().map(walk => verdict_of(walk, barn.dairy.tank.log))
   Goals {
     overdue: barn.overdue_count(),
     robots_cleaned: barn.dairy.robots.count(robot => robot.has_been_cleaned()),
-    good_walks: lessons.count(lesson => lesson.was_worth_it()),
-    wasted_walks: lessons.count(lesson => lesson.was_wasted()),
+    good_walks: verdicts.count(verdict => verdict.was_worth_it()),
+    wasted_walks: verdicts.count(verdict => verdict.was_wasted()),
     on_foot: barn.farmer.time_on_foot,
   }
 }

@@ -24,7 +24,7 @@ dl { display: grid; grid-template-columns: auto auto; align-items: baseline; gap
 dt { color: var(--muted-foreground) }
 dd { margin: 0; text-align: right; font-variant-numeric: tabular-nums }
 .remarks { margin-bottom: 0.7rem }
-.verdict { margin: 0; font-size: 0.9rem }
+.decision { margin: 0; font-size: 0.9rem }
 
 /* Where there's room, the card is a low strip under the map, as wide as the map's column. */
 @media (min-width: 1250px) {
@@ -43,5 +43,5 @@ dd { margin: 0; text-align: right; font-variant-numeric: tabular-nums }
   dl { grid-area: 1 / 2 / 3; align-content: center; margin: 0; row-gap: 0; font-size: 0.87rem }
   .remarks { grid-area: 1 / 3 / 3; align-self: center; margin: 0 }
   .remarks :global(.alert) { margin: 0.3rem 0 0; padding: 0.3rem 0.6rem; font-size: 0.87rem }
-  .verdict { font-size: 0.87rem }
+  .decision { font-size: 0.87rem }
 }

@@ -20,7 +20,7 @@ pub view CowName(id: CowId, place: Str) {
 pub view CowCard(id: CowId) {
   live cow = morning.barn.dairy.cows[id]
   live route = morning.barn.animals[id].route
-  live verdict = morning.barn.dairy.gate.judge(@cow, morning.barn.now)
+  live decision = morning.barn.dairy.gate.decide(@cow, morning.barn.now)
 
   <aside class="panel cow-card" aria-label="Selected cow" tabindex="-1" autofocus>
     <header>
@@ -39,9 +39,9 @@ pub view CowCard(id: CowId) {
     </header>
     <Facts id={id}/>
     <div class="remarks">
-      <p class="verdict" class.success={@verdict.admits}>
-        if @verdict.admits { "The gate would admit her: " } else { "The gate would refuse her: " }
-        "{@verdict.label}."
+      <p class="decision" class.success={@decision.admits}>
+        if @decision.admits { "The gate would admit her: " } else { "The gate would refuse her: " }
+        "{@decision.label}."
       </p>
       <ShareWarning id={id}/>
     </div>

@@ -3,7 +3,7 @@ import ../morning
 import ../presses
 import ../rules/cow { CowId }
 import ../rules/units { span_text }
-import ../simulation/barn { Lesson, lesson_of }
+import ../simulation/barn { Verdict, verdict_of }
 import ../simulation/round { Walk }
 import ./cow_card { CowName }
 
@@ -36,14 +36,14 @@ pub view WalksPanel() {
 
 view Row(walk: Walk) {
   live name = morning.barn.dairy.cows[walk.cow].name
-  live lesson = lesson_of(walk, morning.barn.dairy.tank.log)
+  live verdict = verdict_of(walk, morning.barn.dairy.tank.log)
   live is_over = morning.barn.is_over()
 
   <li>
     <div>
       <CowName id={walk.cow} place="walk-{walk.asked_at}"/>
-      <small>{describe(walk, @lesson, @is_over)}</small>
-      if describe_guess(walk, @lesson) is some(guess) { <small class="guess">{guess}</small> }
+      <small>{describe(walk, @verdict, @is_over)}</small>
+      if describe_guess(walk, @verdict) is some(guess) { <small class="guess">{guess}</small> }
     </div>
     if walk.stage is :finding and not @is_over {
       <button
@@ -53,16 +53,16 @@ view Row(walk: Walk) {
       >
         "Call off"
       </button>
-    } else if @lesson.was_worth_it() {
+    } else if @verdict.was_worth_it() {
       <span class="badge success">"Worth the walk"</span>
-    } else if @lesson.was_wasted() {
+    } else if @verdict.was_wasted() {
       <span class="badge">"Not worth it"</span>
     }
   </li>
 }
 
-fn describe(walk: Walk, lesson: Lesson, is_over: Bool) -> Text {
-  match lesson {
+fn describe(walk: Walk, verdict: Verdict, is_over: Bool) -> Text {
+  match verdict {
     :not_milked_yet if is_over => "Not milked by noon"
     :not_milked_yet if walk.stage is :finding => "Waiting for you"
     :not_milked_yet if walk.stage is :driving => describe_way(walk.cow)
@@ -77,8 +77,8 @@ fn describe(walk: Walk, lesson: Lesson, is_over: Bool) -> Text {
 }
 
 // Only a gain rests on the copy of the morning, and so on the repairs that were supposed in it.
-fn describe_guess(walk: Walk, lesson: Lesson) -> Text? {
-  if lesson is not :sooner_by(_) | :sooner_by_over(_) { return none }
+fn describe_guess(walk: Walk, verdict: Verdict) -> Text? {
+  if verdict is not :sooner_by(_) | :sooner_by_over(_) { return none }
   robots = match walk.supposed_repairs {
     [] => return none
     [robot] => "robot {robot + 1}"

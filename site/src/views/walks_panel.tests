@@ -118,7 +118,7 @@ test "partway through a round, only a cow who's still lying can be called off" w
   expect rounds_shown(tab) == ["Round 2, Trijntje 108", "Round 1, Ymkje 73, Tetje 19, Bertha 39"]
 }
 
-test "the gate judges each cow of a round, and one that it refuses is due anew" with test_tabs {
+test "the gate checks each cow of a round, and one that it refuses is due anew" with test_tabs {
   tab = open_tab("/")
   tab.click("Fetch a round")
   tab.click("Gate settings")
@@ -196,12 +196,12 @@ test "each cow has the guess that stood when she was last asked for" with test_t
   expect tab.texts(css(".walks ol li:has(.guess) .cow-name")) == ["Ymkje 73"]
 }
 
-test "a row has the guess just when it says how much sooner she was milked" (lesson: Lesson) {
+test "a row has the guess just when it says how much sooner she was milked" (verdict: Verdict) {
   walk = Walk { cow: 7, asked_at: 0, milked_if_left: none, stage: :delivered }
   guessed = Walk { ..walk, supposed_repairs: [1] }
-  expect describe_guess(walk, lesson) is none
-  expect (describe_guess(guessed, lesson) is not none)
-    == describe(guessed, lesson, true).ends_with(" sooner")
+  expect describe_guess(walk, verdict) is none
+  expect (describe_guess(guessed, verdict) is not none)
+    == describe(guessed, verdict, true).ends_with(" sooner")
 }
 
 // This is the example in README.md.

@@ -1,7 +1,7 @@
 // What happens when a cow gets to the gate, and joins the line behind it.
 part of barn
 
-// The gate judges a fetched cow like any other, but she waits there if the line is full.
+// The gate treats a fetched cow like any other, but she waits there if the line is full.
 fn Barn.try_gate(edit self, cow: CowId) {
   // She waits from now, with her own temper, and as a fetched cow if the farmer brought her.
   spec arrival = Waiter {
@@ -34,11 +34,11 @@ fn Barn.try_gate(edit self, cow: CowId) {
 
   is_fetched = @farmer.is_fetching(cow)
   if is_fetched and @line.is_full() { return }
-  verdict = @dairy.gate.judge(@dairy.cows[cow], @now)
-  @farmer.hand_over(cow, verdict.admits)
-  if not verdict.admits { return @suffer_setback(cow, :refused(verdict)) }
+  decision = @dairy.gate.decide(@dairy.cows[cow], @now)
+  @farmer.hand_over(cow, decision.admits)
+  if not decision.admits { return @suffer_setback(cow, :refused(decision)) }
   newcomer = Waiter { cow, temper: @dairy.cows[cow].temper, joined: @now, is_fetched }
-  match @line.join(newcomer, is_unfinished: verdict == :unfinished) {
+  match @line.join(newcomer, is_unfinished: decision == :unfinished) {
     :no_room => return @suffer_setback(cow, :crowded_out)
     :pushed_out(victim) => @suffer_setback(victim, :pushed_out(cow))
     :joined => {}

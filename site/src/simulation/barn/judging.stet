@@ -6,7 +6,7 @@ const foresight = 10 * hour
 
 const worthwhile_gain = 2 * hour
 
-pub type Lesson =
+pub type Verdict =
   | not_milked_yet
   | refused
   | came_herself
@@ -45,7 +45,7 @@ fn Barn.milked_if_left(self, cow: CowId, repaired: [RobotId]) -> Time? {
   none
 }
 
-pub fn lesson_of(walk: Walk, log: [Milking]) -> Lesson {
+pub fn verdict_of(walk: Walk, log: [Milking]) -> Verdict {
   // A walk gains time only if she was milked out after it, and the gain is counted from then.
   claim if result is :sooner_by(gain) | :sooner_by_over(gain) {
     any milking in log {
@@ -85,11 +85,11 @@ pub fn lesson_of(walk: Walk, log: [Milking]) -> Lesson {
   :sooner_by(if_left - milking.ended)
 }
 
-pub fn Lesson.was_worth_it(self) -> Bool {
+pub fn Verdict.was_worth_it(self) -> Bool {
   self is :sooner_by(gain) | :sooner_by_over(gain) and gain >= worthwhile_gain
 }
 
 // A failed milking says nothing about the farmer's choice, so that walk counts neither way.
-pub fn Lesson.was_wasted(self) -> Bool {
+pub fn Verdict.was_wasted(self) -> Bool {
   self is not :not_milked_yet | :milking_failed and not @was_worth_it()
 }

@@ -5,15 +5,15 @@ fn milking_at(ended: Int, cow: Int = 7) -> Milking {
 test "a walk is judged by the first milking of that cow after it was asked for" {
   walk = Walk { cow: 7, asked_at: hour, milked_if_left: 5 * hour, stage: :delivered }
   log = [milking_at(hour), milking_at(2 * hour, cow: 8), milking_at(3 * hour), milking_at(4 * hour)]
-  expect lesson_of(walk, log[..2]) == :not_milked_yet
-  expect lesson_of(walk, log) == :sooner_by(2 * hour)
-  expect lesson_of(Walk { ..walk, milked_if_left: none }, log) == :sooner_by_over(8 * hour)
-  expect lesson_of(Walk { ..walk, stage: :came_herself }, log) == :came_herself
-  expect lesson_of(Walk { ..walk, stage: :refused }, log) == :refused
+  expect verdict_of(walk, log[..2]) == :not_milked_yet
+  expect verdict_of(walk, log) == :sooner_by(2 * hour)
+  expect verdict_of(Walk { ..walk, milked_if_left: none }, log) == :sooner_by_over(8 * hour)
+  expect verdict_of(Walk { ..walk, stage: :came_herself }, log) == :came_herself
+  expect verdict_of(Walk { ..walk, stage: :refused }, log) == :refused
 }
 
-expect Lesson.sooner_by(2 * hour).was_worth_it()
-expect not Lesson.sooner_by(2 * hour - 1).was_worth_it()
+expect Verdict.sooner_by(2 * hour).was_worth_it()
+expect not Verdict.sooner_by(2 * hour - 1).was_worth_it()
 
 test "what a walk says would have happened is what does happen without it" {
   var left_alone = Barn(6), fetched = Barn(6)
@@ -46,7 +46,7 @@ test "a walk isn't worth it if the robot breaks before she gives a drop" {
   while not barn.dairy.is_in_robot(50) { barn.run_until(barn.now + tick_length) }
   for robot in 0..2 { barn.break_robot(robot) }
   expect barn.dairy.cows[50].is_overdue(barn.now)
-  expect not lesson_of(barn.farmer.walks()[0], barn.dairy.tank.log).was_worth_it()
+  expect not verdict_of(barn.farmer.walks()[0], barn.dairy.tank.log).was_worth_it()
 }
 
 // Left alone, Els 79 kicks the cups off at 05:54, and doesn't come back until 07:30.
