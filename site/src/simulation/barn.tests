@@ -104,7 +104,7 @@ test "a walk can be called off until the farmer reaches her" {
   barn.fetch(cow)
   while stages(barn) == [:finding] { barn.tick() }
   barn.call_off(cow)
-  expect stages(barn) == [:driving]
+  expect stages(barn) == [:bringing]
 }
 
 test "calling off one walk leaves the others, which are made in order" {
@@ -114,7 +114,7 @@ test "calling off one walk leaves the others, which are made in order" {
   barn.call_off(cows[1])
   expect barn.farmer.walks().map(walk => walk.cow) == [cows[0], cows[2]]
   while stages(barn) == [:finding, :finding] { barn.tick() }
-  expect stages(barn) == [:driving, :finding]
+  expect stages(barn) == [:bringing, :finding]
 }
 
 test "the gate refuses a fetched cow if it was tightened while she walked" {
@@ -137,7 +137,7 @@ test "fetching the whole herd to broken robots fills the line, and it clears aft
     }
 
     if barn.now == 9 * hour {
-      expect barn.line.is_full() and stages(barn).has(:driving)
+      expect barn.line.is_full() and stages(barn).has(:bringing)
       for robot in 0..2 { barn.repair_robot(robot) }
     }
 
@@ -145,7 +145,7 @@ test "fetching the whole herd to broken robots fills the line, and it clears aft
     expect_everyone_in_place(barn)
   }
 
-  expect stages(barn).has(:came_herself) and barn.farmer.is_home(barn.now)
+  expect stages(barn).has(:set_off_by_herself) and barn.farmer.is_home(barn.now)
 }
 
 // Works out the fetch list as README.md describes it, counting each cow's pushes from the news.
@@ -153,7 +153,7 @@ fn plain_fetch_list(barn: Barn) -> List<Int> {
   var ranked = List<(Bool, Int, Int)>()
   for id, cow in barn.dairy.cows {
     if barn.animals[id].route.to is :gate | :line(_) | :robot(_) { continue }
-    if barn.farmer.walks().any(it => it.cow == id and it.stage is :finding | :driving) { continue }
+    if barn.farmer.walks().any(it => it.cow == id and it.stage is :finding | :bringing) { continue }
     if not barn.dairy.gate.admits(cow, barn.now) { continue }
 
     pushes = barn.news.count(

@@ -29,16 +29,16 @@ pub type Farmer {
   }
 
 spec fn has_ended(round: Round) -> Bool {
-  every walk in round.walks { walk.stage is :delivered | :refused | :came_herself }
+  every walk in round.walks { walk.stage is :delivered | :refused | :set_off_by_herself }
 }
 
 spec fn is_undisturbed(round: Round) -> Bool {
-  every walk in round.walks { walk.stage is :finding | :came_herself }
+  every walk in round.walks { walk.stage is :finding | :set_off_by_herself }
 }
 
 pub spec fn Farmer.is_bringing(self, cow: CowId) -> Bool {
   any round in @rounds {
-    any walk in round.walks { walk.cow == cow and walk.stage is :driving }
+    any walk in round.walks { walk.cow == cow and walk.stage is :bringing }
   }
 }
 
@@ -78,9 +78,9 @@ pub fn Farmer.call_off(edit self, cow: CowId) {
   @rounds.retain(round => not round.walks.is_empty())
 }
 
-// She has set off by herself.
-pub fn Farmer.skip(edit self, cow: CowId) {
-  for edit round in @rounds { round.move_on(cow, :finding, :came_herself) }
+// If the farmer was still on the way to her, that ends her walk.
+pub fn Farmer.note_set_off_by_herself(edit self, cow: CowId) {
+  for edit round in @rounds { round.move_on(cow, :finding, :set_off_by_herself) }
 }
 
 // The gate has admitted or refused her.
@@ -90,7 +90,7 @@ pub fn Farmer.hand_over(edit self, cow: CowId, is_admitted: Bool) {
   }
 
   ending: Stage = if is_admitted { :delivered } else { :refused }
-  for edit round in @rounds { round.move_on(cow, :driving, ending) }
+  for edit round in @rounds { round.move_on(cow, :bringing, ending) }
 }
 
 pub fn Farmer.work(edit self, edit animals: List<Animal>, now: Time, elapsed: Seconds) {
@@ -111,7 +111,7 @@ pub fn Farmer.work(edit self, edit animals: List<Animal>, now: Time, elapsed: Se
   if not @route.has_arrived(now) or not animals[cow].route.has_arrived(now) { return }
 
   animals[cow].route.go_to(:gate, now)
-  @rounds[current].move_on(cow, :finding, :driving)
+  @rounds[current].move_on(cow, :finding, :bringing)
   match @rounds[current].next_cow(animals) {
     some(next) => @route.go_to(animals[next].route.to, now)
     none => @route.go_to(:gate, now + head_start)

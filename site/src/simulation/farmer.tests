@@ -24,7 +24,7 @@ fn brought_until(edit barn: Barn, time: Time) -> List<Int> {
   while barn.now < time {
     tick(edit barn)
     for walk in barn.farmer.walks() {
-      if walk.stage is :driving and not collars.has(walk.cow + 1) { collars.push(walk.cow + 1) }
+      if walk.stage is :bringing and not collars.has(walk.cow + 1) { collars.push(walk.cow + 1) }
     }
   }
 
@@ -87,9 +87,9 @@ test "a round takes cows until one is got up, and none once it has ended" {
   fetch(edit barn, [73])
   barn.run_until(start_time + 2 * minute)
   fetch(edit barn, [19])
-  while not stages(barn).has(:driving) { tick(edit barn) }
+  while not stages(barn).has(:bringing) { tick(edit barn) }
   fetch(edit barn, [39])
-  expect rounds(barn) == "73 19 | 39" and stages(barn) == [:finding, :driving, :finding]
+  expect rounds(barn) == "73 19 | 39" and stages(barn) == [:finding, :bringing, :finding]
   barn.run_until(6 * hour)
   fetch(edit barn, [108])
   expect rounds(barn) == "73 19 | 39 | 108"
@@ -98,14 +98,14 @@ test "a round takes cows until one is got up, and none once it has ended" {
 test "if the last cow is called off, the others are still seen through before the next round" {
   var barn = with_first_round()
   barn.run_until(start_time + 15 * minute)
-  expect stages(barn) == [:finding, :driving, :delivered, :driving]
+  expect stages(barn) == [:finding, :bringing, :delivered, :bringing]
   for collar in [51, 73, 19, 39] { call_off(edit barn, collar) }
   fetch(edit barn, [108])
   expect rounds(barn) == "73 19 39 | 108"
   tick(edit barn)
   expect barn.farmer.route.to == :gate
   while stages(barn)[3] == :finding { tick(edit barn) }
-  expect stages(barn) == [:delivered, :delivered, :delivered, :driving]
+  expect stages(barn) == [:delivered, :delivered, :delivered, :bringing]
 }
 
 test "a tightened gate refuses one cow of a round, and admits the others" {
@@ -128,7 +128,7 @@ test "a cow who sets off by herself keeps her place, and is skipped" {
   fetch(edit barn, [13, 73])
   while stages(barn)[0] == :finding { tick(edit barn) }
   fetch(edit barn, [39, 51, 108])
-  expect rounds(barn) == "13 73 39 51 | 108" and stages(barn)[0] == :came_herself
+  expect rounds(barn) == "13 73 39 51 | 108" and stages(barn)[0] == :set_off_by_herself
   expect brought_until(edit barn, barn.now + hour).sorted() == [39, 51, 73, 108]
 }
 
@@ -137,7 +137,7 @@ test "a round ends if its only cow sets off by herself" {
   fetch(edit barn, [13])
   while stages(barn)[0] == :finding { tick(edit barn) }
   fetch(edit barn, [73])
-  expect rounds(barn) == "13 | 73" and stages(barn) == [:came_herself, :finding]
+  expect rounds(barn) == "13 | 73" and stages(barn) == [:set_off_by_herself, :finding]
 }
 
 test "of two cows who lie across a lane from each other, the lower collar is got up first" {
@@ -165,7 +165,7 @@ test "a full line keeps a cow at the gate with the farmer, and holds up the next
   fetch(edit barn, [73, 19, 39, 108, 96])
   expect brought_until(edit barn, 9 * hour) == [19, 108, 39, 73]
   expect rounds(barn) == "73 19 39 108 | 96" and barn.line.is_full()
-  expect stages(barn) == [:driving, :delivered, :delivered, :delivered, :finding]
+  expect stages(barn) == [:bringing, :delivered, :delivered, :delivered, :finding]
   for route in [barn.farmer.route, barn.animals[72].route] {
     expect route.to == :gate and route.has_arrived(barn.now)
   }

@@ -6,7 +6,7 @@ import ./animal { Animal }
 
 pub const most_in_round = 4
 
-pub type Stage = finding | driving | delivered | refused | came_herself
+pub type Stage = finding | bringing | delivered | refused | set_off_by_herself
 
 // One cow's part of a round, which is judged as a walk of her own.
 pub data Walk {
@@ -19,9 +19,9 @@ pub data Walk {
   stage: Stage = :finding,
 }
 
-pub fn Walk.is_open(self) -> Bool { @stage is :finding | :driving }
+pub fn Walk.is_open(self) -> Bool { @stage is :finding | :bringing }
 
-fn Walk.was_got_up(self) -> Bool { @stage is :driving | :delivered | :refused }
+fn Walk.was_got_up(self) -> Bool { @stage is :bringing | :delivered | :refused }
 
 // Its walks are in the order that they were asked for.
 pub data Round { walks: List<Walk> }

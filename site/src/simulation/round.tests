@@ -10,7 +10,7 @@ type Errand = fetch_listed(u8) | fetch_round | call_off(u8) | repair | adjust(Ga
 type Errands = List<(Errand, u8)> where it.size <= 20
 
 fn has_ended(round: Round) -> Bool {
-  round.walks.all(it => it.stage is :delivered | :refused | :came_herself)
+  round.walks.all(it => it.stage is :delivered | :refused | :set_off_by_herself)
 }
 
 fn cows_by_round(barn: Barn) -> List<List<CowId>> {
@@ -23,7 +23,7 @@ fn plain_rounds_with(barn: Barn, cows: [CowId]) -> List<List<CowId>> {
   if cows.is_empty() { return rounds }
   can_join = barn.farmer.rounds.last() is some(newest)
     and newest.walks.size < 4
-    and newest.walks.all(it => it.stage is :finding | :came_herself)
+    and newest.walks.all(it => it.stage is :finding | :set_off_by_herself)
     and not has_ended(newest)
   if not can_join { rounds.push([]) }
   for cow in cows {
@@ -72,12 +72,12 @@ fn tick_and_check(edit barn: Barn) {
   for index, round in barn.farmer.rounds {
     for place, walk in round.walks {
       was = before[index].walks[place].stage
-      if walk.stage is :driving { expect barn.animals[walk.cow].route.to == :gate }
-      if was is :driving and walk.stage is not :driving | :refused {
+      if walk.stage is :bringing { expect barn.animals[walk.cow].route.to == :gate }
+      if was is :bringing and walk.stage is not :bringing | :refused {
         expect barn.animals[walk.cow].route.to is :line(_) | :robot(_)
       }
 
-      if was is :finding and walk.stage is :driving {
+      if was is :finding and walk.stage is :bringing {
         expect barn.farmer.rounds[..index].all(earlier => has_ended(earlier))
         here = barn.farmer.route.pose_at(F64(barn.now)).point
         expect barn.animals[walk.cow].route.pose_at(F64(barn.now)).point == here

@@ -43,7 +43,9 @@ view Row(walk: Walk) {
     <div>
       <CowName id={walk.cow} place="walk-{walk.asked_at}"/>
       <small>{describe(walk, @verdict, @is_over)}</small>
-      if describe_guess(walk, @verdict) is some(guess) { <small class="guess">{guess}</small> }
+      if describe_supposed_repairs(walk, @verdict) is some(line) {
+        <small class="supposed-repairs">{line}</small>
+      }
     </div>
     if walk.stage is :finding and not @is_over {
       <button
@@ -65,10 +67,10 @@ fn describe(walk: Walk, verdict: Verdict, is_over: Bool) -> Text {
   match verdict {
     :not_milked_yet if is_over => "Not milked by noon"
     :not_milked_yet if walk.stage is :finding => "Waiting for you"
-    :not_milked_yet if walk.stage is :driving => describe_way(walk.cow)
+    :not_milked_yet if walk.stage is :bringing => describe_way(walk.cow)
     :not_milked_yet => "Through the gate"
     :refused => "The gate refused her"
-    :came_herself => "She set off before you got there"
+    :set_off_by_herself => "She set off before you got there"
     :milking_failed => "Her milking failed, so this walk isn't counted"
     :sooner_by(gain) if gain <= 0 => "Milked no sooner"
     :sooner_by(gain) => "Milked {span_text(gain)} sooner"
@@ -77,7 +79,7 @@ fn describe(walk: Walk, verdict: Verdict, is_over: Bool) -> Text {
 }
 
 // Only a gain rests on the copy of the morning, and so on the repairs that were supposed in it.
-fn describe_guess(walk: Walk, verdict: Verdict) -> Text? {
+fn describe_supposed_repairs(walk: Walk, verdict: Verdict) -> Text? {
   if verdict is not :sooner_by(_) | :sooner_by_over(_) { return none }
   robots = match walk.supposed_repairs {
     [] => return none

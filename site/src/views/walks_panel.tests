@@ -56,7 +56,7 @@ test "a walk whose milking fails isn't counted, even once another has her milked
 test "the rarer outcomes of a walk have their own words" {
   walk = Walk { cow: 7, asked_at: 0, milked_if_left: none, stage: :delivered }
   expect describe(walk, :not_milked_yet, true) == "Not milked by noon"
-  expect describe(walk, :came_herself, false) == "She set off before you got there"
+  expect describe(walk, :set_off_by_herself, false) == "She set off before you got there"
   expect describe(walk, :sooner_by(each(-600, 0)), false) == "Milked no sooner"
   expect describe(walk, :sooner_by_over(34_500), false) == "Milked over 9 h 35 sooner"
 }
@@ -155,19 +155,19 @@ fn press_each(tab: BrowserTab, buttons: [Text]) {
 
 test "a gain that supposes a repair says so, even after the real one" with test_tabs {
   row = css(".walks ol li")
-  guess = "Judged as if robot 1 had been repaired when you asked."
+  repair_line = "Judged as if robot 1 had been repaired when you asked."
   tab = open_tab("/")
   tab.click("Break robot 1")
   skip_half_hours(tab, 2)
   tab.click("Fetch Antje 112")
   expect tab.texts(row) == ["Antje 112 Waiting for you Call off"]
   skip_half_hours(tab, 1)
-  expect tab.texts(row) == ["Antje 112 Milked 1 h 29 sooner {guess} Not worth it"]
+  expect tab.texts(row) == ["Antje 112 Milked 1 h 29 sooner {repair_line} Not worth it"]
   press_each(tab, ["Repair robot 1", "Skip 30 min"])
-  expect tab.texts(row) == ["Antje 112 Milked 1 h 29 sooner {guess} Not worth it"]
+  expect tab.texts(row) == ["Antje 112 Milked 1 h 29 sooner {repair_line} Not worth it"]
 }
 
-test "the guess names the robots that were broken, and not in repair, on asking" with test_tabs {
+test "the supposed repairs are of the robots that were still broken on asking" with test_tabs {
   (break_1, break_2, fetch) = ("Break robot 1", "Break robot 2", "Fetch Ymkje 73")
   (buttons, gain, robots): (List<Text>, Str, Str?) = each(
     ([break_1, break_2, "Repair robot 2", fetch], "5 h 06", some("robot 1")),
@@ -187,21 +187,23 @@ test "the guess names the robots that were broken, and not in repair, on asking"
   expect tab.texts(css(".walks small")) == expected
 }
 
-test "each cow has the guess that stood when she was last asked for" with test_tabs {
+test "each cow has the supposed repairs from when she was last asked for" with test_tabs {
   tab = open_tab("/")
   press_each(tab, ["Fetch Tetje 19", "Break robot 2", "Fetch Ymkje 73", "Fetch Bertha 39"])
   press_each(tab, ["Repair robot 2", "Call off Bertha 39", "Fetch Bertha 39"])
   skip_half_hours(tab, 3)
   expect tab.count(css(".walks .badge.success")) == 3
-  expect tab.texts(css(".walks ol li:has(.guess) .cow-name")) == ["Ymkje 73"]
+  expect tab.texts(css(".walks ol li:has(.supposed-repairs) .cow-name")) == ["Ymkje 73"]
 }
 
-test "a row has the guess just when it says how much sooner she was milked" (verdict: Verdict) {
+test "a row has supposed repairs just when it says how much sooner she was milked" (
+  verdict: Verdict,
+) {
   walk = Walk { cow: 7, asked_at: 0, milked_if_left: none, stage: :delivered }
-  guessed = Walk { ..walk, supposed_repairs: [1] }
-  expect describe_guess(walk, verdict) is none
-  expect (describe_guess(guessed, verdict) is not none)
-    == describe(guessed, verdict, true).ends_with(" sooner")
+  with_repair = Walk { ..walk, supposed_repairs: [1] }
+  expect describe_supposed_repairs(walk, verdict) is none
+  expect (describe_supposed_repairs(with_repair, verdict) is not none)
+    == describe(with_repair, verdict, true).ends_with(" sooner")
 }
 
 // This is the example in README.md.

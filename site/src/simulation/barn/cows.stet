@@ -11,7 +11,7 @@ fn Barn.move_cow(edit self, cow: CowId) {
   if not @animals[cow].is_roaming() { return }
   if @now >= @animals[cow].next_visit {
     @animals[cow].route.go_to(:gate, @now)
-    @farmer.skip(cow)
+    @farmer.note_set_off_by_herself(cow)
   } else if @now >= @animals[cow].restless_at and not @farmer.is_fetching(cow) {
     @wander(cow)
   }

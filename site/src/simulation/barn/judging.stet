@@ -9,7 +9,7 @@ const worthwhile_gain = 2 * hour
 pub type Verdict =
   | not_milked_yet
   | refused
-  | came_herself
+  | set_off_by_herself
   | milking_failed
   | sooner_by(Seconds)
   | sooner_by_over(Seconds)
@@ -57,7 +57,7 @@ pub fn verdict_of(walk: Walk, log: [Milking]) -> Verdict {
   }
 
   // If she set off by herself or was refused, it counts against you, whatever the log holds.
-  claim if walk.stage is :came_herself | :refused {
+  claim if walk.stage is :set_off_by_herself | :refused {
     result.was_wasted() and not result.was_worth_it()
   }
 
@@ -66,14 +66,14 @@ pub fn verdict_of(walk: Walk, log: [Milking]) -> Verdict {
     milking.cow == walk.cow and milking.is_complete and milking.ended > walk.asked_at
   }
 
-  claim if walk.stage is not :came_herself | :refused and not is_milked_out {
+  claim if walk.stage is not :set_off_by_herself | :refused and not is_milked_out {
     not result.was_wasted() and not result.was_worth_it()
   }
 
   match walk.stage {
-    :finding | :driving => return :not_milked_yet
+    :finding | :bringing => return :not_milked_yet
     :refused => return :refused
-    :came_herself => return :came_herself
+    :set_off_by_herself => return :set_off_by_herself
     :delivered => {}
   }
 

@@ -8,7 +8,7 @@ test "a walk is judged by the first milking of that cow after it was asked for" 
   expect verdict_of(walk, log[..2]) == :not_milked_yet
   expect verdict_of(walk, log) == :sooner_by(2 * hour)
   expect verdict_of(Walk { ..walk, milked_if_left: none }, log) == :sooner_by_over(8 * hour)
-  expect verdict_of(Walk { ..walk, stage: :came_herself }, log) == :came_herself
+  expect verdict_of(Walk { ..walk, stage: :set_off_by_herself }, log) == :set_off_by_herself
   expect verdict_of(Walk { ..walk, stage: :refused }, log) == :refused
 }
 
