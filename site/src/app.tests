@@ -1,5 +1,5 @@
 import test_tabs { css, open_tab, wait }
-import ./helpers { barn_after_half_hours }
+import ./simulation/barn_helpers { collar_of, first_morning }
 
 with test_tabs
 
@@ -23,8 +23,9 @@ test "the clock runs only while it's playing, at the chosen speed" {
 test "the whole herd is drawn, with a band on just the flagged cows" {
   tab = open_tab("/")
   expect tab.count(css(".cow")) == 120
-  for id, cow in barn_after_half_hours(0).dairy.cows {
-    expect (tab.count(css(".cow[data-number='{id + 1}'] .flag")) == 1) == (cow.flag is not none)
+  for id, cow in first_morning().dairy.cows {
+    expect (tab.count(css(".cow[data-number='{collar_of(id)}'] .flag")) == 1)
+      == (cow.flag is not none)
   }
 }
 

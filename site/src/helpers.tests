@@ -1,8 +1,4 @@
 import test_tabs { BrowserTab, becomes_true, css }
-import ./morning { first_seed }
-import ./rules/units { minute }
-import ./simulation/barn { Barn }
-import ./simulation/times { start_time }
 
 pub fn skip_half_hours(tab: BrowserTab, count: Int) {
   for _ in 0..count { tab.click("Skip 30 min") }
@@ -29,13 +25,6 @@ pub fn press_cow(tab: BrowserTab, collar: Int) { tab.click(css(".cow[data-number
 pub fn clear_flag(tab: BrowserTab) {
   tab.type("Her milk", "Not flagged")
   tab.click("Clear the flag")
-}
-
-// The first morning as it goes with no page, for a test to work out what the page should show.
-pub fn barn_after_half_hours(count: Int) -> Barn {
-  var barn = Barn(first_seed)
-  barn.run_until(start_time + count * 30 * minute)
-  barn
 }
 
 // Reads "1,234.5 L" as 12345.

@@ -6,10 +6,8 @@ import ./rules/dairy { RobotId }
 import ./rules/gate { Gate }
 import ./rules/units { Time, minute }
 import ./simulation/barn { Barn }
+import ./simulation/herd { first_seed }
 import ./simulation/times { start_time, tick_length }
-
-// This herd makes a good first morning, with a line at the robots and a few cows overdue.
-pub const first_seed = 6
 
 pub table Speed | factor: Int {
   stroll        | 30

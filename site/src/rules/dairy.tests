@@ -1,13 +1,5 @@
-import ./units { Seconds, hour }
-
-fn new_dairy() -> Dairy {
-  Dairy(List.filled(herd_size, Cow { name: "Antje", daily_yield: 300, last_milked: -10 * hour }), 0)
-}
-
-// This milking takes 450 seconds, and milk flows for the last 300 of them.
-fn session_of(cow: CowId, kicks_after: Seconds? = none) -> Session {
-  Session { cow, full_amount: 120, flow_time: 300, kicks_after }
-}
+import ./dairy_helpers { new_dairy, session_of }
+import ./units { hour }
 
 test "a full milking goes to the tank once, and the cow then has to wait" {
   var dairy = new_dairy()

@@ -1,14 +1,15 @@
+import ./dairy_helpers { session_of }
 import ./job { repair_time }
 
 // This milking takes 450 seconds in all.
 fn milking_robot(flag: Flag? = none) -> Robot {
   var robot = Robot(0)
-  robot.start_milking(Session { cow: 7, full_amount: 120, flow_time: 300, flag }, 0)
+  robot.start_milking(Session { ..session_of(7), flag }, 0)
   robot
 }
 
 test "milk flows evenly once the cups are on" {
-  session = Session { cow: 7, full_amount: 120, flow_time: 300 }
+  session = session_of(7)
   expect [0, 150, 300, 450, 900].map(time => session.amount_after(time)) == [0, 0, 60, 120, 120]
 }
 

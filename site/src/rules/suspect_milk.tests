@@ -1,16 +1,10 @@
-import ./cow { Cow }
-import ./job { Session }
-import ./units { Seconds, hour }
+import ./dairy_helpers { new_dairy, session_of }
+import ./units { Seconds }
 
-// A full milking gives 12 liters in 450 seconds, and no milk flows for the first 150.
 fn milk(edit dairy: Dairy, cow: CowId, from: Time, kicks_after: Seconds? = none) {
   dairy.run_robot(0, from)  // This ends any rinse.
-  dairy.start_milking(0, Session { cow, full_amount: 120, flow_time: 300, kicks_after }, from)
+  dairy.start_milking(0, session_of(cow, kicks_after), from)
   dairy.run_robot(0, from + (kicks_after else 450))
-}
-
-fn new_dairy() -> Dairy {
-  Dairy(List.filled(herd_size, Cow { name: "Antje", daily_yield: 300, last_milked: -10 * hour }), 0)
 }
 
 test "failed milkings count, but not those that gave nothing or went to the drain" {

@@ -1,4 +1,5 @@
 import ./animal { Outcome }
+import ./barn_helpers { cow_wearing, first_morning, stages }
 
 fn expect_everyone_in_place(barn: Barn) {
   for place, waiter in barn.line.waiters {
@@ -80,10 +81,8 @@ test "each milking follows one admission by the gate" {
   expect_one_admission_each(barn)
 }
 
-fn stages(barn: Barn) -> List<round.Stage> { barn.farmer.walks().map(walk => walk.stage) }
-
 test "a cow that's asked for twice is fetched once, and the farmer goes home" {
-  var barn = Barn(6)
+  var barn = first_morning()
   cow = barn.cows_to_fetch()[0].cow
   for _ in 0..2 { barn.fetch(cow) }
   expect barn.cows_to_fetch().all(entry => entry.cow != cow)
@@ -95,7 +94,7 @@ test "a cow that's asked for twice is fetched once, and the farmer goes home" {
 }
 
 test "a walk can be called off until the farmer reaches her" {
-  var barn = Barn(6)
+  var barn = first_morning()
   cow = barn.cows_to_fetch()[0].cow
   barn.fetch(cow)
   barn.tick()
@@ -108,7 +107,7 @@ test "a walk can be called off until the farmer reaches her" {
 }
 
 test "calling off one walk leaves the others, which are made in order" {
-  var barn = Barn(6)
+  var barn = first_morning()
   cows = barn.cows_to_fetch()[..3].map(entry => entry.cow)
   for cow in cows { barn.fetch(cow) }
   barn.call_off(cows[1])
@@ -118,7 +117,7 @@ test "calling off one walk leaves the others, which are made in order" {
 }
 
 test "the gate refuses a fetched cow if it was tightened while she walked" {
-  var barn = Barn(6)
+  var barn = first_morning()
   barn.set_gate(Gate { shortest_wait_hours: 4, least_liters: 4 })
   cow = barn.dairy.cows.find_where(it => 4 * hour < start_time - it.last_milked < 5 * hour)
     else panic("no such cow")
@@ -129,7 +128,7 @@ test "the gate refuses a fetched cow if it was tightened while she walked" {
 }
 
 test "fetching the whole herd to broken robots fills the line, and it clears after the repair" {
-  var barn = Barn(6)
+  var barn = first_morning()
   for robot in 0..2 { barn.break_robot(robot) }
   while not barn.is_over() {
     if barn.now <= 7 * hour and barn.now % hour == 0 {
@@ -209,7 +208,7 @@ test "the long waits agree with the news all through a crowded morning" {
 }
 
 test "no cow waits long in the first morning if it's left alone" {
-  var barn = Barn(6)
+  var barn = first_morning()
   while not barn.is_over() {
     barn.tick()
     expect barn.line.long_waits(barn.now).is_empty()
@@ -320,10 +319,10 @@ test "whatever the farmer does, no cow is mislaid and the list is right" (seed: 
 
 // Antje 38 kicked the cups off at 04:37. She comes back at 06:01, to a line of eight.
 test "a cow whose milking failed is let back in while a cleaning holds up the line" {
-  var barn = Barn(6)
+  var barn = first_morning()
   barn.toggle_cleaning(0, start_time + 30 * minute)
   barn.run_until(6 * hour + 5 * minute)
-  expect barn.news.filter(news => news.cow == 37).map(news => news.happening)
+  expect barn.news.filter(news => news.cow == cow_wearing(38)).map(news => news.happening)
     == [:admitted, :setback(:failed), :admitted]
 }
 
@@ -335,12 +334,12 @@ fn time_to_fetch(take barn: Barn, cow: CowId) -> Int {
 }
 
 test "a walk that's called off at the door doesn't hold up the next one" {
-  var barn = Barn(6)
-  barn.fetch(72)
+  var barn = first_morning()
+  barn.fetch(cow_wearing(73))
   barn.tick()
-  barn.call_off(72)
+  barn.call_off(cow_wearing(73))
   barn.tick()
-  expect time_to_fetch(barn, 50) == time_to_fetch(Barn(6), 50)
+  expect time_to_fetch(barn, cow_wearing(51)) == time_to_fetch(first_morning(), cow_wearing(51))
 }
 
 // Nowhere is further than along a lane to the cross alley, up or down that, and along another lane.
@@ -351,7 +350,7 @@ fn longest_way(from: floor.Point, to: floor.Point) -> F64 {
 
 test "whatever is asked or called off, the farmer makes no detour and no jump" (play: Play) {
   set_time_limit(120s)
-  var barn = Barn(6)
+  var barn = first_morning()
   for (command, ticks) in play {
     obey(edit barn, command)
     for _ in 0..ticks % 32 {
@@ -367,7 +366,7 @@ test "whatever is asked or called off, the farmer makes no detour and no jump" (
 
 test "at any tick of a cleaning, stopping it frees the robot for the first cow in line" {
   robot: RobotId = each(0, 1)
-  var barn = Barn(6), stops = 0
+  var barn = first_morning(), stops = 0
   for id in 0..robot_count { barn.toggle_cleaning(id, barn.now) }
   while barn.dairy.robots[robot].job != :washing(:cleaning) { barn.tick() }
   while barn.dairy.robots[robot].job == :washing(:cleaning) {
@@ -388,7 +387,7 @@ test "at any tick of a cleaning, stopping it frees the robot for the first cow i
 
 // The page says that a cow is waiting at the gate whenever she has got there.
 test "a cow stands at the gate only if she was fetched to a full line" {
-  var barn = Barn(6), seen = 0
+  var barn = first_morning(), seen = 0
   for robot in 0..robot_count { barn.break_robot(robot) }
   while not barn.is_over() {
     if barn.now % hour == 0 { barn.fetch_round() }

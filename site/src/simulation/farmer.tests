@@ -1,22 +1,18 @@
 import ../rules/gate { Gate }
 import ../rules/units { hour, minute }
 import ./barn { Barn, verdict_of }
+import ./barn_helpers { collar_of, cow_wearing, first_morning, stages, tick }
 import ./times { start_time, tick_length }
 
-// These tests go by collar numbers, as the page does.
 fn fetch(edit barn: Barn, collars: [Int]) {
-  for collar in collars { barn.fetch(collar - 1) }
+  for collar in collars { barn.fetch(cow_wearing(collar)) }
 }
 
-fn call_off(edit barn: Barn, collar: Int) { barn.call_off(collar - 1) }
+fn call_off(edit barn: Barn, collar: Int) { barn.call_off(cow_wearing(collar)) }
 
 fn rounds(barn: Barn) -> Text {
-  barn.farmer.rounds.map(it => it.walks.map(walk => "{walk.cow + 1}").join(" ")).join(" | ")
+  barn.farmer.rounds.map(it => it.walks.map(walk => "{collar_of(walk.cow)}").join(" ")).join(" | ")
 }
-
-fn stages(barn: Barn) -> List<Stage> { barn.farmer.walks().map(walk => walk.stage) }
-
-fn tick(edit barn: Barn) { barn.run_until(barn.now + tick_length) }
 
 // Plays on, and returns the cows that are brought meanwhile, in the order that they got up.
 fn brought_until(edit barn: Barn, time: Time) -> List<Int> {
@@ -24,7 +20,9 @@ fn brought_until(edit barn: Barn, time: Time) -> List<Int> {
   while barn.now < time {
     tick(edit barn)
     for walk in barn.farmer.walks() {
-      if walk.stage is :bringing and not collars.has(walk.cow + 1) { collars.push(walk.cow + 1) }
+      if walk.stage is :bringing and not collars.has(collar_of(walk.cow)) {
+        collars.push(collar_of(walk.cow))
+      }
     }
   }
 
@@ -34,7 +32,7 @@ fn brought_until(edit barn: Barn, time: Time) -> List<Int> {
 fn is_about(seconds: Seconds, minutes: Int) -> Bool { (seconds - minutes * minute).abs() <= minute }
 
 fn with_first_round() -> Barn {
-  var barn = Barn(6)
+  var barn = first_morning()
   barn.fetch_round()
   barn
 }
@@ -83,7 +81,7 @@ test "only the newest round takes a cow, and one that disappears keeps its time 
 }
 
 test "a round takes cows until one is got up, and none once it has ended" {
-  var barn = Barn(6)
+  var barn = first_morning()
   fetch(edit barn, [73])
   barn.run_until(start_time + 2 * minute)
   fetch(edit barn, [19])
@@ -113,13 +111,13 @@ test "a tightened gate refuses one cow of a round, and admits the others" {
   barn.set_gate(Gate { least_liters: 16, longest_wait_hours: 16 })
   barn.run_until(start_time + 30 * minute)
   expect stages(barn) == [:delivered, :delivered, :refused, :delivered]
-  expect barn.news.any(it => it.cow == 18 and is_about(it.time - start_time, 10))
+  expect barn.news.any(it => it.cow == cow_wearing(19) and is_about(it.time - start_time, 10))
 }
 
 // Plays until Marijke 13 is just about to set off by herself.
 fn before_marijke_sets_off() -> Barn {
-  var barn = Barn(6)
-  barn.run_until(barn.animals[12].next_visit - tick_length)
+  var barn = first_morning()
+  barn.run_until(barn.animals[cow_wearing(13)].next_visit - tick_length)
   barn
 }
 
@@ -141,19 +139,20 @@ test "a round ends if its only cow sets off by herself" {
 }
 
 test "of two cows who lie across a lane from each other, the lower collar is got up first" {
-  var animals = Barn(6).animals
-  for cow in [40, 70] { animals[cow].route = Route.standing(:cubicle(cow), 0) }
-  cows: List<CowId> = each([40, 70], [70, 40])
+  var animals = first_morning().animals
+  (lower, higher) = (cow_wearing(41), cow_wearing(71))
+  for cow in [lower, higher] { animals[cow].route = Route.standing(:cubicle(cow), 0) }
+  cows: List<CowId> = each([lower, higher], [higher, lower])
   walks = cows.map(cow => Walk { cow, asked_at: 0, milked_if_left: none })
-  expect Round { walks }.next_cow(animals) == 40
+  expect Round { walks }.next_cow(animals) == lower
 
   // Once the other is walking to the feed fence, she counts as being there.
-  animals[70].route.go_to(:feed(35), 0)
-  expect Round { walks }.next_cow(animals) == 70
+  animals[higher].route.go_to(:feed(35), 0)
+  expect Round { walks }.next_cow(animals) == higher
 }
 
 fn with_nine_in_line() -> Barn {
-  var barn = Barn(6)
+  var barn = first_morning()
   for robot in 0..2 { barn.break_robot(robot) }
   barn.run_until(6 * hour + 30 * minute)
   expect barn.line.waiters.size == 9
@@ -166,7 +165,7 @@ test "a full line keeps a cow at the gate with the farmer, and holds up the next
   expect brought_until(edit barn, 9 * hour) == [19, 108, 39, 73]
   expect rounds(barn) == "73 19 39 108 | 96" and barn.line.is_full()
   expect stages(barn) == [:bringing, :delivered, :delivered, :delivered, :finding]
-  for route in [barn.farmer.route, barn.animals[72].route] {
+  for route in [barn.farmer.route, barn.animals[cow_wearing(73)].route] {
     expect route.to == :gate and route.has_arrived(barn.now)
   }
 }
@@ -179,7 +178,7 @@ test "cows who wait at a full line go in lowest collar first, whoever came first
   expect brought_until(edit barn, 8 * hour) == [39, 73, 51]
   barn.repair_robot(0)
   barn.run_until(10 * hour)
-  visits = barn.news.filter(it => it.time > 7 * hour and [39, 51, 73].has(it.cow + 1))
-  expect visits[..3].map(it => it.cow + 1) == [39, 51, 73]
+  visits = barn.news.filter(it => it.time > 7 * hour and [39, 51, 73].has(collar_of(it.cow)))
+  expect visits[..3].map(it => collar_of(it.cow)) == [39, 51, 73]
   expect visits[..3].all(it => it.happening is :admitted)
 }

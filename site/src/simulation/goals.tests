@@ -1,9 +1,10 @@
 import ../rules/gate { Gate }
 import ../rules/units { hour, minute }
+import ./barn_helpers { first_morning }
 import ./times { end_time }
 
 test "a farmer who stays in bed meets only the first morning's goal for time on foot" {
-  var barn = Barn(6)
+  var barn = first_morning()
   barn.run_until(end_time)
   goals = Goals(barn)
   expect not goals.is_herd_milked() and not goals.are_robots_clean() and not goals.were_walks_wise()
@@ -11,8 +12,8 @@ test "a farmer who stays in bed meets only the first morning's goal for time on 
 }
 
 // Spares the robots for fuller cows, fetches the lazy ones, and rounds up stragglers at the end.
-fn play_well(seed: Int) -> Goals {
-  var barn = Barn(seed)
+fn play_well() -> Goals {
+  var barn = first_morning()
   barn.set_gate(Gate { least_liters: 12, longest_wait_hours: 10 })
   barn.toggle_cleaning(0, 6 * hour)
   barn.toggle_cleaning(1, 8 * hour)
@@ -30,13 +31,13 @@ fn play_well(seed: Int) -> Goals {
 }
 
 test "a farmer who goes out every quarter of an hour meets three goals, but walks too long" {
-  goals = play_well(6)
+  goals = play_well()
   expect goals.is_herd_milked() and goals.are_robots_clean() and goals.were_walks_wise()
   expect not goals.were_walks_short()
 }
 
 test "a round every two hours, and one for the stragglers, meets all four" {
-  var barn = Barn(6)
+  var barn = first_morning()
   barn.set_gate(Gate { least_liters: 12, longest_wait_hours: 10 })
   barn.toggle_cleaning(0, 6 * hour)
   barn.toggle_cleaning(1, 8 * hour)
@@ -53,7 +54,7 @@ test "a round every two hours, and one for the stragglers, meets all four" {
 }
 
 test "a cleaning that's cut short doesn't count" {
-  var barn = Barn(6)
+  var barn = first_morning()
   barn.toggle_cleaning(0, barn.now)
   barn.run_until(barn.now + 20 * minute)
   barn.break_robot(0)
@@ -71,7 +72,7 @@ test "each goal is met at its limit, and missed just past it" {
 }
 
 test "a walk counts neither way until it has been judged" {
-  var barn = Barn(6)
+  var barn = first_morning()
   barn.fetch(barn.cows_to_fetch()[0].cow)
   goals = Goals(barn)
   expect barn.farmer.walks().size == 1 and goals.good_walks == 0 and goals.wasted_walks == 0

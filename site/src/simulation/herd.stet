@@ -5,6 +5,9 @@ import ../rules/units { Seconds, Time, hour, liter, minute }
 import ./animal { Animal, Visit }
 import ./route { Route }
 
+// This herd makes a good first morning, with a line at the robots and a few cows overdue.
+pub const first_seed = 6
+
 // As on many Dutch farms, a name runs in a family, and the collar number tells the cows apart.
 const family_names = """
   Antje Bertha Clara Dirkje Els Femke Geertje Hiltje Ietje Jantje Klaasje Lies Marijke Neeltje

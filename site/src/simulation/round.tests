@@ -1,8 +1,9 @@
 import ../rules/gate { Gate }
 import ../rules/units { hour, minute }
 import ./barn { Barn }
+import ./barn_helpers { tick }
 import ./floor { Spot }
-import ./times { tick_length }
+import ./herd { first_seed }
 
 type Errand = fetch_listed(u8) | fetch_round | call_off(u8) | repair | adjust(Gate)
 
@@ -68,7 +69,7 @@ fn plain_place(spot: Spot) -> (Int, F64) {
 
 fn tick_and_check(edit barn: Barn) {
   before = copy barn.farmer.rounds
-  barn.run_until(barn.now + tick_length)
+  tick(edit barn)
   for index, round in barn.farmer.rounds {
     for place, walk in round.walks {
       was = before[index].walks[place].stage
@@ -113,7 +114,7 @@ test "whatever is asked, rounds are made up and walked by the rules" (seed: u8, 
 
 // These figures come from the program as it was before it had rounds.
 test "a morning whose rounds each have one cow plays out as it always has" {
-  (seed, figures) = each((6, (44, 23430, 12287)), (7, (25, 13930, 13391)))
+  (seed, figures) = each((first_seed, (44, 23430, 12287)), (first_seed + 1, (25, 13930, 13391)))
   var barn = Barn(seed)
   while not barn.is_over() {
     if barn.farmer.walks().last()?.stage != :finding and barn.cows_to_fetch().first() is some(top) {

@@ -1,10 +1,11 @@
 import test_tabs { BrowserTab, css, open_blank_tab, open_tab, role, wait }
-import ../helpers { barn_after_half_hours, clear_flag, deciliters_in, press_cow, skip_half_hours }
+import ../helpers { clear_flag, deciliters_in, press_cow, skip_half_hours }
+import ../simulation/barn_helpers { collar_of, cow_wearing, first_morning }
 
 with test_tabs
 
 test "a click on a cow opens her card, and Escape closes it" {
-  cow = barn_after_half_hours(0).dairy.cows[50]
+  cow = first_morning().dairy.cows[cow_wearing(51)]
   tab = open_tab("/")
 
   // A real browser shows that the zoom frame lets clicks through.
@@ -33,7 +34,7 @@ test "a card says that a milking was yesterday" {
 // Ietje 120 was refused at 04:42, and Antje 112 is in a robot.
 test "a card says when she's due, unless she's on her way to the gate or past it" {
   due = css(".cow-card .due")
-  barn = barn_after_half_hours(0)
+  barn = first_morning()
   tab = open_tab("/")
   press_cow(tab, 120)
   expect tab.texts(due) == ["at 05:23"]
@@ -41,7 +42,7 @@ test "a card says when she's due, unless she's on her way to the gate or past it
   expect tab.texts(due) == ["any moment"]
 
   on_her_way = barn.animals.find_where(it => it.route.to is :gate) else panic("nobody is coming")
-  for collar in [on_her_way + 1, barn.line.waiters[0].cow + 1, 112] {
+  for collar in [collar_of(on_her_way), collar_of(barn.line.waiters[0].cow), 112] {
     press_cow(tab, collar)
     expect tab.count(css(".cow-card")) == 1 and tab.count(due) == 0
   }
@@ -59,9 +60,9 @@ test "a cow who's fetched alone is milked out at 05:22, and is next due tomorrow
 }
 
 test "a cow that the gate would refuse can't be fetched, and the card says why" {
-  just_milked = barn_after_half_hours(0).dairy.tank.log[0].cow
+  just_milked = first_morning().dairy.tank.log[0].cow
   tab = open_tab("/")
-  tab.click(css(".cow[data-number='{just_milked + 1}']"))
+  tab.click(css(".cow[data-number='{collar_of(just_milked)}']"))
   expect tab.is_visible("The gate would refuse her: it's too soon after her last milking.")
   expect tab.is_disabled("Fetch her")
   tab.click(css(".fetch-panel .cow-name", text: "Antje 38"))
@@ -82,14 +83,14 @@ test "a card says whether her milk or her wait decides it at the gate" {
 }
 
 test "flagging the cow in a robot discards her milk, even if the flag is cleared again" {
-  barn = barn_after_half_hours(0)
+  barn = first_morning()
   inside = barn.dairy.robots[0].job.session() else panic("the robot is empty")
   in_jar = inside.amount_after(barn.now - barn.dairy.robots[0].since)
   milking = "Milking {barn.dairy.cows[inside.cow].name}: {liters_text(in_jar)}"
   expect in_jar > 0
 
   tab = open_tab("/")
-  tab.click(css(".cow[data-number='{inside.cow + 1}']"))
+  tab.click(css(".cow[data-number='{collar_of(inside.cow)}']"))
   expect tab.is_visible("{milking} for the tank")
   tab.type("Her milk", "Discard: mastitis")
   clear_flag(tab)
@@ -217,10 +218,10 @@ fn fetch_to_a_full_line(tab: BrowserTab) {
 test "a card tells a cow who's waiting at the gate from one who's going there" {
   set_time_limit(120s)
   doing = css(".cow-card hgroup p")
-  on_her_way = barn_after_half_hours(0).animals.find_where(it => it.route.to is :gate)
-    else panic("nobody is coming")
+  on_her_way =
+    first_morning().animals.find_where(it => it.route.to is :gate) else panic("nobody is coming")
   tab = open_tab("/")
-  press_cow(tab, on_her_way + 1)
+  press_cow(tab, collar_of(on_her_way))
   expect tab.texts(doing)[0].ends_with(" · Going to the gate")
   fetch_to_a_full_line(tab)
   press_cow(tab, 73)

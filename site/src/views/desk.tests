@@ -1,6 +1,7 @@
 import test_tabs { BrowserTab, css, open_tab }
-import ../helpers { barn_after_half_hours, deciliters_in, skip_half_hours }
+import ../helpers { deciliters_in, skip_half_hours }
 import ../rules/units { clock_text, liters_text, span_text }
+import ../simulation/barn_helpers { barn_after_half_hours, first_morning }
 
 with test_tabs
 
@@ -24,7 +25,7 @@ test "the log's rows add up to the tank and the drain" {
 }
 
 test "the log starts with the latest milking" {
-  barn = barn_after_half_hours(0)
+  barn = first_morning()
   tab = open_tab("/")
   tab.click("Break robot 1")
   tab.click("Milk log")
@@ -34,7 +35,7 @@ test "the log starts with the latest milking" {
 }
 
 test "the herd starts with the cow who has waited longest, and her name opens her card" {
-  cow = barn_after_half_hours(0).dairy.cows.min_by(it => it.last_milked) else panic("no cows")
+  cow = first_morning().dairy.cows.min_by(it => it.last_milked) else panic("no cows")
   tab = open_tab("/")
   tab.click("Herd")
   cells = tab.texts(css("tbody tr:first-child > *"))
@@ -75,7 +76,7 @@ test "the log has a row for each milking, and every cell is right" {
 }
 
 test "the herd has a row for each cow, and every cell is right" {
-  barn = barn_after_half_hours(0)
+  barn = first_morning()
   tab = open_tab("/")
   tab.click("Herd")
   rows = rows_on_all_pages(tab, 7)

@@ -1,5 +1,6 @@
 import test_tabs { BrowserTab, css, open_tab }
-import ../helpers { barn_after_half_hours, clear_flag, press_cow, rounds_shown, skip_half_hours }
+import ../helpers { clear_flag, press_cow, rounds_shown, skip_half_hours }
+import ../simulation/barn_helpers { cow_wearing, first_morning }
 
 with test_tabs
 
@@ -128,7 +129,7 @@ test "a double click doesn't also fetch the cow who moves up the list" {
 }
 
 test "a row gives her expected milk, how long it has been, and her habit" {
-  cow = barn_after_half_hours(0).dairy.cows[50]
+  cow = first_morning().dairy.cows[cow_wearing(51)]
   waited = 5 * 3600 - cow.last_milked
   milk = cow.daily_yield * (43_200 + (waited - 43_200) / 2) / 86_400
   expect open_tab("/").texts(css(".fetch-panel small"))[1]

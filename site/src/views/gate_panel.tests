@@ -1,5 +1,6 @@
 import test_tabs { BrowserTab, becomes_true, css, open_tab }
-import ../helpers { barn_after_half_hours, skip_half_hours }
+import ../helpers { skip_half_hours }
+import ../simulation/barn_helpers { barn_after_half_hours, cow_wearing, first_morning }
 
 with test_tabs
 
@@ -23,7 +24,7 @@ test "the green region follows the sliders, and holds just the admitted cows" {
     == "264,10 264,154 432,154 432,250 600,250 600,10"
 
   var admitted = 0
-  for cow in barn_after_half_hours(0).dairy.cows {
+  for cow in first_morning().dairy.cows {
     (x, y) = (coordinate(tab, cow.name, "cx"), coordinate(tab, cow.name, "cy"))
     is_inside = x >= 432.0 or (x >= 264.0 and y <= 154.0)
     is_admitted = tab.count(css(".admitted[data-tip='{cow.name}']")) == 1
@@ -35,14 +36,14 @@ test "the green region follows the sliders, and holds just the admitted cows" {
 }
 
 test "an unfinished cow's dot is placed by her last full milking" {
-  leftover = barn_after_half_hours(0).dairy.cows[37].left_behind else panic("she's milked out")
+  leftover = first_morning().dairy.cows[cow_wearing(38)].left_behind else panic("she's milked out")
   hours = F64(5 * hour - leftover.last_emptied) / 3600.0
   expect (coordinate(open_with_gate(6, 9, 11), "Antje 38", "cx") - 40.0 - 28.0 * hours).abs() < 0.01
 }
 
 test "a strict gate takes overdue cows off the list, says so, and milks fewer" {
   tab = open_with_gate(10, 16, 16)
-  shut_out = barn_after_half_hours(0).dairy.cows
+  shut_out = first_morning().dairy.cows
     .count(cow => -11 * hour < cow.last_milked <= -7 * hour and cow.expected_yield(5 * hour) < 160)
   expect tab.is_visible("Your gate settings shut out {shut_out} overdue cows.")
   expect not tab.is_visible("Fetch Trijntje 108")
@@ -97,7 +98,7 @@ test "the shut-out cows are named with their waits, and still can't be fetched" 
 }
 
 test "all the shut-out cows are counted, but only the six who have waited longest are named" {
-  var barn = barn_after_half_hours(0)
+  var barn = first_morning()
   barn.set_gate(Gate { least_liters: 16, longest_wait_hours: 16 })
   barn.run_until(11 * hour)
   shut_out = barn.dairy.cows

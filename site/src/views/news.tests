@@ -1,5 +1,6 @@
 import test_tabs { becomes_true, css, open_tab }
-import ../helpers { barn_after_half_hours, skip_half_hours }
+import ../helpers { skip_half_hours }
+import ../simulation/barn_helpers { barn_after_half_hours }
 
 test "a push is captioned on the map, and the news names both cows" with test_tabs {
   barn = barn_after_half_hours(2)

@@ -1,5 +1,5 @@
 import test_tabs { css, open_tab, wait }
-import ../helpers { barn_after_half_hours, skip_half_hours }
+import ../helpers { skip_half_hours }
 
 with test_tabs
 

@@ -1,5 +1,6 @@
 import test_tabs { BrowserTab, css, open_tab, wait }
-import ../helpers { barn_after_half_hours, play_to, press_cow, skip_half_hours }
+import ../helpers { play_to, press_cow, skip_half_hours }
+import ../simulation/barn_helpers { barn_after_half_hours, first_morning }
 
 with test_tabs
 
@@ -8,7 +9,7 @@ fn time_spent(tab: BrowserTab, robot: Int, activity: Activity) -> List<Text> {
 }
 
 test "a broken robot stays broken until it's repaired, and its cow needs fetching" {
-  barn = barn_after_half_hours(0)
+  barn = first_morning()
   inside = barn.dairy.robots[1].job.session() else panic("the robot is empty")
   tab = open_tab("/")
   tab.double_click("Break robot 2")

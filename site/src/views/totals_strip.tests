@@ -1,5 +1,6 @@
 import test_tabs { css, open_tab }
-import ../helpers { barn_after_half_hours, deciliters_in, skip_half_hours }
+import ../helpers { deciliters_in, skip_half_hours }
+import ../simulation/barn_helpers { barn_after_half_hours }
 
 test "the totals, and the tank on the map, agree with a count by hand" with test_tabs {
   barn = barn_after_half_hours(6)

@@ -1,6 +1,7 @@
 import test_tabs { BrowserTab, becomes_true, css, open_tab }
-import ../helpers { barn_after_half_hours, play_to, press_cow, rounds_shown, skip_half_hours }
+import ../helpers { play_to, press_cow, rounds_shown, skip_half_hours }
 import ../simulation/barn { Barn }
+import ../simulation/barn_helpers { barn_after_half_hours, cow_wearing, first_morning }
 import ../simulation/times { start_time }
 
 fn next_milked(barn: Barn, cow: Int) -> Int {
@@ -9,8 +10,11 @@ fn next_milked(barn: Barn, cow: Int) -> Int {
 }
 
 test "a walk is judged by how much later the cow comes if she's left" with test_tabs {
-  (cow, name, verdict) = each((72, "Ymkje 73", "Worth the walk"), (37, "Antje 38", "Not worth it"))
-  var fetched = barn_after_half_hours(0)
+  (cow, name, verdict) = each(
+    (cow_wearing(73), "Ymkje 73", "Worth the walk"),
+    (cow_wearing(38), "Antje 38", "Not worth it"),
+  )
+  var fetched = first_morning()
   fetched.fetch(cow)
   fetched.run_until(start_time + 3600)
   gain = next_milked(barn_after_half_hours(14), cow) - next_milked(fetched, cow)

@@ -1,3 +1,5 @@
+import ../barn_helpers { cow_wearing, first_morning }
+
 fn milking_at(ended: Int, cow: Int = 7) -> Milking {
   Milking { cow, robot: 0, ended, amount: 100, flag: none, is_complete: true }
 }
@@ -16,7 +18,7 @@ expect Verdict.sooner_by(2 * hour).was_worth_it()
 expect not Verdict.sooner_by(2 * hour - 1).was_worth_it()
 
 test "what a walk says would have happened is what does happen without it" {
-  var left_alone = Barn(6), fetched = Barn(6)
+  var left_alone = first_morning(), fetched = first_morning()
   cow = fetched.cows_to_fetch()[each(0..3)].cow
   fetched.fetch(cow)
   left_alone.run_until(end_time)
@@ -26,7 +28,7 @@ test "what a walk says would have happened is what does happen without it" {
 }
 
 test "a walk is judged as if the broken robots were repaired at once, but they stay broken" {
-  var repaired = Barn(6)
+  var repaired = first_morning()
   for robot in 0..2 { repaired.break_robot(robot) }
   var fetched = copy repaired
   cow = fetched.cows_to_fetch()[0].cow
@@ -41,18 +43,19 @@ test "a walk is judged as if the broken robots were repaired at once, but they s
 }
 
 test "a walk isn't worth it if the robot breaks before she gives a drop" {
-  var barn = Barn(6)
-  barn.fetch(50)
-  while not barn.dairy.is_in_robot(50) { barn.run_until(barn.now + tick_length) }
+  var barn = first_morning()
+  neeltje = cow_wearing(51)
+  barn.fetch(neeltje)
+  while not barn.dairy.is_in_robot(neeltje) { barn.tick() }
   for robot in 0..2 { barn.break_robot(robot) }
-  expect barn.dairy.cows[50].is_overdue(barn.now)
+  expect barn.dairy.cows[neeltje].is_overdue(barn.now)
   expect not verdict_of(barn.farmer.walks()[0], barn.dairy.tank.log).was_worth_it()
 }
 
 // Left alone, Els 79 kicks the cups off at 05:54, and doesn't come back until 07:30.
 test "a kick in the copy of the morning doesn't count as her milking" {
-  var barn = Barn(6)
-  barn.fetch(78)
+  var barn = first_morning()
+  barn.fetch(cow_wearing(79))
   expect barn.farmer.walks()[0].milked_if_left is some(time) and time > 7 * hour
 }
 
