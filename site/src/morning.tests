@@ -1,23 +1,18 @@
 import test_tabs { css, open_tab, role }
-import ./helpers { press_cow, skip_half_hours }
+import ./helpers { confirm_start_over, flag_cow, press_each, skip_half_hours }
 
 with test_tabs
 
 test "starting over forgets the orders and the card, but keeps the speed, the list and the tab" {
   tab = open_tab("/")
-  for button in ["600×", "Show the whole list", "Clean robot 1 at 07:00", "Break robot 2"] {
-    tab.press_in(button, "enter")
-  }
-
+  press_each(tab, ["600×", "Show the whole list", "Clean robot 1 at 07:00", "Break robot 2"])
   tab.click("Gate settings")
   tab.type("Shortest wait", "8")
-  press_cow(tab, 73)
-  tab.type("Her milk", "Discard: antibiotics")
+  flag_cow(tab, 73, :antibiotics)
   skip_half_hours(tab, 1)
   card_and_band = css(".cow-card, .cow[data-number='73'] .flag")
   expect tab.count(card_and_band) == 2
-  tab.click("Start over")
-  tab.click("Back to 05:00")
+  confirm_start_over(tab)
 
   expect tab.count(card_and_band) == 0
   expect tab.texts(css("output")) == ["6 h", "9 L", "11 h"]
@@ -41,8 +36,7 @@ test "after a new herd, starting over and the report both go by that herd" {
   expect tab.texts(css("#fetch-list li:nth-child(5) .badge")) == ["Pushed out"]
 
   skip_half_hours(tab, 1)
-  tab.click("Start over")
-  tab.click("Back to 05:00")
+  confirm_start_over(tab)
   expect tab.texts(names) == listed
   skip_half_hours(tab, 14)
   expect tab.texts(css(".yours"))[0] == "1,266.5 L"

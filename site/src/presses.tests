@@ -1,5 +1,5 @@
 import test_tabs { BrowserTab, css, open_tab, wait }
-import ./helpers { press_cow, rounds_shown }
+import ./helpers { press_cow, press_each, rounds_shown }
 
 with test_tabs
 
@@ -72,7 +72,7 @@ const order_buttons: List<Text> = [
 fn open_busy_morning() -> BrowserTab {
   tab = open_tab("/")
   tab.set_frame_rate(4)
-  for button in [
+  press_each(tab, [
     "Break robot 1",
     "Repair robot 1",
     "Clean now, robot 1",
@@ -81,10 +81,7 @@ fn open_busy_morning() -> BrowserTab {
     "Skip 30 min",
     "Fetch Ymkje 73",
     "Fetch Tetje 19",
-  ] {
-    tab.press_in(button, "enter")
-  }
-
+  ])
   expect tab.is_visible("Stop cleaning, robot 1")
   press_cow(tab, 96)
   wait(500ms)

@@ -1,5 +1,8 @@
 import test_tabs { BrowserTab, css, open_blank_tab, open_tab, role, wait }
-import ../helpers { clear_flag, deciliters_in, press_cow, skip_half_hours }
+import ../helpers {
+  clear_flag, confirm_start_over, deciliters_in, fetch_to_a_full_line, flag_cow, pick_flag,
+  press_cow, skip_half_hours,
+}
 import ../simulation/barn_helpers { collar_of, cow_wearing, first_morning }
 
 with test_tabs
@@ -10,7 +13,7 @@ test "a click on a cow opens her card, and Escape closes it" {
 
   // A real browser shows that the zoom frame lets clicks through.
   _ = tab.bounding_box(css(".map"))
-  tab.click(css(".cow[data-number='51']"))
+  press_cow(tab, 51)
   expect tab.texts(css(".cow-card h2")) == ["Neeltje 51"]
   expect tab.texts(css(".cow-card dd")) == [
     "{clock_text(cow.last_milked)}, {span_text(18_000 - cow.last_milked)} ago",
@@ -62,7 +65,7 @@ test "a cow who's fetched alone is milked out at 05:22, and is next due tomorrow
 test "a cow that the gate would refuse can't be fetched, and the card says why" {
   just_milked = first_morning().dairy.tank.log[0].cow
   tab = open_tab("/")
-  tab.click(css(".cow[data-number='{collar_of(just_milked)}']"))
+  press_cow(tab, collar_of(just_milked))
   expect tab.is_visible("The gate would refuse her: it's too soon after her last milking.")
   expect tab.is_disabled("Fetch her")
   tab.click(css(".fetch-panel .cow-name", text: "Antje 38"))
@@ -90,9 +93,9 @@ test "flagging the cow in a robot discards her milk, even if the flag is cleared
   expect in_jar > 0
 
   tab = open_tab("/")
-  tab.click(css(".cow[data-number='{collar_of(inside.cow)}']"))
+  press_cow(tab, collar_of(inside.cow))
   expect tab.is_visible("{milking} for the tank")
-  tab.type("Her milk", "Discard: mastitis")
+  pick_flag(tab, :mastitis)
   clear_flag(tab)
   expect tab.is_visible("{milking} for the drain")
   tab.click("Break robot 1")
@@ -102,10 +105,10 @@ test "flagging the cow in a robot discards her milk, even if the flag is cleared
 
 test "a cow wears a band, on her card and on the map, only while she's flagged" {
   tab = open_tab("/")
-  tab.click(css(".cow[data-number='51']"))
+  press_cow(tab, 51)
   bands = css(".cow-card .flag, .cow[data-number='51'] .flag")
   expect tab.count(bands) == 0
-  tab.type("Her milk", "Discard: antibiotics")
+  pick_flag(tab, :antibiotics)
   expect tab.count(bands) == 2
   clear_flag(tab)
   expect tab.count(bands) == 0
@@ -137,8 +140,7 @@ test "clearing a flag asks first, and only a yes sends her milk to the tank" {
 
 test "setting a flag, or changing its reason, asks nothing" {
   tab = open_tab("/")
-  press_cow(tab, each(51, 61))
-  tab.type("Her milk", "Discard: mastitis")
+  flag_cow(tab, each(51, 61), :mastitis)
   expect tab.count(css("dialog")) == 0 and tab.value("Her milk") == "mastitis"
 }
 
@@ -165,8 +167,7 @@ test "the morning can't start over behind the question, and a yes isn't kept for
     tab.type("Her milk", "Not flagged")
     expect tab.count(css("dialog:modal")) == 1
     tab.click("Clear the flag")
-    tab.click("Start over")
-    tab.click("Back to 05:00")
+    confirm_start_over(tab)
   }
 }
 
@@ -190,8 +191,7 @@ test "at 1440 by 900, a card is below the map and the totals, and beside the lis
   tab = open_tab("/")
   tab.resize(1440, 900)
   tab.click("Fetch a round")
-  press_cow(tab, 113)
-  tab.type("Her milk", "Discard: mastitis")
+  flag_cow(tab, 113, :mastitis)
   card = tab.bounding_box(css(".cow-card"))
   expect tab.count(css(".share-warning")) == 1 and card.y + card.height <= 900.0
   for above in [".map", "#totals"].map(it => tab.bounding_box(css(it))) {
@@ -203,18 +203,6 @@ test "at 1440 by 900, a card is below the map and the totals, and beside the lis
   }
 }
 
-// With both robots broken, the line is full before the farmer has brought Ymkje 73 to the gate.
-fn fetch_to_a_full_line(tab: BrowserTab) {
-  for robot in 1..=2 { tab.click("Break robot {robot}") }
-  skip_half_hours(tab, 3)
-  for collar in [73, 19, 39, 108] {
-    press_cow(tab, collar)
-    tab.click("Fetch her")
-  }
-
-  skip_half_hours(tab, 5)
-}
-
 test "a card tells a cow who's waiting at the gate from one who's going there" {
   set_time_limit(120s)
   doing = css(".cow-card hgroup p")
@@ -224,6 +212,7 @@ test "a card tells a cow who's waiting at the gate from one who's going there" {
   press_cow(tab, collar_of(on_her_way))
   expect tab.texts(doing)[0].ends_with(" · Going to the gate")
   fetch_to_a_full_line(tab)
+  skip_half_hours(tab, 5)
   press_cow(tab, 73)
   expect tab.texts(doing)[0].ends_with(" · Waiting at the gate")
 }
@@ -233,6 +222,7 @@ test "at 1440 by 900, her picture is clear of the flag's box, even with no due t
   tab = open_tab("/")
   tab.resize(1440, 900)
   fetch_to_a_full_line(tab)
+  skip_half_hours(tab, 5)
   tab.click(css(".walks .cow-name", text: "Ymkje 73"))
   expect tab.count(css(".cow-card .due")) == 0
   picture = tab.bounding_box(css(".cow-card header > svg"))
@@ -328,12 +318,6 @@ test "Escape leaves the focus alone when no card is open" {
   expect tab.is_focused("Play")
 }
 
-// Her flag puts a warning on the card, which makes it taller.
-fn open_flagged_card(tab: BrowserTab) {
-  press_cow(tab, 113)
-  tab.type("Her milk", "Discard: mastitis")
-}
-
 fn expect_clock_uncovered(tab: BrowserTab) {
   card = tab.bounding_box(css(".cow-card"))
   controls = tab.bounding_boxes(css(".clock, .controls button"))
@@ -355,7 +339,7 @@ test "on a phone, a card leaves the clock and its buttons clear, and all of it c
   set_time_limit(120s)
   (width, height) = each((844, 390), (667, 375), (320, 568))
   tab = open_tab("/")
-  open_flagged_card(tab)
+  flag_cow(tab, 113, :mastitis)  // This puts a warning on the card, which makes it taller.
   tab.resize(width, height)
   expect tab.bounding_box(css("body")).y == 0.0
   expect_clock_uncovered(tab)
@@ -382,7 +366,7 @@ test "in the lowest window of any width, a card is inside it and clear of the cl
   if each(false, true) { tab.add_touch_screen() }
   tab.visit("/")
   tab.set_frame_rate(4)
-  open_flagged_card(tab)
+  flag_cow(tab, 113, :mastitis)  // This puts a warning on the card, which makes it taller.
   if each(false, true) {
     skip_half_hours(tab, 14)
     tab.click("Look around")

@@ -1,5 +1,5 @@
 import test_tabs { BrowserTab, css, open_tab }
-import ../helpers { clear_flag, press_cow, rounds_shown, skip_half_hours }
+import ../helpers { clear_flag, flag_cow, pick_flag, press_each, rounds_shown, skip_half_hours }
 import ../simulation/barn_helpers { cow_wearing, first_morning }
 
 with test_tabs
@@ -26,7 +26,7 @@ test "each pin is on the cow of that rank, and has a ring only if she's flagged"
 
   expect tab.count(css(".pin")) == 6 and tab.count(css(".pin.flagged")) == 0
   tab.click(css(".fetch-panel .cow-name", text: "Ymkje 73"))
-  tab.type("Her milk", "Discard: colostrum")
+  pick_flag(tab, :colostrum)
   expect tab.texts(css(".pin.flagged")) == ["3"]
 }
 
@@ -105,8 +105,7 @@ test "a row shows a flag for just as long as she has one" {
   tab = open_tab("/")
   tab.click("Show the whole list")
   expect names_with(tab, ".flagged") == ["Boukje 96"] and tab.is_visible("Flagged")
-  press_cow(tab, 73)
-  tab.type("Her milk", "Discard: colostrum")
+  flag_cow(tab, 73, :colostrum)
   expect names_with(tab, ".flagged") == ["Ymkje 73", "Boukje 96"]
   clear_flag(tab)
   expect names_with(tab, ".flagged") == ["Boukje 96"]
@@ -147,7 +146,7 @@ test "a failed milking doesn't make an overdue cow's row look fresh" {
 test "cows who have stood in line for an hour are named, and so is each broken robot" {
   (warning, rows) = (css(".line-warning p"), css(".line-warning li"))
   tab = open_tab("/")
-  for robot in 1..=2 { tab.press_in("Break robot {robot}", "enter") }
+  press_each(tab, ["Break robot 1", "Break robot 2"])
   skip_half_hours(tab, 1)
   expect tab.count(warning) == 0
   skip_half_hours(tab, 1)

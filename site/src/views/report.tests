@@ -1,5 +1,5 @@
 import test_tabs { css, open_tab, wait }
-import ../helpers { skip_half_hours }
+import ../helpers { confirm_start_over, fetch_to_a_full_line, press_cow, skip_half_hours }
 
 with test_tabs
 
@@ -34,13 +34,7 @@ test "a goal is ticked as soon as it's met" {
 test "waiting at a full line uses up the two hours on foot, which doesn't stop a fetch" {
   met = css(".met strong", text: "At most 2 hours on foot")
   tab = open_tab("/")
-  for robot in 1..=2 { tab.press_in("Break robot {robot}", "enter") }
-  skip_half_hours(tab, 3)
-  tab.click("Show the whole list")
-  for name in ["Ymkje 73", "Tetje 19", "Bertha 39", "Trijntje 108", "Boukje 96"] {
-    tab.press_in("Fetch {name}", "enter")
-  }
-
+  fetch_to_a_full_line(tab)
   skip_half_hours(tab, 4)
   expect tab.count(met) == 1
   skip_half_hours(tab, 1)
@@ -75,8 +69,7 @@ test "starting over asks first, and then brings back the very same morning" {
   tab.click("Start over")
   tab.click("Cancel")
   expect tab.texts(css(".clock")) == ["05:30"]
-  tab.click("Start over")
-  tab.click("Back to 05:00")
+  confirm_start_over(tab)
   expect tab.texts(css("main")) == at_first
 }
 
@@ -84,7 +77,7 @@ test "noon locks the flags and the gate, and the same herd can be played again" 
   tab = open_tab("/")
   first_list = tab.texts(css(".fetch-panel li"))
   tab.click("Gate settings")
-  tab.click(css(".cow[data-number='51']"))
+  press_cow(tab, 51)
   skip_half_hours(tab, 14)
   tab.click("Look around")
   expect tab.is_disabled("Her milk") and tab.is_disabled("Shortest wait")

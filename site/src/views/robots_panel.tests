@@ -1,5 +1,5 @@
 import test_tabs { BrowserTab, css, open_tab, wait }
-import ../helpers { play_to, press_cow, skip_half_hours }
+import ../helpers { flag_cow, play_to, skip_half_hours }
 import ../simulation/barn_helpers { barn_after_half_hours, first_morning }
 
 with test_tabs
@@ -228,11 +228,7 @@ test "an earlier full cleaning still counts after a stop" {
 }
 
 // She's in robot 2 until 05:05.
-fn flag_zwaantje(tab: BrowserTab) {
-  press_cow(tab, 74)
-  tab.type("Her milk", "Discard: antibiotics")
-  tab.click("Close")
-}
+const zwaantje = 74
 
 test "a stop doesn't skip the rinse after a flagged cow, and the page warns of just that rinse" {
   set_time_limit(120s)
@@ -242,7 +238,11 @@ test "a stop doesn't skip the rinse after a flagged cow, and the page warns of j
     (false, "05:09", "Cleaning, 21 min left", "Waiting for a cow"),
   )
   tab = open_tab("/")
-  if is_flagged { flag_zwaantje(tab) }
+  if is_flagged {
+    flag_cow(tab, zwaantje, :antibiotics)
+    tab.click("Close")
+  }
+
   tab.click("Clean now, robot 2")
   play_to(tab, time)
   expect tab.texts(css(".doing"))[1] == before
@@ -254,7 +254,8 @@ test "a stop doesn't skip the rinse after a flagged cow, and the page warns of j
 test "a rinse that's owed from before a repair is warned of, but not once it's noon" {
   set_time_limit(120s)
   tab = open_tab("/")
-  flag_zwaantje(tab)
+  flag_cow(tab, zwaantje, :antibiotics)
+  tab.click("Close")
   tab.click("Break robot 2")
   tab.click("Clean now, robot 2")
   expect tab.texts(css(".doing"))[1] == "Broken until you repair it · cleaning is next"
@@ -296,7 +297,8 @@ test "the button keeps its place and size when a cleaning is stopped" {
 test "the button also keeps its place when the warning of a rinse goes" {
   set_time_limit(120s)
   tab = open_tab("/")
-  flag_zwaantje(tab)
+  flag_cow(tab, zwaantje, :antibiotics)
+  tab.click("Close")
   tab.resize(each(1000, 620, 320), 900)
   tab.click("Clean now, robot 2")
   play_to(tab, "05:06")

@@ -1,12 +1,7 @@
-import test_tabs { BrowserTab, css, open_tab }
-import ../helpers { clear_flag, press_cow, skip_half_hours }
+import test_tabs { css, open_tab }
+import ../helpers { clear_flag, flag_cow, press_cow, skip_half_hours }
 
 with test_tabs
-
-fn flag(tab: BrowserTab, collar: Int) {
-  press_cow(tab, collar)
-  tab.type("Her milk", "Discard: antibiotics")
-}
 
 test "a late flag warns of her milk in the tank, until it's cleared" {
   tab = open_tab("/")
@@ -18,9 +13,9 @@ test "a late flag warns of her milk in the tank, until it's cleared" {
   press_cow(tab, 95)
   expect tab.count(css(".tank-warning, .share-warning")) == 0
 
-  flag(tab, 113)
+  flag_cow(tab, 113, :antibiotics)
   expect tab.texts(css(".share-warning")) == ["The tank holds 13.3 L of her milk, from 04:13."]
-  flag(tab, 38)
+  flag_cow(tab, 38, :antibiotics)
   expect tab.texts(css(".share-warning")) == ["The tank holds 2.8 L of her milk, from 04:37."]
   expect tab.texts(css(".tank-warning"))
     == ["The tank holds 16.1 L from 2 cows who are now flagged: Antje 38 and Bertha 113."]
@@ -35,7 +30,7 @@ test "a late flag warns of her milk in the tank, until it's cleared" {
 test "her card gives each milking's time, and the noon report repeats the warning" {
   tab = open_tab("/")
   skip_half_hours(tab, 4)
-  flag(tab, 38)
+  flag_cow(tab, 38, :antibiotics)
   expect tab.texts(css(".share-warning"))
     == ["The tank holds 22.4 L of her milk, from 04:37 and 06:45."]
   skip_half_hours(tab, 10)
@@ -46,7 +41,7 @@ test "her card gives each milking's time, and the noon report repeats the warnin
 
 test "closing a card gives the focus to her name in the warning, or to what's left round it" {
   tab = open_tab("/")
-  for collar in [38, 113] { flag(tab, collar) }
+  for collar in [38, 113] { flag_cow(tab, collar, :antibiotics) }
   first_name = css(".tank-warning .cow-name:first-of-type")
   tab.press_in(first_name, "enter")
   tab.press("escape")

@@ -1,5 +1,7 @@
-import test_tabs { BrowserTab, becomes_true, css, open_tab }
-import ../helpers { play_to, press_cow, rounds_shown, skip_half_hours }
+import test_tabs { becomes_true, css, open_tab }
+import ../helpers {
+  fetch_to_a_full_line, play_to, press_cow, press_each, rounds_shown, skip_half_hours,
+}
 import ../simulation/barn { Barn }
 import ../simulation/barn_helpers { barn_after_half_hours, cow_wearing, first_morning }
 import ../simulation/times { start_time }
@@ -68,11 +70,11 @@ test "the rarer outcomes of a walk have their own words" {
 test "the walks are grouped by round, newest first, and numbered as they stand" with test_tabs {
   first = ["Neeltje 51", "Ymkje 73", "Tetje 19", "Bertha 39"]
   tab = open_tab("/")
-  for name in first { tab.press_in("Fetch {name}", "enter") }
+  press_each(tab, first.map(name => "Fetch {name}"))
   tab.press_in("Fetch Boukje 96", "enter")
   expect rounds_shown(tab) == ["Round 2, Boukje 96", "Round 1, {first.join(", ")}"]
   play_to(tab, "05:02")
-  for name in first { tab.press_in("Call off {name}", "enter") }
+  press_each(tab, first.map(name => "Call off {name}"))
   expect rounds_shown(tab) == ["Round 1, Boukje 96"]
   tab.press_in("Call off Boukje 96", "enter")
   expect rounds_shown(tab).is_empty() and tab.is_visible("1 min on foot")
@@ -80,13 +82,7 @@ test "the walks are grouped by round, newest first, and numbered as they stand" 
 
 test "a cow who waits at a full line says so, and the next round waits for her" with test_tabs {
   tab = open_tab("/")
-  for robot in 1..=2 { tab.press_in("Break robot {robot}", "enter") }
-  skip_half_hours(tab, 3)
-  tab.click("Show the whole list")
-  for name in ["Ymkje 73", "Tetje 19", "Bertha 39", "Trijntje 108", "Boukje 96"] {
-    tab.press_in("Fetch {name}", "enter")
-  }
-
+  fetch_to_a_full_line(tab)
   skip_half_hours(tab, 5)
   expect rounds_shown(tab)
     == ["Round 2, Boukje 96", "Round 1, Ymkje 73, Tetje 19, Bertha 39, Trijntje 108"]
@@ -98,10 +94,7 @@ test "a cow who waits at a full line says so, and the next round waits for her" 
 test "a place that's freed goes to the next cow, and each cow is judged by herself" with test_tabs {
   first = "Round 1, Ymkje 73, Tetje 19, Bertha 39, Trijntje 108"
   tab = open_tab("/")
-  for button in ["Fetch a round", "Call off Neeltje 51", "Fetch Trijntje 108", "Fetch Boukje 96"] {
-    tab.press_in(button, "enter")
-  }
-
+  press_each(tab, ["Fetch a round", "Call off Neeltje 51", "Fetch Trijntje 108", "Fetch Boukje 96"])
   expect rounds_shown(tab) == ["Round 2, Boukje 96", first]
   tab.click("Call off Boukje 96")
   expect rounds_shown(tab) == [first]
@@ -141,20 +134,13 @@ test "of five cows who are never milked, just the one who set off by herself cou
   marijke = "Marijke 13 She set off before you got there Not worth it"
   others = ["Neeltje 51", "Ymkje 73", "Tetje 19", "Bertha 39"]
   tab = open_tab("/")
-  for button in ["Break robot 1", "Break robot 2", "Fetch a round", "Fetch Marijke 13"] {
-    tab.press_in(button, "enter")
-  }
-
+  press_each(tab, ["Break robot 1", "Break robot 2", "Fetch a round", "Fetch Marijke 13"])
   skip_half_hours(tab, 1)
   expect tab.texts(rows)[0] == marijke and tab.is_visible("0 of 1 worth the walk")
   skip_half_hours(tab, 13)
   tab.click("Look around")
   expect tab.texts(rows) == [marijke] + others.map(name => "{name} Not milked by noon")
   expect tab.is_visible("0 of 1 worth the walk")
-}
-
-fn press_each(tab: BrowserTab, buttons: [Text]) {
-  for button in buttons { tab.press_in(button, "enter") }
 }
 
 test "a gain that supposes a repair says so, even after the real one" with test_tabs {
