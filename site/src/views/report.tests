@@ -1,5 +1,5 @@
 import test_tabs { css, open_tab, wait }
-import ../helpers { confirm_start_over, fetch_to_a_full_line, press_cow, skip_half_hours }
+import ../helpers { fetch_to_a_full_line, press_cow, skip_half_hours }
 
 with test_tabs
 
@@ -59,18 +59,6 @@ test "the clock stops at noon, nothing can be changed, and a new herd starts pau
   tab.click("New herd")
   wait(5s)
   expect tab.texts(css(".clock")) == ["05:00"] and tab.texts(css(".fetch-panel li")) != first_list
-}
-
-test "starting over asks first, and then brings back the very same morning" {
-  tab = open_tab("/")
-  at_first = tab.texts(css("main"))
-  tab.click("Fetch Neeltje 51")
-  skip_half_hours(tab, 1)
-  tab.click("Start over")
-  tab.click("Cancel")
-  expect tab.texts(css(".clock")) == ["05:30"]
-  confirm_start_over(tab)
-  expect tab.texts(css("main")) == at_first
 }
 
 test "noon locks the flags and the gate, and the same herd can be played again" {

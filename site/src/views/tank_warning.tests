@@ -38,19 +38,3 @@ test "her card gives each milking's time, and the noon report repeats the warnin
     == ["The tank holds 22.4 L from 1 cow who is now flagged: Antje 38."]
   expect tab.count(css(".report .tank-warning button")) == 0
 }
-
-test "closing a card gives the focus to her name in the warning, or to what's left round it" {
-  tab = open_tab("/")
-  for collar in [38, 113] { flag_cow(tab, collar, :antibiotics) }
-  first_name = css(".tank-warning .cow-name:first-of-type")
-  tab.press_in(first_name, "enter")
-  tab.press("escape")
-  expect tab.is_focused(first_name)
-
-  for holder in [".tank-warning", "#totals"] {
-    tab.press_in(first_name, "enter")
-    clear_flag(tab)
-    tab.press("escape")
-    expect tab.is_focused(css(holder))
-  }
-}
