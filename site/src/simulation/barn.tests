@@ -1,16 +1,6 @@
+// Tests of the whole simulation, most of them against plain models of its lists and due times.
 import ./animal { Outcome }
-import ./barn_helpers { cow_wearing, first_morning, stages }
-
-fn expect_everyone_in_place(barn: Barn) {
-  for place, waiter in barn.line.waiters {
-    expect barn.animals[waiter.cow].route.to == :line(place)
-  }
-
-  expect barn.animals.count(animal => animal.route.to is :line(_)) == barn.line.waiters.size
-  for cow, animal in barn.animals {
-    expect (animal.route.to is :robot(_)) == barn.dairy.is_in_robot(cow)
-  }
-}
+import ./barn_helpers { Play, expect_everyone_in_place, first_morning, obey }
 
 test "a morning that's left alone looks like a real one" {
   var barn = Barn(each(1..4))
@@ -79,72 +69,6 @@ test "each milking follows one admission by the gate" {
   var barn = Barn(3)
   barn.run_until(end_time)
   expect_one_admission_each(barn)
-}
-
-test "a cow that's asked for twice is fetched once, and the farmer goes home" {
-  var barn = first_morning()
-  cow = barn.cows_to_fetch()[0].cow
-  for _ in 0..2 { barn.fetch(cow) }
-  expect barn.cows_to_fetch().all(entry => entry.cow != cow)
-  barn.run_until(start_time + 40 * minute)
-  expect stages(barn) == [:delivered] and barn.farmer.is_home(barn.now)
-  expect barn.dairy.tank.log.count(milking => milking.cow == cow and milking.ended > start_time)
-    == 1
-  expect 4 * minute < barn.farmer.time_on_foot < 20 * minute
-}
-
-test "a walk can be called off until the farmer reaches her" {
-  var barn = first_morning()
-  cow = barn.cows_to_fetch()[0].cow
-  barn.fetch(cow)
-  barn.tick()
-  barn.call_off(cow)
-  expect stages(barn).is_empty()
-  barn.fetch(cow)
-  while stages(barn) == [:finding] { barn.tick() }
-  barn.call_off(cow)
-  expect stages(barn) == [:bringing]
-}
-
-test "calling off one walk leaves the others, which are made in order" {
-  var barn = first_morning()
-  cows = barn.cows_to_fetch()[..3].map(entry => entry.cow)
-  for cow in cows { barn.fetch(cow) }
-  barn.call_off(cows[1])
-  expect barn.farmer.walks().map(walk => walk.cow) == [cows[0], cows[2]]
-  while stages(barn) == [:finding, :finding] { barn.tick() }
-  expect stages(barn) == [:bringing, :finding]
-}
-
-test "the gate refuses a fetched cow if it was tightened while she walked" {
-  var barn = first_morning()
-  barn.set_gate(Gate { shortest_wait_hours: 4, least_liters: 4 })
-  cow = barn.dairy.cows.find_where(it => 4 * hour < start_time - it.last_milked < 5 * hour)
-    else panic("no such cow")
-  barn.fetch(cow)
-  barn.set_gate(Gate {})
-  barn.run_until(start_time + 30 * minute)
-  expect stages(barn) == [:refused] and barn.dairy.cows[cow].last_milked < tanker_time
-}
-
-test "fetching the whole herd to broken robots fills the line, and it clears after the repair" {
-  var barn = first_morning()
-  for robot in 0..2 { barn.break_robot(robot) }
-  while not barn.is_over() {
-    if barn.now <= 7 * hour and barn.now % hour == 0 {
-      for cow in 0..herd_size { barn.fetch(cow) }
-    }
-
-    if barn.now == 9 * hour {
-      expect barn.line.is_full() and stages(barn).has(:bringing)
-      for robot in 0..2 { barn.repair_robot(robot) }
-    }
-
-    barn.tick()
-    expect_everyone_in_place(barn)
-  }
-
-  expect stages(barn).has(:set_off_by_herself) and barn.farmer.is_home(barn.now)
 }
 
 // Works out the fetch list as README.md describes it, counting each cow's pushes from the news.
@@ -245,38 +169,6 @@ test "the due times agree with the news all through a crowded morning" {
   expect seen.any(it => it is :setback(:pushed_out(_)))
 }
 
-type Command =
-  | fetch_listed(u8)
-  | fetch_round
-  | call_off_latest
-  | flag_in(RobotId, Flag?)
-  | smash(RobotId)
-  | mend(RobotId)
-  | clean(RobotId)
-  | stop(RobotId)
-  | adjust(Gate)
-
-// Each command is followed by that many ticks.
-type Play = List<(Command, u8)> where it.size <= 30
-
-fn obey(edit barn: Barn, command: Command) {
-  match command {
-    :fetch_listed(place) => if barn.cows_to_fetch().get(place % 6) is some(entry) {
-      barn.fetch(entry.cow)
-    }
-    :fetch_round => barn.fetch_round()
-    :call_off_latest => if barn.farmer.walks().last()?.cow is some(cow) { barn.call_off(cow) }
-    :flag_in(robot, flag) => if barn.dairy.robots[robot].job.session()?.cow is some(cow) {
-      barn.set_flag(cow, flag)
-    }
-    :smash(robot) => barn.break_robot(robot)
-    :mend(robot) => barn.repair_robot(robot)
-    :clean(robot) => barn.toggle_cleaning(robot, barn.now)
-    :stop(robot) => barn.stop_cleaning(robot)
-    :adjust(gate) => barn.set_gate(gate)
-  }
-}
-
 // An overdue cow is past the gate, free to go through it or shut out, and only one of those.
 fn expect_overdue_cows_accounted_for(barn: Barn) {
   shut_out = barn.cows_shut_out().map(wait => wait.cow)
@@ -315,89 +207,4 @@ test "whatever the farmer does, no cow is mislaid and the list is right" (seed: 
   }
 
   expect_one_admission_each(barn)
-}
-
-// Antje 38 kicked the cups off at 04:37. She comes back at 06:01, to a line of eight.
-test "a cow whose milking failed is let back in while a cleaning holds up the line" {
-  var barn = first_morning()
-  barn.toggle_cleaning(0, start_time + 30 * minute)
-  barn.run_until(6 * hour + 5 * minute)
-  expect barn.news.filter(news => news.cow == cow_wearing(38)).map(news => news.happening)
-    == [:admitted, :setback(:failed), :admitted]
-}
-
-fn time_to_fetch(take barn: Barn, cow: CowId) -> Int {
-  asked_at = barn.now
-  barn.fetch(cow)
-  while barn.farmer.is_fetching(cow) { barn.tick() }
-  barn.now - asked_at
-}
-
-test "a walk that's called off at the door doesn't hold up the next one" {
-  var barn = first_morning()
-  barn.fetch(cow_wearing(73))
-  barn.tick()
-  barn.call_off(cow_wearing(73))
-  barn.tick()
-  expect time_to_fetch(barn, cow_wearing(51)) == time_to_fetch(first_morning(), cow_wearing(51))
-}
-
-// Nowhere is further than along a lane to the cross alley, up or down that, and along another lane.
-// At each end, a stall adds at most its depth of 52, twice.
-fn longest_way(from: floor.Point, to: floor.Point) -> F64 {
-  (from.x - 842.0).abs() + (from.y - to.y).abs() + (to.x - 842.0).abs() + 4.0 * 52.0
-}
-
-test "whatever is asked or called off, the farmer makes no detour and no jump" (play: Play) {
-  set_time_limit(120s)
-  var barn = first_morning()
-  for (command, ticks) in play {
-    obey(edit barn, command)
-    for _ in 0..ticks % 32 {
-      before = barn.farmer.route.pose_at(F64(barn.now)).point
-      barn.tick()
-      route = barn.farmer.route
-      here = route.pose_at(F64(barn.now)).point
-      expect (here - before).length() <= 30.001
-      expect F64(route.arrives - barn.now) <= (longest_way(here, route.to.point()) / 3.0).ceil()
-    }
-  }
-}
-
-test "at any tick of a cleaning, stopping it frees the robot for the first cow in line" {
-  robot: RobotId = each(0, 1)
-  var barn = first_morning(), stops = 0
-  for id in 0..robot_count { barn.toggle_cleaning(id, barn.now) }
-  while barn.dairy.robots[robot].job != :washing(:cleaning) { barn.tick() }
-  while barn.dairy.robots[robot].job == :washing(:cleaning) {
-    var stopped = copy barn
-    stopped.stop_cleaning(robot)
-    expect stopped.dairy.robots[1 - robot] == barn.dairy.robots[1 - robot]
-    expect stopped.dairy.robots[robot].job is :idle
-    stopped.tick()
-    expect stopped.dairy.is_in_robot(barn.line.waiters[0].cow)
-    expect stopped.dairy.robots[robot].job is :milking(_)
-    expect not stopped.dairy.robots[robot].has_been_cleaned()
-    stops += 1
-    barn.tick()
-  }
-
-  expect stops == 150
-}
-
-// The page says that a cow is waiting at the gate whenever she has got there.
-test "a cow stands at the gate only if she was fetched to a full line" {
-  var barn = first_morning(), seen = 0
-  for robot in 0..robot_count { barn.break_robot(robot) }
-  while not barn.is_over() {
-    if barn.now % hour == 0 { barn.fetch_round() }
-    barn.tick()
-    for cow, animal in barn.animals {
-      if animal.route.to is not :gate or not animal.route.has_arrived(barn.now) { continue }
-      expect barn.line.is_full() and barn.farmer.is_fetching(cow)
-      seen += 1
-    }
-  }
-
-  expect seen > 0
 }

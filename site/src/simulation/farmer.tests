@@ -1,8 +1,12 @@
+import ../rules/cow { herd_size }
 import ../rules/gate { Gate }
 import ../rules/units { hour, minute }
 import ./barn { Barn, verdict_of }
-import ./barn_helpers { collar_of, cow_wearing, first_morning, stages, tick }
-import ./times { start_time, tick_length }
+import ./barn_helpers {
+  Play, collar_of, cow_wearing, expect_everyone_in_place, first_morning, obey, stages, tick,
+}
+import ./floor { Point }
+import ./times { start_time, tanker_time, tick_length }
 
 fn fetch(edit barn: Barn, collars: [Int]) {
   for collar in collars { barn.fetch(cow_wearing(collar)) }
@@ -35,6 +39,68 @@ fn with_first_round() -> Barn {
   var barn = first_morning()
   barn.fetch_round()
   barn
+}
+
+test "a cow that's asked for twice is fetched once, and the farmer goes home" {
+  var barn = first_morning()
+  cow = barn.cows_to_fetch()[0].cow
+  for _ in 0..2 { barn.fetch(cow) }
+  expect barn.cows_to_fetch().all(entry => entry.cow != cow)
+  barn.run_until(start_time + 40 * minute)
+  expect stages(barn) == [:delivered] and barn.farmer.is_home(barn.now)
+  expect barn.dairy.tank.log.count(milking => milking.cow == cow and milking.ended > start_time)
+    == 1
+  expect 4 * minute < barn.farmer.time_on_foot < 20 * minute
+}
+
+test "a walk can be called off until the farmer reaches her" {
+  var barn = first_morning()
+  cow = barn.cows_to_fetch()[0].cow
+  barn.fetch(cow)
+  tick(edit barn)
+  barn.call_off(cow)
+  expect stages(barn).is_empty()
+  barn.fetch(cow)
+  while stages(barn) == [:finding] { tick(edit barn) }
+  barn.call_off(cow)
+  expect stages(barn) == [:bringing]
+}
+
+test "calling off one walk leaves the others, which are made in order" {
+  var barn = first_morning()
+  cows = barn.cows_to_fetch()[..3].map(entry => entry.cow)
+  for cow in cows { barn.fetch(cow) }
+  barn.call_off(cows[1])
+  expect barn.farmer.walks().map(walk => walk.cow) == [cows[0], cows[2]]
+  while stages(barn) == [:finding, :finding] { tick(edit barn) }
+  expect stages(barn) == [:bringing, :finding]
+}
+
+fn time_to_fetch(take barn: Barn, cow: CowId) -> Int {
+  asked_at = barn.now
+  barn.fetch(cow)
+  while barn.farmer.is_fetching(cow) { tick(edit barn) }
+  barn.now - asked_at
+}
+
+test "a walk that's called off at the door doesn't hold up the next one" {
+  var barn = first_morning()
+  barn.fetch(cow_wearing(73))
+  tick(edit barn)
+  barn.call_off(cow_wearing(73))
+  tick(edit barn)
+  expect time_to_fetch(barn, cow_wearing(51)) == time_to_fetch(first_morning(), cow_wearing(51))
+}
+
+test "the gate refuses a fetched cow if it was tightened while she walked" {
+  var barn = first_morning()
+  barn.set_gate(Gate { shortest_wait_hours: 4, least_liters: 4 })
+  cow = barn.dairy.cows.find_where(it => 4 * hour < start_time - it.last_milked < 5 * hour)
+    else panic("no such cow")
+  barn.fetch(cow)
+  barn.set_gate(Gate {})
+  barn.run_until(start_time + 30 * minute)
+  expect stages(barn) == [:refused] and barn.dairy.cows[cow].last_milked < tanker_time
 }
 
 test "four cows are got up lane by lane, in one round of 20 minutes" {
@@ -138,19 +204,6 @@ test "a round ends if its only cow sets off by herself" {
   expect rounds(barn) == "13 | 73" and stages(barn) == [:set_off_by_herself, :finding]
 }
 
-test "of two cows who lie across a lane from each other, the lower collar is got up first" {
-  var animals = first_morning().animals
-  (lower, higher) = (cow_wearing(41), cow_wearing(71))
-  for cow in [lower, higher] { animals[cow].route = Route.standing(:cubicle(cow), 0) }
-  cows: List<CowId> = each([lower, higher], [higher, lower])
-  walks = cows.map(cow => Walk { cow, asked_at: 0, milked_if_left: none })
-  expect Round { walks }.next_cow(animals) == lower
-
-  // Once the other is walking to the feed fence, she counts as being there.
-  animals[higher].route.go_to(:feed(35), 0)
-  expect Round { walks }.next_cow(animals) == higher
-}
-
 fn with_nine_in_line() -> Barn {
   var barn = first_morning()
   for robot in 0..2 { barn.break_robot(robot) }
@@ -181,4 +234,46 @@ test "cows who wait at a full line go in lowest collar first, whoever came first
   visits = barn.news.filter(it => it.time > 7 * hour and [39, 51, 73].has(collar_of(it.cow)))
   expect visits[..3].map(it => collar_of(it.cow)) == [39, 51, 73]
   expect visits[..3].all(it => it.happening is :admitted)
+}
+
+test "fetching the whole herd to broken robots fills the line, and it clears after the repair" {
+  var barn = first_morning()
+  for robot in 0..2 { barn.break_robot(robot) }
+  while not barn.is_over() {
+    if barn.now <= 7 * hour and barn.now % hour == 0 {
+      for cow in 0..herd_size { barn.fetch(cow) }
+    }
+
+    if barn.now == 9 * hour {
+      expect barn.line.is_full() and stages(barn).has(:bringing)
+      for robot in 0..2 { barn.repair_robot(robot) }
+    }
+
+    tick(edit barn)
+    expect_everyone_in_place(barn)
+  }
+
+  expect stages(barn).has(:set_off_by_herself) and barn.farmer.is_home(barn.now)
+}
+
+// Nowhere is further than along a lane to the cross alley, up or down that, and along another lane.
+// At each end, a stall adds at most its depth of 52, twice.
+fn longest_way(from: Point, to: Point) -> F64 {
+  (from.x - 842.0).abs() + (from.y - to.y).abs() + (to.x - 842.0).abs() + 4.0 * 52.0
+}
+
+test "whatever is asked or called off, the farmer makes no detour and no jump" (play: Play) {
+  set_time_limit(120s)
+  var barn = first_morning()
+  for (command, ticks) in play {
+    obey(edit barn, command)
+    for _ in 0..ticks % 32 {
+      before = barn.farmer.route.pose_at(F64(barn.now)).point
+      tick(edit barn)
+      route = barn.farmer.route
+      here = route.pose_at(F64(barn.now)).point
+      expect (here - before).length() <= 30.001
+      expect F64(route.arrives - barn.now) <= (longest_way(here, route.to.point()) / 3.0).ceil()
+    }
+  }
 }

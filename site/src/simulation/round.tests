@@ -1,9 +1,23 @@
 import ../rules/gate { Gate }
 import ../rules/units { hour, minute }
 import ./barn { Barn }
-import ./barn_helpers { tick }
+import ./barn_helpers { cow_wearing, first_morning, tick }
 import ./floor { Spot }
 import ./herd { first_seed }
+import ./route { Route }
+
+test "of two cows who lie across a lane from each other, the lower collar is got up first" {
+  var animals = first_morning().animals
+  (lower, higher) = (cow_wearing(41), cow_wearing(71))
+  for cow in [lower, higher] { animals[cow].route = Route.standing(:cubicle(cow), 0) }
+  cows: List<CowId> = each([lower, higher], [higher, lower])
+  walks = cows.map(cow => Walk { cow, asked_at: 0, milked_if_left: none })
+  expect Round { walks }.next_cow(animals) == lower
+
+  // Once the other is walking to the feed fence, she counts as being there.
+  animals[higher].route.go_to(:feed(35), 0)
+  expect Round { walks }.next_cow(animals) == higher
+}
 
 type Errand = fetch_listed(u8) | fetch_round | call_off(u8) | repair | adjust(Gate)
 
