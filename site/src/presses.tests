@@ -1,5 +1,5 @@
 import test_tabs { BrowserTab, css, open_tab, wait }
-import ./helpers { press_cow, press_each, rounds_shown }
+import ./helpers { play_to, press_cow, press_each, rounds_shown, skip_half_hours }
 
 with test_tabs
 
@@ -43,6 +43,34 @@ test "a double press on Fetch a round starts one round, and a later press starts
   wait(500ms)
   tab.click("Fetch a round")
   expect rounds_shown(tab) == ["Round 2, Trijntje 108, Boukje 96", first]
+}
+
+test "a double click doesn't also fetch the cow who moves up the list" {
+  tab = open_tab("/")
+  _ = tab.bounding_box("Fetch Neeltje 51")  // This moves the test to a browser that has a layout.
+  tab.double_click("Fetch Neeltje 51")
+  expect tab.texts(css(".walks .cow-name")) == ["Neeltje 51"]
+}
+
+test "a double click on Break doesn't start the repair" {
+  tab = open_tab("/")
+  tab.double_click("Break robot 2")
+  skip_half_hours(tab, 2)
+  expect tab.texts(css(".doing"))[1] == "Broken until you repair it"
+}
+
+test "a double click on Stop cleaning doesn't start another, and the button keeps the focus" {
+  set_time_limit(120s)
+  tab = open_tab("/")
+  press_each(tab, ["Clean now, robot 1", "Clean now, robot 2"])
+  play_to(tab, "05:15")
+  tab.double_click("Stop cleaning, robot 1")
+  expect tab.is_focused("Clean now, robot 1")
+  play_to(tab, "05:16")
+  doing = tab.texts(css(".doing"))
+  expect doing[0].starts_with("Milking Aaltje 58") and doing[1].starts_with("Cleaning")
+  skip_half_hours(tab, 2)
+  expect tab.texts(css("li.job-cleaning")) == ["Cleaning 10 min", "Cleaning 25 min"]
 }
 
 test "both halves of a double press count on the clock's buttons" {

@@ -120,13 +120,6 @@ test "a cow leaves the list while she's being fetched, and returns if that's cal
   expect tab.is_visible("Fetch Neeltje 51") and tab.count(css(".walks li")) == 0
 }
 
-test "a double click doesn't also fetch the cow who moves up the list" {
-  tab = open_tab("/")
-  _ = tab.bounding_box("Fetch Neeltje 51")  // This moves the test to a browser that has a layout.
-  tab.double_click("Fetch Neeltje 51")
-  expect tab.texts(css(".walks .cow-name")) == ["Neeltje 51"]
-}
-
 test "a row gives her expected milk, how long it has been, and her habit" {
   cow = first_morning().dairy.cows[cow_wearing(51)]
   waited = 5 * 3600 - cow.last_milked

@@ -12,14 +12,13 @@ test "a broken robot stays broken until it's repaired, and its cow needs fetchin
   barn = first_morning()
   inside = barn.dairy.robots[1].job.session() else panic("the robot is empty")
   tab = open_tab("/")
-  tab.double_click("Break robot 2")
+  tab.click("Break robot 2")
   expect tab.has_text(
     css(".fetch-panel li", showing: barn.dairy.cows[inside.cow].name),
     "Failed partway",
   )
   skip_half_hours(tab, 2)
   expect tab.texts(css(".doing"))[1] == "Broken until you repair it"
-  wait(1s)
   tab.click("Repair robot 2")
   expect tab.texts(css(".doing"))[1] == "In repair, 20 min left"
   skip_half_hours(tab, 1)
@@ -136,12 +135,12 @@ test "a stopped cleaning shows its minutes but doesn't count, and the first cow 
   expect time_spent(tab, 2, :cleaning) == ["Cleaning 10 min"] and tab.is_visible("0 of 2 cleaned")
 }
 
-test "a double click stops one robot's cleaning for good, and the other cleans on" {
+test "a stop ends one robot's cleaning for good, and the other cleans on" {
   set_time_limit(120s)
   tab = open_tab("/")
   tab.click("Clean now, robot 1")
   clean_until_quarter_past(tab)
-  tab.double_click("Stop cleaning, robot 1")
+  tab.click("Stop cleaning, robot 1")
   expect tab.is_focused("Clean now, robot 1")
   play_to(tab, "05:16")
   expect stepped_in(tab, 1) == "Milking Aaltje 58 since 05:15"
