@@ -12,7 +12,7 @@ test "a farmer who stays in bed meets only the first morning's goal for time on 
 }
 
 // Spares the robots for fuller cows, fetches the lazy ones, and rounds up stragglers at the end.
-fn play_well() -> Goals {
+fn go_out_every_quarter_hour() -> Goals {
   var barn = first_morning()
   barn.set_gate(Gate { least_liters: 12, longest_wait_hours: 10 })
   barn.toggle_cleaning(0, 6 * hour)
@@ -31,7 +31,7 @@ fn play_well() -> Goals {
 }
 
 test "a farmer who goes out every quarter of an hour meets three goals, but walks too long" {
-  goals = play_well()
+  goals = go_out_every_quarter_hour()
   expect goals.is_herd_milked() and goals.are_robots_clean() and goals.were_walks_wise()
   expect not goals.were_walks_short()
 }

@@ -126,8 +126,9 @@ test "whatever is asked, rounds are made up and walked by the rules" (seed: u8, 
   }
 }
 
-// These figures come from the program as it was before it had rounds.
-test "a morning whose rounds each have one cow plays out as it always has" {
+// The figures are recorded ones: the rounds, the seconds on foot and the deciliters in the tank.
+// Almost any change to how the cows or the farmer move will show in them.
+test "a morning of one-cow rounds ends with the known time on foot and milk" {
   (seed, figures) = each((first_seed, (44, 23430, 12287)), (first_seed + 1, (25, 13930, 13391)))
   var barn = Barn(seed)
   while not barn.is_over() {
